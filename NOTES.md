@@ -1,0 +1,25 @@
+# Notes
+
+## Open questions
+- **May an officer reverse a flag while the totals still reach a threshold?** The spec says that a
+  vehicle is flagged exactly when they do, so such a reversal is refused. The wrong visits have to
+  be corrected or voided first. There's no way to waive a buyback whose count is right.
+- **Which visit crossed the line, if visits are logged out of order?** The visits are taken by their
+  day in, with ties in the order logged, and it's the first with which a total reaches its
+  threshold. So it may not be the visit whose entry raised the flag.
+- **Do a program's new terms apply to vehicles that are already in it?** They do, at once.
+- **Is every visit an attempt, whatever its outcome?** It is, even one that found no fault.
+- **What about a vehicle that's still in the shop?** A visit needs both of its dates, so days don't
+  add up by themselves. The adviser logs the days so far, and moves the day out as the stay goes on.
+
+## Rules that must always hold
+1. A vehicle is flagged whenever one defect's attempts inside the coverage window reach the attempt
+   threshold, or its days out of service inside the window reach the day threshold. A flag is never
+   raised at any other time.
+2. A day on which two visits overlap counts once.
+3. A visit that starts after the window closes never counts toward either total.
+4. A flag records the visit that crossed the line, and no later edit changes or removes it.
+5. Only an officer can reverse a flag, and only with a reason.
+6. The case desk is told of every flag, even if the mail relay or this service was down for a while.
+
+## Other rules
