@@ -1,0 +1,36 @@
+// The tables.
+import server/db
+import server/idempotency_sql
+
+pub type Migrations {}
+
+// At startup the server runs any of these that it hasn't run before. To change a table, add a step
+// at the end, and never edit one that has run.
+pub Migrations is db.Schema {
+  steps = [
+    db.app_id("6cbf09cd4620ef32"),
+    idempotency_sql.create_table,
+    db.step(
+      "create_account",
+      """
+        create table account (
+          id bigserial primary key,
+          name text not null,
+          role text not null,
+          token_hash bytea unique);
+        insert into account (name, role) values ('admin', 'admin')
+        """,
+    ),
+    db.step(
+      "create_program",
+      """
+        create table program (
+          id bigserial primary key,
+          name text not null,
+          coverage_months int not null check (coverage_months > 0),
+          attempt_threshold int not null check (attempt_threshold > 0),
+          day_threshold int not null check (day_threshold > 0))
+        """,
+    ),
+  ]
+}
