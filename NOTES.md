@@ -23,3 +23,8 @@
 6. The case desk is told of every flag, even if the mail relay or this service was down for a while.
 
 ## Other rules
+- The window opens on the day of delivery, and closes the day before the same day of the month, the
+  program's months later. If that month has no such day, the window runs to that month's end.
+- The day in and the day out are both days out of service, so a same-day visit is one day.
+- A visit is an attempt if it starts inside the window. Of a visit that straddles either end of the
+  window, only the days inside count.

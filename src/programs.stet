@@ -6,12 +6,11 @@ import server/http { Created }
 import server/row
 import server/verbs { Verbs }
 import ./access { Officer }
+import ./coverage { Months, Threshold }
 
 pub fn add_routes(edit router: http.Router<Text>) { router.change("POST /programs", add_program) }
 
 type Name = Text where not it.is_blank() and it.char_count() <= 100, "must have 1 to 100 characters"
-type Months = Int where 1 <= it <= 1200
-type Threshold = Int where 1 <= it <= 100_000
 
 data Settings is Json, Row {
   name: Name,

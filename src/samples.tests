@@ -1,0 +1,39 @@
+// Small histories for the tests. A day is a number here, and day 0 is the day of delivery.
+import time { Date }
+import ./coverage
+import ./visits { Visit }
+
+pub const delivered_on = Date { year: 2026, month: 1, day: 1 }
+
+// A month from delivery, so days 0 to 30.
+pub const january = coverage.window(delivered_on, 1)
+
+pub fn date(day: Int) -> Date { delivered_on.plus_days(day) else panic("no such day") }
+
+pub fn visit(defect: Str, day_in: Int, day_out: Int) -> Visit {
+  Visit {
+    claim_id: 1,
+    defect,
+    date_in: date(day_in),
+    date_out: date(day_out),
+    outcome: :not_repaired,
+  }
+}
+
+// Gives the visits the ids 1, 2 and so on.
+pub fn numbered(visits: [Visit]) -> Map<Int, Visit> {
+  var by_id = Map<Int, Visit>()
+  for at, each_visit in visits { by_id[at + 1] = each_visit }
+  by_id
+}
+
+pub type Defect = brakes | stalling | leak
+pub type NearJanuary = Int where -6 <= it <= 36
+pub type Nights = Int where 0 <= it <= 9
+
+// A generated visit. These often overlap each other, and both ends of the window.
+pub data Stay { defect: Defect, day_in: NearJanuary, nights: Nights, is_void: Bool }
+
+pub fn Stay.to_visit(self) -> Visit {
+  Visit { ..visit(@defect.name, @day_in, @day_in + @nights), is_void: @is_void }
+}

@@ -1,0 +1,20 @@
+// A repair visit: one stay at the shop, for one defect.
+import json { Json }
+import sql { Row }
+import time { Date }
+
+pub type Outcome = repaired | not_repaired | no_fault_found | awaiting_parts
+pub Outcome is Json
+pub Outcome is Row
+
+// The vehicle is out of service on both dates, and on every day between them.
+pub data Visit {
+  claim_id: Int,
+  defect: Text,
+  date_in: Date,
+  date_out: Date,
+  outcome: Outcome,
+  is_void: Bool = false,  // It was logged by mistake. It's kept because a flag may name it.
+} where @date_in.day_number() <= @date_out.day_number()
+
+pub Visit is Row
