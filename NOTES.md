@@ -28,3 +28,4 @@
 - The day in and the day out are both days out of service, so a same-day visit is one day.
 - A visit is an attempt if it starts inside the window. Of a visit that straddles either end of the
   window, only the days inside count.
+- No date may be in the future, but one that has begun in any time zone is accepted.

@@ -59,4 +59,11 @@ pub fn accounts(admin: Admin) -> sql.Writable<Accounts, sql.Everyone> {
 pub type Programs {}
 Programs is tables.Shared { name = "program" }
 
+pub fn programs() -> sql.Rows<Programs> { Programs.rows().read_only() }
 pub fn programs_to_edit(_: Officer) -> sql.Writable<Programs, sql.Everyone> { Programs.rows() }
+
+pub type Vehicles {}
+Vehicles is tables.Shared { name = "vehicle" }
+
+pub fn vehicles() -> sql.Rows<Vehicles> { Vehicles.rows().read_only() }
+pub fn vehicles_to_edit() -> sql.Writable<Vehicles, sql.Everyone> { Vehicles.rows() }

@@ -32,5 +32,15 @@ pub Migrations is db.Schema {
           day_threshold int not null check (day_threshold > 0))
         """,
     ),
+    db.step(
+      "create_vehicle",
+      """
+        create table vehicle (
+          vin text primary key,
+          program_id bigint not null references program,
+          delivered_on date not null);
+        create index vehicle_by_program on vehicle (program_id, vin)
+        """,
+    ),
   ]
 }

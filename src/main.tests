@@ -61,5 +61,59 @@ test "only an officer adds a program, and its terms have to be positive" {
     }
 
     expect olga.post("/programs", terms()).int_at("id") == 1
+    expect ann.get("/programs").int_at("items.0.coverage_months") == 12
+    expect ann.get("/programs/1").int_at("day_threshold") == 30
+    expect ann.get("/programs/2").status() == 404
+  })
+}
+
+// ## Vehicles
+
+const vin: Str = "1HGCM82633A004352"
+const car: Str = "/vehicles/1HGCM82633A004352"
+
+fn register(
+  client: TestClient,
+  new_vin: Str,
+  program_id: Int = 1,
+  delivered_on: Str = "2026-01-01",
+) -> Reply {
+  body = json.object()
+    .text("vin", new_vin)
+    .int("program_id", program_id)
+    .text("delivered_on", delivered_on)
+  client.post("/vehicles", body.finish())
+}
+
+// Runs a scene with an adviser and an officer. `car` is covered for all of 2026 by program 1, whose
+// thresholds are 3 attempts and 30 days.
+fn with_car(scene: fn(TestClient, TestClient)) {
+  with_server(() => {
+    (ann, olga) = (add_account("ann", :adviser), add_account("olga", :officer))
+    expect olga.post("/programs", terms()).status() == 201
+    expect register(ann, vin).status() == 201
+    scene(ann, olga)
+  })
+}
+
+test "a vehicle gets its window from its program and its day of delivery" {
+  with_car((ann, _) => {
+    shown = ann.get(car)
+    expect shown.text_at("window.first_day") == "2026-01-01"
+    expect shown.text_at("window.last_day") == "2026-12-31"
+    expect anonymous().get(car).status() == 401
+    expect ann.get("/vehicles/1HGCM82633A000000").status() == 404
+  })
+}
+
+test "a vehicle is registered once, with a real VIN, program and day" {
+  with_car((ann, _) => {
+    other = "1HGCM82633A000001"
+    expect register(ann, vin).text_at("code") == "vin_taken"
+    expect register(ann, vin.lower_ascii()).text_at("field") == "vin"
+    expect register(ann, other, program_id: 2).text_at("field") == "program_id"
+    expect register(ann, other, delivered_on: "2027-03-02").text_at("field") == "delivered_on"
+    expect register(ann, other, delivered_on: "0026-01-01").text_at("field") == "delivered_on"
+    expect register(ann, other, delivered_on: "2027-03-01").status() == 201
   })
 }

@@ -1,16 +1,22 @@
 // Warranty programs. A claims officer gives each its coverage window and its two thresholds.
+import error
+import format
 import json { Json }
 import sql { Row }
-import server/db { Tx }
+import server/db { Page, Tx }
 import server/http { Created }
+import server/owned
 import server/row
 import server/verbs { Verbs }
-import ./access { Officer }
+import ./access { Adviser, Officer }
 import ./coverage { Months, Threshold }
+import ./inputs { Name }
 
-pub fn add_routes(edit router: http.Router<Text>) { router.change("POST /programs", add_program) }
-
-type Name = Text where not it.is_blank() and it.char_count() <= 100, "must have 1 to 100 characters"
+pub fn add_routes(edit router: http.Router<Text>) {
+  router.change("POST /programs", add_program)
+  router.query("GET /programs", list_programs)
+  router.query("GET /programs/:id", show_program)
+}
 
 data Settings is Json, Row {
   name: Name,
@@ -28,4 +34,24 @@ fn add_program(officer: Officer, edit tx: Tx, new: Settings) -> Created<Added> {
     values ({new.name}, {new.coverage_months}, {new.attempt_threshold}, {new.day_threshold})
     returning id
     """)))
+}
+
+data Program is Row { id: Int, settings: Settings }
+data ProgramView is Json { id: Int, settings: format.Flat<Settings> }
+
+fn Program.view(self) -> ProgramView { ProgramView { id: @id, settings: format.Flat(@settings) } }
+
+fn list_programs(_: Adviser, edit tx: Tx, paging: owned.Wanted<100>) -> Page<ProgramView> {
+  page = tx.page<Program>(access.programs(), "id", paging.page())
+  Page { items: page.items.map(program => program.view()), next: page.next }
+}
+
+fn show_program(_: Adviser, edit tx: Tx, id: Int) -> ProgramView {
+  error.found(tx.find<Program>(access.programs(), id)).view()
+}
+
+// Fails with 400 unless a request's `program_id` names a program.
+pub fn require_exists(edit tx: Tx, program_id: Int) {
+  found = tx.one<Int>("select id from {access.programs()} where id = {program_id}")
+  _ = error.check_field("program_id", found, "must be a program's id")
 }

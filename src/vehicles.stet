@@ -1,0 +1,38 @@
+// The routes that register vehicles and show them.
+import error
+import json { Json }
+import server/db { Tx }
+import server/http { Created }
+import server/row_ids
+import server/verbs { Verbs }
+import ./access { Adviser }
+import ./coverage { Day }
+import ./history { Vin }
+import ./inputs
+import ./programs
+import ./reports
+
+pub fn add_routes(edit router: http.Router<Text>) {
+  router.change("POST /vehicles", register)
+  router.query("GET /vehicles/:vin", show)
+}
+
+data NewVehicle is Json { vin: Vin, program_id: Int, delivered_on: Day }
+
+data Registered is Json { vin: Text }
+Registered is row_ids.Searchable { skip vin }  // It's the caller's own text.
+
+fn register(_: Adviser, edit tx: Tx, new: NewVehicle) -> Created<Registered> {
+  inputs.require_not_future("delivered_on", new.delivered_on)
+  programs.require_exists(edit tx, new.program_id)
+  vin = tx.execute_one<Text>("""
+    insert into {access.vehicles_to_edit()} (vin, program_id, delivered_on)
+    values ({new.vin}, {new.program_id}, {new.delivered_on})
+    on conflict (vin) do nothing returning vin
+    """)
+    else fail error.conflict("That vehicle is already registered.", code: "vin_taken")
+
+  Created(Registered { vin })
+}
+
+fn show(_: Adviser, edit tx: Tx, vin: Vin) -> reports.Summary { reports.report(edit tx, vin) }
