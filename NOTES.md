@@ -29,3 +29,6 @@
 - A visit is an attempt if it starts inside the window. Of a visit that straddles either end of the
   window, only the days inside count.
 - No date may be in the future, but one that has begun in any time zone is accepted.
+- Visits are for the same defect if its names differ only in case or spacing, even under different
+  claims. The name is kept in lower case.
+- A vehicle can have up to 1,000 claims and 1,000 visits.

@@ -67,3 +67,13 @@ Vehicles is tables.Shared { name = "vehicle" }
 
 pub fn vehicles() -> sql.Rows<Vehicles> { Vehicles.rows().read_only() }
 pub fn vehicles_to_edit() -> sql.Writable<Vehicles, sql.Everyone> { Vehicles.rows() }
+
+pub type Claims {}
+Claims is tables.Shared { name = "claim" }
+
+pub fn claims() -> sql.Rows<Claims> { Claims.rows().read_only() }
+
+pub type Visits {}
+Visits is tables.Shared { name = "visit" }
+
+pub fn visits() -> sql.Rows<Visits> { Visits.rows().read_only() }

@@ -1,5 +1,6 @@
 // The tables.
 import server/db
+import server/db_group
 import server/idempotency_sql
 
 pub type Migrations {}
@@ -40,6 +41,28 @@ pub Migrations is db.Schema {
           program_id bigint not null references program,
           delivered_on date not null);
         create index vehicle_by_program on vehicle (program_id, vin)
+        """,
+    ),
+    db_group.create_table,
+    db.step(
+      "create_claim_and_visit",
+      """
+        create table claim (
+          id bigserial primary key,
+          vin text not null references vehicle,
+          complaint text not null,
+          unique (vin, id));
+        create table visit (
+          id bigserial primary key,
+          vin text not null,
+          claim_id bigint not null,
+          defect text not null,
+          date_in date not null,
+          date_out date not null check (date_out >= date_in),
+          outcome text not null,
+          is_void boolean not null,
+          unique (vin, id),
+          foreign key (vin, claim_id) references claim (vin, id))
         """,
     ),
   ]

@@ -1,7 +1,12 @@
-// All that's known of one vehicle, as one value.
+// All that's known of one vehicle, as one value, and the changes that can be made to it.
+import error
 import json { Json }
+import maps
 import sql { Row }
+import time { Date }
 import ./coverage { Day }
+import ./inputs
+import ./visits { Visit }
 
 pub type Vin = Text where is_vin(it), "must be 17 digits and capital letters, with no I, O or Q"
 
@@ -10,3 +15,48 @@ fn is_vin(text: Str) -> Bool {
 }
 
 pub data Vehicle is Json, Row { program_id: Int, delivered_on: Day }
+pub data Claim is Row { complaint: Text }
+
+// Each Map's keys are its rows' ids.
+pub data History {
+  vehicle: Vehicle,
+  claims: Map<Int, Claim> = Map(),
+  visits: Map<Int, Visit> = Map(),
+}
+
+// What a history is loaded into.
+pub const blank = History {
+  vehicle: Vehicle { program_id: 0, delivered_on: Date { year: 1970, month: 1, day: 1 } },
+}
+
+// A whole history is loaded for each change, so it has a limit on its claims and on its visits.
+const max_entries = 1000
+
+pub type Change = log_claim(Int, Claim) | log_visit(Int, Visit)
+
+pub fn History.apply(edit self, change: Change) {
+  match change {
+    :log_claim(id, new) => {
+      if @claims.size >= max_entries { fail too_many() }
+      maps.insert(edit @claims, id, new)
+    }
+    :log_visit(id, visit) => {
+      if @visits.size >= max_entries { fail too_many() }
+      @require_claim(visit.claim_id)
+      maps.insert(edit @visits, id, visit)
+    }
+  }
+}
+
+fn History.require_claim(self, id: Int) {
+  if not @claims.has(id) {
+    fail inputs.invalid("claim_id", "must be one of this vehicle's claims")
+  }
+}
+
+fn too_many() -> error.Error {
+  error.conflict(
+    "A vehicle can have at most {max_entries} claims and {max_entries} visits.",
+    code: "too_many",
+  )
+}

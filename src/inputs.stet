@@ -5,9 +5,15 @@ import unicode
 import ./coverage { Day }
 
 pub type Name = Text where is_words(it, 100), "must have 1 to 100 characters"
+pub type Prose = Text where is_words(it, 2000), "must have 1 to 2000 characters"
 
 fn is_words(text: Str, most: Int) -> Bool {
   not unicode.trim(text).is_empty() and text.char_count() <= most
+}
+
+// Returns a 400 that names the field.
+pub fn invalid(field: Str, reason: error.Sentence) -> error.Error {
+  error.with_field(error.bad_request(reason), field)
 }
 
 // How far the earliest time zone is ahead of UTC.
@@ -15,6 +21,5 @@ const earliest_zone = 14h
 
 // Fails with 400 for a day that hasn't begun anywhere yet.
 pub fn require_not_future(field: Str, day: Day) {
-  today = time.date(Clock.now() + earliest_zone)
-  _ = error.check_field(field, if day <= today { day } else { none }, "can't be in the future")
+  if day > time.date(Clock.now() + earliest_zone) { fail invalid(field, "can't be in the future") }
 }

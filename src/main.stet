@@ -12,12 +12,14 @@ import ./access { Role }
 import ./accounts
 import ./database
 import ./programs
+import ./repairs
 import ./vehicles
 
 fn add_routes(edit router: http.Router<Text>) {
   accounts.add_routes(edit router)
   programs.add_routes(edit router)
   vehicles.add_routes(edit router)
+  repairs.add_routes(edit router)
   router.health("/healthz", () => true)
 }
 

@@ -86,12 +86,13 @@ fn register(
 }
 
 // Runs a scene with an adviser and an officer. `car` is covered for all of 2026 by program 1, whose
-// thresholds are 3 attempts and 30 days.
+// thresholds are 3 attempts and 30 days, and has claim 1.
 fn with_car(scene: fn(TestClient, TestClient)) {
   with_server(() => {
     (ann, olga) = (add_account("ann", :adviser), add_account("olga", :officer))
     expect olga.post("/programs", terms()).status() == 201
     expect register(ann, vin).status() == 201
+    expect log_claim(ann, car).int_at("id") == 1
     scene(ann, olga)
   })
 }
@@ -115,5 +116,65 @@ test "a vehicle is registered once, with a real VIN, program and day" {
     expect register(ann, other, delivered_on: "2027-03-02").text_at("field") == "delivered_on"
     expect register(ann, other, delivered_on: "0026-01-01").text_at("field") == "delivered_on"
     expect register(ann, other, delivered_on: "2027-03-01").status() == 201
+  })
+}
+
+// ## Claims and visits
+
+fn log_claim(client: TestClient, vehicle: Str) -> Reply {
+  client.post("{vehicle}/claims", `{"complaint":"It stalls at lights."}`)
+}
+
+fn visit(defect: Str, date_in: Str, date_out: Str, claim_id: Int = 1) -> Text {
+  json.object()
+    .int("claim_id", claim_id)
+    .text("defect", defect)
+    .text("date_in", date_in)
+    .text("date_out", date_out)
+    .text("outcome", "not_repaired")
+    .finish()
+}
+
+fn log_visit(client: TestClient, defect: Str, date_in: Str, date_out: Str) -> Reply {
+  client.post("{car}/visits", visit(defect, date_in, date_out))
+}
+
+test "the totals run across claims, and a defect's case doesn't matter" {
+  with_car((ann, _) => {
+    expect log_visit(ann, "stalling", "2026-02-01", "2026-02-05").status() == 201
+    second = log_claim(ann, car).int_at("id")
+    expect ann.post("{car}/visits", visit(" Stalling", "2026-02-05", "2026-02-06", second)).status()
+      == 201
+    expect log_visit(ann, "stalling", "2027-01-01", "2027-02-28").status() == 201
+
+    shown = ann.get(car)
+    expect shown.json_at("attempts") == `{"stalling":2}`
+    expect shown.int_at("days_out_of_service") == 6
+    expect shown.int_at("claims.size") == 2 and shown.int_at("visits.size") == 3
+    expect shown.text_at("visits.1.date_in") == "2026-02-05"
+  })
+}
+
+test "a visit needs a defect, possible dates and one of the vehicle's own claims" {
+  with_car((ann, _) => {
+    expect log_visit(ann, " ", "2026-02-01", "2026-02-01").text_at("field") == "defect"
+    expect log_visit(ann, "leak", "2026-02-02", "2026-02-01").text_at("field") == "date_out"
+    expect log_visit(ann, "leak", "2027-03-01", "2027-03-02").text_at("field") == "date_out"
+
+    other = "/vehicles/1HGCM82633A000001"
+    expect log_claim(ann, other).status() == 404
+    expect register(ann, "1HGCM82633A000001").status() == 201
+    expect ann.post("{other}/visits", visit("leak", "2026-02-01", "2026-02-01")).text_at("field")
+      == "claim_id"
+    expect ann.get(car).int_at("visits.size") == 0 and ann.get(other).int_at("visits.size") == 0
+  })
+}
+
+test "a retry doesn't count an attempt twice, even if a reply is lost" {
+  with_car((ann, _) => {
+    retrying = ann.with_header("idempotency-key", "k")
+    _ = simulate(only: [:lost_reply], () => log_visit(retrying, "leak", "2026-02-01", "2026-02-01"))
+    expect log_visit(retrying, "leak", "2026-02-01", "2026-02-01").status() == 201
+    expect ann.get(car).int_at("attempts.leak") == 1
   })
 }

@@ -1,11 +1,14 @@
 // What callers are shown of a vehicle.
 import error
+import format { Flat }
 import json { Json }
 import sql { Row }
 import server/db { Tx }
 import ./access
 import ./coverage { Terms, Window }
 import ./history { Vehicle, Vin }
+import ./totals
+import ./visits { Visit }
 
 // A vehicle, with what its program says.
 pub data Enrolled is Row { vin: Text, vehicle: Vehicle, terms: Terms }
@@ -21,17 +24,39 @@ pub data Summary is Json {
   vin: Text,
   program_id: Int,
   window: Window,
+  attempts: Map<Text, Int>,
   attempt_threshold: Int,
+  days_out_of_service: Int,
   day_threshold: Int,
 }
 
-pub fn report(edit tx: Tx, vin: Vin) -> Summary {
-  found = error.found(tx.one<Enrolled>("select * from {enrolled()} where vin = {vin}"))
+fn summarize(found: Enrolled, logged: [VisitRow]) -> Summary {
+  window = coverage.window(found.vehicle.delivered_on, found.terms.coverage_months)
+  counted = totals.count(Map.of(logged, row => (row.id, row.details)), window)
   Summary {
-    vin,
+    vin: found.vin,
     program_id: found.vehicle.program_id,
-    window: coverage.window(found.vehicle.delivered_on, found.terms.coverage_months),
+    window,
+    attempts: counted.attempts,
     attempt_threshold: found.terms.attempt_threshold,
+    days_out_of_service: counted.days_out,
     day_threshold: found.terms.day_threshold,
+  }
+}
+
+data VisitRow is Row { id: Int, details: Visit }
+data VisitView is Json { id: Int, details: Flat<Visit> }
+data ClaimView is Json, Row { id: Int, complaint: Text }
+
+pub data Report is Json { summary: Flat<Summary>, claims: List<ClaimView>, visits: List<VisitView> }
+
+pub fn report(edit tx: Tx, vin: Vin) -> Report {
+  found = error.found(tx.one<Enrolled>("select * from {enrolled()} where vin = {vin}"))
+  logged =
+    tx.all<VisitRow>("select * from {access.visits()} where vin = {vin} order by date_in, id")
+  Report {
+    summary: Flat(summarize(found, logged)),
+    claims: tx.all<ClaimView>("select * from {access.claims()} where vin = {vin} order by id"),
+    visits: logged.map(row => VisitView { id: row.id, details: Flat(row.details) }),
   }
 }

@@ -35,4 +35,4 @@ fn register(_: Adviser, edit tx: Tx, new: NewVehicle) -> Created<Registered> {
   Created(Registered { vin })
 }
 
-fn show(_: Adviser, edit tx: Tx, vin: Vin) -> reports.Summary { reports.report(edit tx, vin) }
+fn show(_: Adviser, edit tx: Tx, vin: Vin) -> reports.Report { reports.report(edit tx, vin) }

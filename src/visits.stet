@@ -17,4 +17,5 @@ pub data Visit {
   is_void: Bool = false,  // It was logged by mistake. It's kept because a flag may name it.
 } where @date_in.day_number() <= @date_out.day_number()
 
+pub Visit is Json
 pub Visit is Row

@@ -1,0 +1,62 @@
+// The routes by which advisers log warranty claims and repair visits.
+import json { Json }
+import unicode
+import server/db { Tx }
+import server/http { Created }
+import server/verbs { Verbs }
+import ./access { Adviser }
+import ./coverage { Day }
+import ./histories
+import ./history { Claim, Vin }
+import ./inputs { Name, Prose }
+import ./visits { Outcome, Visit }
+
+pub fn add_routes(edit router: http.Router<Text>) {
+  router.change("POST /vehicles/:vin/claims", log_claim)
+  router.change("POST /vehicles/:vin/visits", log_visit)
+}
+
+data NewClaim is Json { complaint: Prose }
+data Logged is Json { id: Int }
+
+fn log_claim(_: Adviser, edit tx: Tx, vin: Vin, new: NewClaim) -> Created<Logged> {
+  id = histories.new_claim_id(edit tx)
+  histories.update(edit tx, vin, :log_claim(id, Claim { complaint: new.complaint }))
+  Created(Logged { id })
+}
+
+data VisitDetails is Json {
+  claim_id: Int,
+  defect: Name,
+  date_in: Day,
+  date_out: Day,
+  outcome: Outcome,
+}
+
+// Fails with 400 if the dates can't be right.
+fn VisitDetails.to_visit(self) -> Visit {
+  inputs.require_not_future("date_out", @date_out)
+  if @date_out.day_number() < @date_in.day_number() {
+    fail inputs.invalid("date_out", "can't be before date_in")
+  }
+
+  Visit {
+    claim_id: @claim_id,
+    defect: defect_key(@defect),
+    date_in: @date_in,
+    date_out: @date_out,
+    outcome: @outcome,
+  }
+}
+
+// Advisers type a defect's name, and a stray capital or space mustn't split its attempts.
+fn defect_key(typed: Str) -> Text { unicode.words(unicode.name_key(typed)).join(" ") }
+
+expect defect_key(" Engine \u{a0}STALLS\n") == "engine stalls"
+
+fn log_visit(_: Adviser, edit tx: Tx, vin: Vin, details: VisitDetails) -> Created<Logged> {
+  visit = details.to_visit()
+  id = histories.new_visit_id(edit tx)
+  histories.update(edit tx, vin, :log_visit(id, visit))
+  Created(Logged { id })
+}
