@@ -32,7 +32,7 @@ pub data Summary is Json {
 
 fn summarize(found: Enrolled, logged: [VisitRow]) -> Summary {
   window = coverage.window(found.vehicle.delivered_on, found.terms.coverage_months)
-  counted = totals.count(Map.of(logged, row => (row.id, row.details)), window)
+  counted = totals.count(Map.of(logged, row => (row.id, row.details)), window, found.terms)
   Summary {
     vin: found.vin,
     program_id: found.vehicle.program_id,

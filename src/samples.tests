@@ -1,12 +1,18 @@
 // Small histories for the tests. A day is a number here, and day 0 is the day of delivery.
 import time { Date }
-import ./coverage
+import ./coverage { Terms }
 import ./visits { Visit }
 
 pub const delivered_on = Date { year: 2026, month: 1, day: 1 }
 
 // A month from delivery, so days 0 to 30.
 pub const january = coverage.window(delivered_on, 1)
+
+pub const three_tries_or_twenty_days = Terms {
+  coverage_months: 1,
+  attempt_threshold: 3,
+  day_threshold: 20,
+}
 
 pub fn date(day: Int) -> Date { delivered_on.plus_days(day) else panic("no such day") }
 

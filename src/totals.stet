@@ -1,6 +1,10 @@
-// Counts a vehicle's repair attempts and its days out of service.
+// Counts a vehicle's repair attempts and its days out of service, and finds the visit that took
+// either to its threshold.
+import json { Json }
 import maps
-import ./coverage { Window }
+import sql { Row }
+import time { Date }
+import ./coverage { Terms, Window }
 import ./visits { Visit }
 
 // ## The rules
@@ -26,19 +30,55 @@ pub spec fn days_out_of_service(visits: Map<Int, Visit>, window: Window) -> Int 
     .count(day => any _, visit in visits { is_in_shop(visit, day) })
 }
 
+pub spec fn reaches_threshold(visits: Map<Int, Visit>, window: Window, terms: Terms) -> Bool {
+  days_out_of_service(visits, window) >= terms.day_threshold or any defect: Text {
+    attempts_at(defect, visits, window) >= terms.attempt_threshold
+  }
+}
+
 // ## Counting
+
+pub type Rule = attempts | days_out_of_service
+pub Rule is Json
+pub Rule is Row
+
+// The first visit with which a total reaches its threshold. It has copies of the visit's details,
+// so that a flag still shows them after the visit is corrected.
+pub data Crossing is Json, Row {
+  visit_id: Int,
+  defect: Text,
+  date_in: Date,
+  date_out: Date,
+  rule: Rule,
+  total: Int,  // as it stood after this visit
+  threshold: Int,
+}
+
+// Whether the crossing is a true copy of a visit that has a day inside the window.
+pub spec fn Crossing.is_among(self, visits: Map<Int, Visit>, window: Window) -> Bool {
+  visits.get(@visit_id) is some(visit)
+    and not visit.is_void
+    and visit.defect == @defect
+    and visit.date_in == @date_in
+    and visit.date_out == @date_out
+    and @date_in.day_number() <= window.last_day.day_number()
+    and @date_out.day_number() >= window.first_day.day_number()
+}
 
 pub data Totals {
   attempts: Map<Text, Int> = Map(),  // by defect
   days_out: Int = 0,
+  crossing: Crossing? = none,
 }
 
-pub fn count(visits: Map<Int, Visit>, window: Window) -> Totals {
+pub fn count(visits: Map<Int, Visit>, window: Window, terms: Terms) -> Totals {
   claim every defect: Text {
     (result.attempts.get(defect) else 0) == attempts_at(defect, visits, window)
   }
 
   claim result.days_out == days_out_of_service(visits, window)
+  claim (result.crossing is not none) == reaches_threshold(visits, window, terms)
+  claim if result.crossing is some(crossing) { crossing.is_among(visits, window) }
 
   in_order = visits.entry_list().sorted_by(entry => (day_in(entry), entry.key))
   first_day: Int = window.first_day.day_number()
@@ -62,6 +102,13 @@ pub fn count(visits: Map<Int, Visit>, window: Window) -> Totals {
     invariant every day in max(first_day, latest_in)..=last_day {
       covers(in_order[..at], day) == (day < next_day)
     }
+
+    invariant (totals.crossing is not none)
+      == (totals.days_out >= terms.day_threshold or any defect: Text {
+        (totals.attempts.get(defect) else 0) >= terms.attempt_threshold
+      })
+
+    invariant if totals.crossing is some(crossing) { crossing.is_among(visits, window) }
 
     visit = entry.value
     from = max(day_in(entry), next_day)
@@ -88,6 +135,8 @@ pub fn count(visits: Map<Int, Visit>, window: Window) -> Totals {
       totals.days_out += through - from + 1
       next_day = through + 1
     }
+
+    if totals.crossing is none { totals.crossing = totals.crossed_by(entry, terms) }
   }
 
   proof count_same(
@@ -96,6 +145,22 @@ pub fn count(visits: Map<Int, Visit>, window: Window) -> Totals {
     day => any _, visit in visits { is_in_shop(visit, day) },
   )
   totals
+}
+
+// Call this once the visit has been counted. If it takes both totals to their thresholds, the rule
+// that's recorded is the one for attempts.
+fn Totals.crossed_by(self, entry: Entry, terms: Terms) -> Crossing? {
+  Visit { defect, date_in, date_out, .. } = entry.value
+  attempts = @attempts.get(defect) else 0
+  (rule, total, threshold) = if attempts >= terms.attempt_threshold {
+    (Rule.attempts, attempts, terms.attempt_threshold)
+  } else if @days_out >= terms.day_threshold {
+    (Rule.days_out_of_service, @days_out, terms.day_threshold)
+  } else {
+    return none
+  }
+
+  Crossing { visit_id: entry.key, defect, date_in, date_out, rule, total, threshold }
 }
 
 pub type Entry = MapEntry<Int, Visit>

@@ -1,6 +1,8 @@
-import ./samples { Defect, Stay, january, numbered, visit }
+import ./samples { Defect, Stay, january, numbered, three_tries_or_twenty_days, visit }
 
-fn in_january(logged: [Visit]) -> Totals { count(numbered(logged), january) }
+fn in_january(logged: [Visit]) -> Totals {
+  count(numbered(logged), january, three_tries_or_twenty_days)
+}
 
 expect in_january([]) == Totals {}
 
@@ -43,4 +45,44 @@ test "the totals match ticking off a calendar" (stays: List<Stay>) {
     expected = real.count(stay => stay.defect == defect and 0 <= stay.day_in <= 30)
     expect (totals.attempts.get(defect.name) else 0) == expected
   }
+}
+
+// ## The visit that crosses the line
+
+fn crossed(logged: [Visit]) -> (Int, Rule, Int)? {
+  in_january(logged).crossing.map(found => (found.visit_id, found.rule, found.total))
+}
+
+test "a threshold is crossed when it's reached, and not before" {
+  expect crossed([visit("leak", 0, 18)]) is none
+  expect crossed([visit("leak", 0, 19)]) == (1, :days_out_of_service, 20)
+  expect crossed([visit("leak", 1, 1), visit("leak", 2, 2), visit("brakes", 3, 3)]) is none
+  expect crossed([visit("leak", 1, 1), visit("leak", 2, 2), visit("leak", 3, 3)])
+    == (3, :attempts, 3)
+}
+
+test "visits cross the line in the order of their days, and then of their ids" {
+  expect crossed([visit("leak", 9, 9), visit("leak", 1, 1), visit("leak", 5, 5)])
+    == (1, :attempts, 3)
+  expect crossed(List.filled(4, visit("leak", 1, 1))) == (3, :attempts, 3)
+}
+
+test "the crossing is the first visit to reach a threshold on a calendar" (stays: List<Stay>) {
+  var calendar = Set<Int>(), tried = List<Defect>()
+  var expected: (Int, Rule, Int)? = none
+  for today in -6..=30 {
+    for at, stay in stays {
+      if stay.is_void or stay.day_in != today or expected is not none { continue }
+      if today >= 0 { tried.push(stay.defect) }
+      for day in max(today, 0)..=min(today + stay.nights, 30) { _ = calendar.add(day) }
+
+      if tried.count(defect => defect == stay.defect) == 3 {
+        expected = (at + 1, :attempts, 3)
+      } else if calendar.size >= 20 {
+        expected = (at + 1, :days_out_of_service, calendar.size)
+      }
+    }
+  }
+
+  expect crossed(stays.map(stay => stay.to_visit())) == expected
 }
