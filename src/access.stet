@@ -77,3 +77,8 @@ pub type Visits {}
 Visits is tables.Shared { name = "visit" }
 
 pub fn visits() -> sql.Rows<Visits> { Visits.rows().read_only() }
+
+pub type Flags {}
+Flags is tables.Shared { name = "flag" }
+
+pub fn flags() -> sql.Rows<Flags> { Flags.rows().read_only() }

@@ -65,5 +65,23 @@ pub Migrations is db.Schema {
           foreign key (vin, claim_id) references claim (vin, id))
         """,
     ),
+    db.step(
+      "create_flag",
+      """
+        create table flag (
+          id bigserial primary key,
+          vin text not null,
+          visit_id bigint not null,
+          defect text not null,
+          date_in date not null,
+          date_out date not null,
+          rule text not null,
+          total bigint not null,
+          threshold bigint not null check (threshold <= total),
+          raised_at timestamptz not null,
+          unique (vin, id),
+          foreign key (vin, visit_id) references visit (vin, id))
+        """,
+    ),
   ]
 }

@@ -4,8 +4,9 @@ import json { Json }
 import maps
 import sql { Row }
 import time { Date }
-import ./coverage { Day }
+import ./coverage { Day, Terms, Window }
 import ./inputs
+import ./totals { Crossing }
 import ./visits { Visit }
 
 pub type Vin = Text where is_vin(it), "must be 17 digits and capital letters, with no I, O or Q"
@@ -16,12 +17,14 @@ fn is_vin(text: Str) -> Bool {
 
 pub data Vehicle is Json, Row { program_id: Int, delivered_on: Day }
 pub data Claim is Row { complaint: Text }
+pub data Flag is Row { crossing: Crossing, raised_at: Moment }
 
 // Each Map's keys are its rows' ids.
 pub data History {
   vehicle: Vehicle,
   claims: Map<Int, Claim> = Map(),
   visits: Map<Int, Visit> = Map(),
+  flags: Map<Int, Flag> = Map(),
 }
 
 // What a history is loaded into.
@@ -34,7 +37,46 @@ const max_entries = 1000
 
 pub type Change = log_claim(Int, Claim) | log_visit(Int, Visit)
 
-pub fn History.apply(edit self, change: Change) {
+pub fn History.is_flagged(self) -> Bool { not @flags.is_empty() }
+
+fn History.window(self, terms: Terms) -> Window {
+  coverage.window(@vehicle.delivered_on, terms.coverage_months)
+}
+
+fn History.crossing(self, terms: Terms) -> Crossing? {
+  totals.count(@visits, @window(terms), terms).crossing
+}
+
+spec fn History.reaches_threshold(self, terms: Terms) -> Bool {
+  totals.reaches_threshold(@visits, @window(terms), terms)
+}
+
+// What has to be true of every history that's saved.
+pub fn History.is_valid(self, terms: Terms) -> Bool { @is_flagged() or @crossing(terms) is none }
+
+// Makes the change, recounts, and raises a flag if one is due.
+pub fn History.apply(edit self, change: Change, terms: Terms, now: Moment) {
+  claim if succeeds {
+    @is_flagged() == (@reaches_threshold(terms) or (old self).is_flagged())
+  }
+
+  // No change alters or removes a flag.
+  claim every id, flag in old @flags { @flags.get(id) == some(flag) }
+
+  // A new flag is the only one, and names a visit that counts.
+  claim every id, flag in @flags {
+    if not (old @flags).has(id) {
+      not (old self).is_flagged() and flag.crossing.is_among(@visits, @window(terms))
+    }
+  }
+
+  @make(change)
+  if not @is_flagged() and @crossing(terms) is some(crossing) {
+    maps.add(edit @flags, Flag { crossing, raised_at: now })
+  }
+}
+
+fn History.make(edit self, change: Change) {
   match change {
     :log_claim(id, new) => {
       if @claims.size >= max_entries { fail too_many() }

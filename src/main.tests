@@ -2,6 +2,7 @@
 // clock starts on 2027-03-01.
 import json
 import keys { FakeKeys }
+import tasks
 import server/db { Schema }
 import server/scenarios { Reply, TestClient, anonymous, as_user }
 import server/test_db
@@ -176,5 +177,51 @@ test "a retry doesn't count an attempt twice, even if a reply is lost" {
     _ = simulate(only: [:lost_reply], () => log_visit(retrying, "leak", "2026-02-01", "2026-02-01"))
     expect log_visit(retrying, "leak", "2026-02-01", "2026-02-01").status() == 201
     expect ann.get(car).int_at("attempts.leak") == 1
+  })
+}
+
+// ## Flags
+
+fn is_flagged(reply: Reply) -> Bool { reply.json_at("is_flagged") == "true" }
+
+test "the third attempt at one defect raises a flag, and a fourth raises no other" {
+  with_car((ann, _) => {
+    expect not is_flagged(log_visit(ann, "leak", "2026-02-01", "2026-02-01"))
+    expect not is_flagged(log_visit(ann, "leak", "2026-03-01", "2026-03-01"))
+    expect not is_flagged(log_visit(ann, "brakes", "2026-04-01", "2026-04-01"))
+    expect not is_flagged(log_visit(ann, "leak", "2027-01-01", "2027-01-01"))
+    expect not is_flagged(ann.get(car))
+    expect is_flagged(log_visit(ann, "leak", "2026-12-31", "2027-01-01"))
+    expect is_flagged(log_visit(ann, "leak", "2026-01-05", "2026-01-05"))
+
+    shown = ann.get(car)
+    expect is_flagged(shown) and shown.int_at("flags.size") == 1
+    expect shown.int_at("flags.0.crossing.visit_id") == 5
+    expect shown.text_at("flags.0.crossing.rule") == "attempts"
+  })
+}
+
+test "the thirtieth day out of service raises a flag" {
+  with_car((ann, _) => {
+    expect not is_flagged(log_visit(ann, "leak", "2026-05-01", "2026-05-20"))
+    expect not is_flagged(log_visit(ann, "brakes", "2026-05-10", "2026-05-29"))
+    expect is_flagged(log_visit(ann, "wipers", "2026-05-29", "2026-05-30"))
+
+    shown = ann.get(car)
+    expect shown.text_at("flags.0.crossing.rule") == "days_out_of_service"
+    expect shown.int_at("flags.0.crossing.visit_id") == 3
+    expect shown.int_at("flags.0.crossing.total") == 30
+  })
+}
+
+test "visits that are logged at the same time raise exactly one flag" {
+  with_car((ann, olga) => {
+    (at_once, clients) = (each(3, 5), [ann, olga])
+    flagged = tasks.map_index(
+      at_once,
+      i => is_flagged(log_visit(clients[i % 2], "leak", "2026-02-01", "2026-02-01")),
+    )
+    expect flagged.count(is_set => not is_set) == 2
+    expect ann.get(car).int_at("flags.size") == 1
   })
 }

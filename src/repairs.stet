@@ -54,9 +54,11 @@ fn defect_key(typed: Str) -> Text { unicode.words(unicode.name_key(typed)).join(
 
 expect defect_key(" Engine \u{a0}STALLS\n") == "engine stalls"
 
-fn log_visit(_: Adviser, edit tx: Tx, vin: Vin, details: VisitDetails) -> Created<Logged> {
+data Recounted is Json { id: Int, is_flagged: Bool }
+
+fn log_visit(_: Adviser, edit tx: Tx, vin: Vin, details: VisitDetails) -> Created<Recounted> {
   visit = details.to_visit()
   id = histories.new_visit_id(edit tx)
-  histories.update(edit tx, vin, :log_visit(id, visit))
-  Created(Logged { id })
+  saved = histories.update(edit tx, vin, :log_visit(id, visit))
+  Created(Recounted { id, is_flagged: saved.is_flagged() })
 }

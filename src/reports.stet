@@ -7,15 +7,16 @@ import server/db { Tx }
 import ./access
 import ./coverage { Terms, Window }
 import ./history { Vehicle, Vin }
-import ./totals
+import ./totals { Crossing }
 import ./visits { Visit }
 
 // A vehicle, with what its program says.
-pub data Enrolled is Row { vin: Text, vehicle: Vehicle, terms: Terms }
+pub data Enrolled is Row { vin: Text, vehicle: Vehicle, terms: Terms, is_flagged: Bool }
 
 pub fn enrolled() -> sql.Rows<Enrolled> {
   """
-    select vin, program_id, delivered_on, coverage_months, attempt_threshold, day_threshold
+    select vin, program_id, delivered_on, coverage_months, attempt_threshold, day_threshold,
+      exists (select 1 from {access.flags()} where flag.vin = vehicle.vin) as is_flagged
     from {access.vehicles()} join {access.programs()} on program.id = vehicle.program_id
     """
 }
@@ -28,6 +29,7 @@ pub data Summary is Json {
   attempt_threshold: Int,
   days_out_of_service: Int,
   day_threshold: Int,
+  is_flagged: Bool,
 }
 
 fn summarize(found: Enrolled, logged: [VisitRow]) -> Summary {
@@ -41,14 +43,21 @@ fn summarize(found: Enrolled, logged: [VisitRow]) -> Summary {
     attempt_threshold: found.terms.attempt_threshold,
     days_out_of_service: counted.days_out,
     day_threshold: found.terms.day_threshold,
+    is_flagged: found.is_flagged,
   }
 }
 
 data VisitRow is Row { id: Int, details: Visit }
 data VisitView is Json { id: Int, details: Flat<Visit> }
 data ClaimView is Json, Row { id: Int, complaint: Text }
+data FlagView is Json, Row { id: Int, crossing: Crossing, raised_at: Moment }
 
-pub data Report is Json { summary: Flat<Summary>, claims: List<ClaimView>, visits: List<VisitView> }
+pub data Report is Json {
+  summary: Flat<Summary>,
+  claims: List<ClaimView>,
+  visits: List<VisitView>,
+  flags: List<FlagView>,
+}
 
 pub fn report(edit tx: Tx, vin: Vin) -> Report {
   found = error.found(tx.one<Enrolled>("select * from {enrolled()} where vin = {vin}"))
@@ -58,5 +67,6 @@ pub fn report(edit tx: Tx, vin: Vin) -> Report {
     summary: Flat(summarize(found, logged)),
     claims: tx.all<ClaimView>("select * from {access.claims()} where vin = {vin} order by id"),
     visits: logged.map(row => VisitView { id: row.id, details: Flat(row.details) }),
+    flags: tx.all<FlagView>("select * from {access.flags()} where vin = {vin} order by id"),
   }
 }
