@@ -32,3 +32,5 @@
 - Visits are for the same defect if its names differ only in case or spacing, even under different
   claims. The name is kept in lower case.
 - A vehicle can have up to 1,000 claims and 1,000 visits.
+- Any adviser may correct or void any visit. A void visit is still listed, and counts again if it's
+  corrected. Only an officer may correct a vehicle's program or day of delivery.

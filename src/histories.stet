@@ -2,6 +2,7 @@
 import error
 import server/db { Tx }
 import server/db_group
+import server/row
 import ./access
 import ./coverage { Terms }
 import ./history { Change, History, Vin }
@@ -18,10 +19,7 @@ pub fn new_visit_id(edit tx: Tx) -> Int { db_group.next_id(edit tx, "visit (id)"
 
 // Returns the history as it's saved. Fails with 404 if there's no such vehicle.
 pub fn update(edit tx: Tx, vin: Vin, change: Change) -> ignorable History {
-  terms = error.found(tx.one<Terms>("""
-    select * from {access.programs()}
-    where id = (select program_id from {access.vehicles()} where vin = {vin})
-    """))
+  terms = terms_after(edit tx, vin, change)
   now = Clock.now()
   (_, saved) = db_group.update(
     edit tx,
@@ -32,4 +30,11 @@ pub fn update(edit tx: Tx, vin: Vin, change: Change) -> ignorable History {
     found => found.apply(change, terms, now),
   )
   saved
+}
+
+// Returns the terms of the program that the vehicle will be in once the change is made.
+fn terms_after(edit tx: Tx, vin: Vin, change: Change) -> Terms {
+  current = error.found(tx.one<Int>("select program_id from {access.vehicles()} where vin = {vin}"))
+  program_id = if change is :correct_vehicle(vehicle) { vehicle.program_id } else { current }
+  row.required(tx.one<Terms>("select * from {access.programs()} where id = {program_id}"))
 }

@@ -35,7 +35,12 @@ pub const blank = History {
 // A whole history is loaded for each change, so it has a limit on its claims and on its visits.
 const max_entries = 1000
 
-pub type Change = log_claim(Int, Claim) | log_visit(Int, Visit)
+pub type Change =
+  | log_claim(Int, Claim)
+  | log_visit(Int, Visit)
+  | correct_visit(Int, Visit)
+  | void_visit(Int)
+  | correct_vehicle(Vehicle)
 
 pub fn History.is_flagged(self) -> Bool { not @flags.is_empty() }
 
@@ -54,7 +59,8 @@ spec fn History.reaches_threshold(self, terms: Terms) -> Bool {
 // What has to be true of every history that's saved.
 pub fn History.is_valid(self, terms: Terms) -> Bool { @is_flagged() or @crossing(terms) is none }
 
-// Makes the change, recounts, and raises a flag if one is due.
+// Makes the change, recounts, and raises a flag if one is due. `terms` are those of the program
+// that the vehicle is in after the change.
 pub fn History.apply(edit self, change: Change, terms: Terms, now: Moment) {
   claim if succeeds {
     @is_flagged() == (@reaches_threshold(terms) or (old self).is_flagged())
@@ -68,6 +74,16 @@ pub fn History.apply(edit self, change: Change, terms: Terms, now: Moment) {
     if not (old @flags).has(id) {
       not (old self).is_flagged() and flag.crossing.is_among(@visits, @window(terms))
     }
+  }
+
+  // A visit is stored as it was given, and is only altered by a change that names it.
+  claim if succeeds and change is :log_visit(id, visit) | :correct_visit(id, visit) {
+    @visits.get(id) == some(visit)
+  }
+
+  claim every id, visit in old @visits {
+    @visits.get(id) == some(visit)
+      or (change is :correct_visit(named, _) | :void_visit(named) and named == id)
   }
 
   @make(change)
@@ -87,6 +103,16 @@ fn History.make(edit self, change: Change) {
       @require_claim(visit.claim_id)
       maps.insert(edit @visits, id, visit)
     }
+    :correct_visit(id, visit) => {
+      if not @visits.has(id) { fail error.not_found() }
+      @require_claim(visit.claim_id)
+      @visits[id] = visit
+    }
+    :void_visit(id) => {
+      edit visit = @visits.get(id) else fail error.not_found()
+      visit.is_void = true
+    }
+    :correct_vehicle(vehicle) => @vehicle = vehicle
   }
 }
 

@@ -225,3 +225,54 @@ test "visits that are logged at the same time raise exactly one flag" {
     expect ann.get(car).int_at("flags.size") == 1
   })
 }
+
+// ## Corrections
+
+// Logs visit 1, which is long enough to raise flag 1.
+fn flag_car(client: TestClient) {
+  expect is_flagged(log_visit(client, "leak", "2026-05-01", "2026-05-30"))
+}
+
+test "a correction can raise a flag, and later ones leave it as it was" {
+  with_car((ann, _) => {
+    expect not is_flagged(log_visit(ann, "leak", "2026-05-01", "2026-05-29"))
+    expect is_flagged(ann.put("{car}/visits/1", visit("leak", "2026-05-01", "2026-05-30")))
+    flags = ann.get(car).json_at("flags")
+
+    expect is_flagged(ann.put("{car}/visits/1", visit("brakes", "2026-06-01", "2026-06-02")))
+    expect ann.get(car).int_at("days_out_of_service") == 2
+    expect is_flagged(ann.delete("{car}/visits/1"))
+
+    shown = ann.get(car)
+    expect shown.int_at("days_out_of_service") == 0 and shown.json_at("attempts") == `{}`
+    expect is_flagged(shown) and shown.json_at("flags") == flags
+  })
+}
+
+test "a void visit counts again once it's corrected, but only through its own vehicle" {
+  with_car((ann, _) => {
+    (other, details) = ("/vehicles/1HGCM82633A000001", visit("leak", "2026-05-01", "2026-05-02"))
+    expect register(ann, "1HGCM82633A000001").status() == 201
+    expect ann.post("{car}/visits", details).status() == 201
+    expect ann.delete("{other}/visits/1").status() == 404
+    expect ann.put("{other}/visits/1", details).status() == 404
+
+    expect ann.delete("{car}/visits/1").status() == 200
+    expect ann.put("{car}/visits/1", details).status() == 200
+    expect ann.get(car).int_at("days_out_of_service") == 2
+  })
+}
+
+test "an officer's correction of a vehicle is counted under its new program and window" {
+  with_car((ann, olga) => {
+    expect olga.post("/programs", terms(days: 10)).int_at("id") == 2
+    expect not is_flagged(log_visit(ann, "leak", "2027-01-01", "2027-01-10"))
+    expect not is_flagged(olga.put(car, `{"program_id":1,"delivered_on":"2026-02-01"}`))
+    expect ann.get(car).int_at("days_out_of_service") == 10
+
+    moved = `{"program_id":2,"delivered_on":"2026-02-01"}`
+    expect ann.put(car, moved).status() == 403
+    expect olga.put(car, `{"program_id":3,"delivered_on":"2026-02-01"}`).status() == 400
+    expect is_flagged(olga.put(car, moved))
+  })
+}

@@ -14,6 +14,8 @@ import ./visits { Outcome, Visit }
 pub fn add_routes(edit router: http.Router<Text>) {
   router.change("POST /vehicles/:vin/claims", log_claim)
   router.change("POST /vehicles/:vin/visits", log_visit)
+  router.change("PUT /vehicles/:vin/visits/:id", correct_visit)
+  router.change("DELETE /vehicles/:vin/visits/:id", void_visit)
 }
 
 data NewClaim is Json { complaint: Prose }
@@ -61,4 +63,14 @@ fn log_visit(_: Adviser, edit tx: Tx, vin: Vin, details: VisitDetails) -> Create
   id = histories.new_visit_id(edit tx)
   saved = histories.update(edit tx, vin, :log_visit(id, visit))
   Created(Recounted { id, is_flagged: saved.is_flagged() })
+}
+
+fn correct_visit(_: Adviser, edit tx: Tx, vin: Vin, id: Int, details: VisitDetails) -> Recounted {
+  saved = histories.update(edit tx, vin, :correct_visit(id, details.to_visit()))
+  Recounted { id, is_flagged: saved.is_flagged() }
+}
+
+fn void_visit(_: Adviser, edit tx: Tx, vin: Vin, id: Int) -> Recounted {
+  saved = histories.update(edit tx, vin, :void_visit(id))
+  Recounted { id, is_flagged: saved.is_flagged() }
 }

@@ -1,13 +1,14 @@
-// The routes that register vehicles and show them.
+// The routes that register vehicles, correct them and show them.
 import error
 import json { Json }
 import server/db { Tx }
 import server/http { Created }
 import server/row_ids
 import server/verbs { Verbs }
-import ./access { Adviser }
+import ./access { Adviser, Officer }
 import ./coverage { Day }
-import ./history { Vin }
+import ./histories
+import ./history { Vehicle, Vin }
 import ./inputs
 import ./programs
 import ./reports
@@ -15,6 +16,7 @@ import ./reports
 pub fn add_routes(edit router: http.Router<Text>) {
   router.change("POST /vehicles", register)
   router.query("GET /vehicles/:vin", show)
+  router.change("PUT /vehicles/:vin", correct)
 }
 
 data NewVehicle is Json { vin: Vin, program_id: Int, delivered_on: Day }
@@ -33,6 +35,15 @@ fn register(_: Adviser, edit tx: Tx, new: NewVehicle) -> Created<Registered> {
     else fail error.conflict("That vehicle is already registered.", code: "vin_taken")
 
   Created(Registered { vin })
+}
+
+data Corrected is Json { is_flagged: Bool }
+
+// This moves the vehicle's window or its thresholds, so it's for an officer.
+fn correct(_: Officer, edit tx: Tx, vin: Vin, vehicle: Vehicle) -> Corrected {
+  inputs.require_not_future("delivered_on", vehicle.delivered_on)
+  programs.require_exists(edit tx, vehicle.program_id)
+  Corrected { is_flagged: histories.update(edit tx, vin, :correct_vehicle(vehicle)).is_flagged() }
 }
 
 fn show(_: Adviser, edit tx: Tx, vin: Vin) -> reports.Report { reports.report(edit tx, vin) }
