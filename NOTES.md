@@ -34,3 +34,5 @@
 - A vehicle can have up to 1,000 claims and 1,000 visits.
 - Any adviser may correct or void any visit. A void visit is still listed, and counts again if it's
   corrected. Only an officer may correct a vehicle's program or day of delivery.
+- A reversed flag stays on the record, with who reversed it and why. If the vehicle reaches a
+  threshold again, it gets a new flag.

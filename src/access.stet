@@ -43,6 +43,10 @@ pub fn sign_in(request: http.SignInRequest, admin_token: keys.Key) -> auth.SignI
   })
 }
 
+pub fn account_id(officer: Officer) -> Int {
+  officer.caller.id.to_int() else panic("sign_in names each caller by their account's id")
+}
+
 // ## Tables
 
 pub type Accounts {}

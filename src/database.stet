@@ -83,5 +83,12 @@ pub Migrations is db.Schema {
           foreign key (vin, visit_id) references visit (vin, id))
         """,
     ),
+    db.step(
+      "add_flag_reversal",
+      """
+        alter table flag add column reversal jsonb;
+        create unique index one_standing_flag on flag (vin) where reversal is null
+        """,
+    ),
   ]
 }

@@ -1,11 +1,11 @@
 // All that's known of one vehicle, as one value, and the changes that can be made to it.
 import error
-import json { Json }
+import json { AsText, Json }
 import maps
 import sql { Row }
 import time { Date }
 import ./coverage { Day, Terms, Window }
-import ./inputs
+import ./inputs { Prose }
 import ./totals { Crossing }
 import ./visits { Visit }
 
@@ -17,7 +17,11 @@ fn is_vin(text: Str) -> Bool {
 
 pub data Vehicle is Json, Row { program_id: Int, delivered_on: Day }
 pub data Claim is Row { complaint: Text }
-pub data Flag is Row { crossing: Crossing, raised_at: Moment }
+pub data Reversal { reversed_by: Int, reversed_at: Moment, reason: Prose }
+pub Reversal is Json { is_saved = true }
+
+// A flag stands until it has a reversal.
+pub data Flag is Row { crossing: Crossing, raised_at: Moment, reversal: AsText<Reversal>? = none }
 
 // Each Map's keys are its rows' ids.
 pub data History {
@@ -41,8 +45,9 @@ pub type Change =
   | correct_visit(Int, Visit)
   | void_visit(Int)
   | correct_vehicle(Vehicle)
+  | reverse_flag(Int, Reversal)
 
-pub fn History.is_flagged(self) -> Bool { not @flags.is_empty() }
+pub fn History.is_flagged(self) -> Bool { @flags.any((_, flag) => flag.reversal is none) }
 
 fn History.window(self, terms: Terms) -> Window {
   coverage.window(@vehicle.delivered_on, terms.coverage_months)
@@ -62,17 +67,38 @@ pub fn History.is_valid(self, terms: Terms) -> Bool { @is_flagged() or @crossing
 // Makes the change, recounts, and raises a flag if one is due. `terms` are those of the program
 // that the vehicle is in after the change.
 pub fn History.apply(edit self, change: Change, terms: Terms, now: Moment) {
-  claim if succeeds {
+  claim if succeeds and change is not :reverse_flag(_, _) {
     @is_flagged() == (@reaches_threshold(terms) or (old self).is_flagged())
   }
 
-  // No change alters or removes a flag.
-  claim every id, flag in old @flags { @flags.get(id) == some(flag) }
+  // Whatever the change, no buyer who has reached a threshold is left without a flag.
+  claim if succeeds and @reaches_threshold(terms) { @is_flagged() }
 
-  // A new flag is the only one, and names a visit that counts.
+  // A flag is never removed, and all that can happen to it is that it's reversed, once.
+  claim every id, flag in old @flags {
+    @flags.get(id) == some(flag)
+      or (change is :reverse_flag(named, reversal)
+        and named == id
+        and flag.reversal is none
+        and @flags.get(id) == some(Flag { ..flag, reversal: AsText(reversal) }))
+  }
+
+  claim if change is :reverse_flag(id, reversal) {
+    if (old @flags).get(id) is some(flag)
+        and flag.reversal is none
+        and not (old self).reaches_threshold(terms) {
+      succeeds and @flags.get(id) == some(Flag { ..flag, reversal: AsText(reversal) })
+    } else {
+      fails
+    }
+  }
+
+  // A flag is only raised on a vehicle that has none standing, and it names a visit that counts.
   claim every id, flag in @flags {
     if not (old @flags).has(id) {
-      not (old self).is_flagged() and flag.crossing.is_among(@visits, @window(terms))
+      not (old self).is_flagged()
+        and @reaches_threshold(terms)
+        and flag.crossing.is_among(@visits, @window(terms))
     }
   }
 
@@ -86,13 +112,13 @@ pub fn History.apply(edit self, change: Change, terms: Terms, now: Moment) {
       or (change is :correct_visit(named, _) | :void_visit(named) and named == id)
   }
 
-  @make(change)
+  @make(change, terms)
   if not @is_flagged() and @crossing(terms) is some(crossing) {
     maps.add(edit @flags, Flag { crossing, raised_at: now })
   }
 }
 
-fn History.make(edit self, change: Change) {
+fn History.make(edit self, change: Change, terms: Terms) {
   match change {
     :log_claim(id, new) => {
       if @claims.size >= max_entries { fail too_many() }
@@ -113,6 +139,22 @@ fn History.make(edit self, change: Change) {
       visit.is_void = true
     }
     :correct_vehicle(vehicle) => @vehicle = vehicle
+    :reverse_flag(id, reversal) => {
+      is_still_due = @crossing(terms) is not none
+      edit flag = @flags.get(id) else fail error.not_found()
+      if flag.reversal is not none {
+        fail error.conflict("That flag has already been reversed.", code: "already_reversed")
+      }
+
+      if is_still_due {
+        fail error.conflict(
+          "The totals still reach a threshold. Correct or void the wrong visits first.",
+          code: "threshold_reached",
+        )
+      }
+
+      flag.reversal = AsText(reversal)
+    }
   }
 }
 

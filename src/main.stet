@@ -10,6 +10,7 @@ import server/db { Db, Tx }
 import server/http
 import ./access { Role }
 import ./accounts
+import ./buybacks
 import ./database
 import ./programs
 import ./repairs
@@ -20,6 +21,7 @@ fn add_routes(edit router: http.Router<Text>) {
   programs.add_routes(edit router)
   vehicles.add_routes(edit router)
   repairs.add_routes(edit router)
+  buybacks.add_routes(edit router)
   router.health("/healthz", () => true)
 }
 

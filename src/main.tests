@@ -276,3 +276,47 @@ test "an officer's correction of a vehicle is counted under its new program and 
     expect is_flagged(olga.put(car, moved))
   })
 }
+
+// ## Reversals
+
+fn reverse_flag(client: TestClient, reason: Str = "It was another car.") -> Reply {
+  client.post("{car}/flags/1/reversal", json.object().text("reason", reason).finish())
+}
+
+test "only an officer reverses a flag, with a reason, once the totals are under the line" {
+  with_car((ann, olga) => {
+    expect reverse_flag(olga).status() == 404
+    flag_car(ann)
+    expect reverse_flag(olga).text_at("code") == "threshold_reached"
+    expect is_flagged(ann.delete("{car}/visits/1"))
+    expect reverse_flag(ann).status() == 403
+    expect reverse_flag(olga, each("", " \u{a0}")).text_at("field") == "reason"
+    expect is_flagged(ann.get(car))
+
+    expect reverse_flag(olga).status() == 204
+    expect reverse_flag(olga, "Again.").text_at("code") == "already_reversed"
+    shown = ann.get(car)
+    expect not is_flagged(shown) and shown.int_at("flags.0.crossing.visit_id") == 1
+    expect shown.text_at("flags.0.reversal.reason") == "It was another car."
+    expect shown.int_at("flags.0.reversal.reversed_by") == 3
+  })
+}
+
+test "a vehicle is flagged again after a reversal, even by a visit that races with it" {
+  with_car((ann, olga) => {
+    flag_car(ann)
+    expect ann.delete("{car}/visits/1").status() == 200
+    statuses = simulate(only: [], () => tasks.map_index(2, i => {
+      if i == 0 {
+        reverse_flag(olga).status()
+      } else {
+        log_visit(ann, "brakes", "2026-07-01", "2026-07-30").status()
+      }
+    }))
+
+    shown = ann.get(car)
+    expect statuses == [204, 201] or statuses == [409, 201]
+    expect is_flagged(shown)
+    expect shown.int_at("flags.size") == if statuses[0] == 204 { 2 } else { 1 }
+  })
+}

@@ -1,12 +1,12 @@
 // What callers are shown of a vehicle.
 import error
 import format { Flat }
-import json { Json }
+import json { AsText, Json }
 import sql { Row }
 import server/db { Tx }
 import ./access
 import ./coverage { Terms, Window }
-import ./history { Vehicle, Vin }
+import ./history { Reversal, Vehicle, Vin }
 import ./totals { Crossing }
 import ./visits { Visit }
 
@@ -16,7 +16,7 @@ pub data Enrolled is Row { vin: Text, vehicle: Vehicle, terms: Terms, is_flagged
 pub fn enrolled() -> sql.Rows<Enrolled> {
   """
     select vin, program_id, delivered_on, coverage_months, attempt_threshold, day_threshold,
-      exists (select 1 from {access.flags()} where flag.vin = vehicle.vin) as is_flagged
+      exists (select 1 from {access.flags()} where flag.vin = vehicle.vin and reversal is null) as is_flagged
     from {access.vehicles()} join {access.programs()} on program.id = vehicle.program_id
     """
 }
@@ -50,7 +50,13 @@ fn summarize(found: Enrolled, logged: [VisitRow]) -> Summary {
 data VisitRow is Row { id: Int, details: Visit }
 data VisitView is Json { id: Int, details: Flat<Visit> }
 data ClaimView is Json, Row { id: Int, complaint: Text }
-data FlagView is Json, Row { id: Int, crossing: Crossing, raised_at: Moment }
+
+data FlagView is Json, Row {
+  id: Int,
+  crossing: Crossing,
+  raised_at: Moment,
+  reversal: AsText<Reversal>?,
+}
 
 pub data Report is Json {
   summary: Flat<Summary>,
