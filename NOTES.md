@@ -36,3 +36,4 @@
   corrected. Only an officer may correct a vehicle's program or day of delivery.
 - A reversed flag stays on the record, with who reversed it and why. If the vehicle reaches a
   threshold again, it gets a new flag.
+- While a program is being changed, changes to vehicles wait for its recount.

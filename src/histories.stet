@@ -1,11 +1,22 @@
 // Loads a vehicle's history, changes it and saves it. Every such change goes through here.
+//
+// Transactions are read committed, so that a long recount can't keep losing to short changes. These
+// locks keep a vehicle from being counted under terms that are no longer its own:
+// - A change to one vehicle shares the terms lock, and then locks the vehicle's row.
+// - A change to a program's terms has the terms lock to itself.
 import error
 import server/db { Tx }
 import server/db_group
 import server/row
-import ./access
+import ./access { Officer }
 import ./coverage { Terms }
 import ./history { Change, History, Vin }
+
+// The key of an advisory lock. Unlike a shared row lock, it's granted in the order it was asked
+// for.
+const terms_lock = 1
+
+const vehicles_per_batch = 200
 
 fn tables(edit found: History, edit stored: db_group.Tables) {
   stored.required_row("vehicle (vin)", edit found.vehicle)
@@ -19,6 +30,7 @@ pub fn new_visit_id(edit tx: Tx) -> Int { db_group.next_id(edit tx, "visit (id)"
 
 // Returns the history as it's saved. Fails with 404 if there's no such vehicle.
 pub fn update(edit tx: Tx, vin: Vin, change: Change) -> ignorable History {
+  tx.execute("select pg_advisory_xact_lock_shared({terms_lock})")
   terms = terms_after(edit tx, vin, change)
   now = Clock.now()
   (_, saved) = db_group.update(
@@ -34,7 +46,58 @@ pub fn update(edit tx: Tx, vin: Vin, change: Change) -> ignorable History {
 
 // Returns the terms of the program that the vehicle will be in once the change is made.
 fn terms_after(edit tx: Tx, vin: Vin, change: Change) -> Terms {
-  current = error.found(tx.one<Int>("select program_id from {access.vehicles()} where vin = {vin}"))
+  current = error.found(
+    tx.one<Int>(
+      "select program_id from {access.vehicles_to_edit()} where vin = {vin} for no key update"
+    )
+  )
   program_id = if change is :correct_vehicle(vehicle) { vehicle.program_id } else { current }
   row.required(tx.one<Terms>("select * from {access.programs()} where id = {program_id}"))
+}
+
+// Saves a program's new terms, and flags its vehicles that reach them. Returns how many that is.
+// Fails with 404 if there's no such program.
+pub fn set_terms(edit tx: Tx, officer: Officer, program_id: Int, terms: Terms) -> Int {
+  tx.execute("select pg_advisory_xact_lock({terms_lock})")
+  tx.must_change("""
+    update {access.programs_to_edit(officer)}
+    set coverage_months = {terms.coverage_months}, attempt_threshold = {terms.attempt_threshold},
+      day_threshold = {terms.day_threshold}
+    where id = {program_id}
+    """)
+
+  now = Clock.now()
+  var newly_flagged = 0
+  for batch in might_reach(edit tx, program_id, terms).chunks(vehicles_per_batch) {
+    flagged = db_group.update_each(
+      edit tx,
+      batch,
+      history.blank,
+      (found, groups, vin) => groups.add(
+        db_group.key([vin]),
+        edit found,
+        tables,
+        changed => changed.is_valid(terms),
+      ),
+      (found, _) => {
+        found.apply(:new_terms, terms, now)
+        found.is_flagged()
+      },
+    )
+    newly_flagged += flagged.count(is_flagged => is_flagged)
+  }
+
+  newly_flagged
+}
+
+// Returns the program's unflagged vehicles that need a recount. It ignores the window and overlaps,
+// so its sums are never below the real totals.
+fn might_reach(edit tx: Tx, program_id: Int, terms: Terms) -> List<Text> {
+  tx.all<Text>("""
+    select vin from {access.vehicles()} join {access.visits()} using (vin)
+    where program_id = {program_id} and not is_void
+      and not exists (select 1 from {access.flags()} where flag.vin = vehicle.vin and reversal is null)
+    group by vin
+    having count(*) >= {terms.attempt_threshold} or sum(date_out - date_in + 1) >= {terms.day_threshold}
+    """)
 }

@@ -46,6 +46,7 @@ pub type Change =
   | void_visit(Int)
   | correct_vehicle(Vehicle)
   | reverse_flag(Int, Reversal)
+  | new_terms
 
 pub fn History.is_flagged(self) -> Bool { @flags.any((_, flag) => flag.reversal is none) }
 
@@ -155,6 +156,7 @@ fn History.make(edit self, change: Change, terms: Terms) {
 
       flag.reversal = AsText(reversal)
     }
+    :new_terms => {}
   }
 }
 

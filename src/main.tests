@@ -320,3 +320,48 @@ test "a vehicle is flagged again after a reversal, even by a visit that races wi
     expect shown.int_at("flags.size") == if statuses[0] == 204 { 2 } else { 1 }
   })
 }
+
+// ## New terms
+
+test "new terms flag the program's vehicles that reach them, and no others" {
+  with_car((ann, olga) => {
+    other = "/vehicles/1HGCM82633A000001"
+    expect olga.post("/programs", terms()).int_at("id") == 2
+    expect register(ann, "1HGCM82633A000001", program_id: 2).status() == 201
+    claim_id = log_claim(ann, other).int_at("id")
+    for (date_in, date_out) in [("2026-02-01", "2026-02-05"), ("2026-03-01", "2026-03-05")] {
+      expect not is_flagged(log_visit(ann, "leak", date_in, date_out))
+      expect not is_flagged(ann.post("{other}/visits", visit("leak", date_in, date_out, claim_id)))
+    }
+
+    stricter = each(terms(attempts: 2), terms(days: 10))
+    expect ann.put("/programs/1", stricter).status() == 403
+    expect olga.put("/programs/3", stricter).status() == 404
+    expect olga.put("/programs/1", terms(months: 2, attempts: 2, days: 10)).int_at("newly_flagged")
+      == 0
+    expect olga.put("/programs/1", stricter).int_at("newly_flagged") == 1
+    expect olga.put("/programs/1", stricter).int_at("newly_flagged") == 0
+    expect olga.put("/programs/1", terms()).int_at("newly_flagged") == 0
+    expect is_flagged(ann.get(car)) and not is_flagged(ann.get(other))
+  })
+}
+
+test "a visit that races with new terms or a new program is counted under them" {
+  with_car((ann, olga) => {
+    expect olga.post("/programs", terms(attempts: 1)).int_at("id") == 2
+    (path, body) = each(
+      ("/programs/1", terms(attempts: 1)),
+      (car, `{"program_id":2,"delivered_on":"2026-01-01"}`),
+    )
+    statuses = simulate(only: [], () => tasks.map_index(2, i => {
+      if i == 0 {
+        olga.put(path, body).status()
+      } else {
+        log_visit(ann, "leak", "2026-02-01", "2026-02-01").status()
+      }
+    }))
+
+    expect statuses == [200, 201]
+    expect ann.get(car).int_at("flags.size") == 1
+  })
+}

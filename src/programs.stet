@@ -9,13 +9,20 @@ import server/owned
 import server/row
 import server/verbs { Verbs }
 import ./access { Adviser, Officer }
-import ./coverage { Months, Threshold }
+import ./coverage { Months, Terms, Threshold }
+import ./histories
 import ./inputs { Name }
 
 pub fn add_routes(edit router: http.Router<Text>) {
   router.change("POST /programs", add_program)
   router.query("GET /programs", list_programs)
   router.query("GET /programs/:id", show_program)
+
+  // New terms can flag all of a program's vehicles.
+  router.with(
+    http.Options { time_limit: 10m },
+    slow => slow.change("PUT /programs/:id", change_program),
+  )
 }
 
 data Settings is Json, Row {
@@ -34,6 +41,20 @@ fn add_program(officer: Officer, edit tx: Tx, new: Settings) -> Created<Added> {
     values ({new.name}, {new.coverage_months}, {new.attempt_threshold}, {new.day_threshold})
     returning id
     """)))
+}
+
+data Changed is Json { newly_flagged: Int }
+
+fn change_program(officer: Officer, edit tx: Tx, id: Int, new: Settings) -> Changed {
+  Settings { name, coverage_months, attempt_threshold, day_threshold } = new
+  newly_flagged = histories.set_terms(edit tx, officer, id, Terms {
+    coverage_months,
+    attempt_threshold,
+    day_threshold,
+  })
+
+  tx.must_change("update {access.programs_to_edit(officer)} set name = {name} where id = {id}")
+  Changed { newly_flagged }
 }
 
 data Program is Row { id: Int, settings: Settings }
