@@ -37,3 +37,5 @@
 - A reversed flag stays on the record, with who reversed it and why. If the vehicle reaches a
   threshold again, it gets a new flag.
 - While a program is being changed, changes to vehicles wait for its recount.
+- The case desk's mail is tried until the relay accepts it, even if the flag has been reversed by
+  then, and may arrive twice after a crash. A reversal sends no mail.

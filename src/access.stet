@@ -83,6 +83,13 @@ Visits is tables.Shared { name = "visit" }
 pub fn visits() -> sql.Rows<Visits> { Visits.rows().read_only() }
 
 pub type Flags {}
-Flags is tables.Shared { name = "flag" }
+
+Flags is tables.Shared {
+  name = "flag"
+  fixed = [
+    "vin", "visit_id", "defect", "date_in", "date_out", "rule", "total", "threshold", "raised_at",
+  ]
+}
 
 pub fn flags() -> sql.Rows<Flags> { Flags.rows().read_only() }
+pub fn flags_to_notify() -> sql.Writable<Flags, sql.Everyone> { Flags.rows() }

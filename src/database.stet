@@ -2,6 +2,7 @@
 import server/db
 import server/db_group
 import server/idempotency_sql
+import server/jobs_sql
 
 pub type Migrations {}
 
@@ -88,6 +89,14 @@ pub Migrations is db.Schema {
       """
         alter table flag add column reversal jsonb;
         create unique index one_standing_flag on flag (vin) where reversal is null
+        """,
+    ),
+    jobs_sql.create_calls_table,
+    db.step(
+      "add_flag_notified_at",
+      """
+        alter table flag add column notified_at timestamptz;
+        create index flag_to_notify on flag (id) where notified_at is null
         """,
     ),
   ]

@@ -12,6 +12,7 @@ import ./access { Role }
 import ./accounts
 import ./buybacks
 import ./database
+import ./notices
 import ./programs
 import ./repairs
 import ./vehicles
@@ -36,6 +37,8 @@ fn main() {
   }
 
   http_config = http.Config { max_body: 65_536, staff_role: Int(Role.admin) }
+  addresses = notices.addresses_from_settings()
+  _ = notices.relay_from_settings()  // Each core makes its own, below.
 
   // Check the settings first, since a migration can't be undone.
   http_config.validate(host)
@@ -47,6 +50,7 @@ fn main() {
   // Up to four cores serve requests. They share what's created above, and the database's
   // connections.
   cores.each(config.core_count(port), _ => {
+    relay = notices.relay_from_settings()
     with Db = opened {
       http.serve(
         host,
@@ -54,7 +58,10 @@ fn main() {
         http_config,
         request => access.sign_in(request, admin_token),
         http.json_errors,
-        add_routes,
+        router => {
+          add_routes(edit router)
+          router.background(() => notices.send_all(relay, addresses))
+        },
       )
     }
   })

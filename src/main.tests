@@ -4,7 +4,10 @@ import json
 import keys { FakeKeys }
 import tasks
 import server/db { Schema }
-import server/scenarios { Reply, TestClient, anonymous, as_user }
+import server/scenarios {
+  Reply, TestClient, anonymous, as_user, becomes_true, checkpoint, consistently, day, kill,
+  last_as_reply, mail_relay_address, set_peer, start, wait,
+}
 import server/test_db
 
 with scenarios
@@ -15,7 +18,14 @@ const admin_token: Str = "the admin's token for tests"
 with Keys, KeyChecks =
   FakeKeys.with_keys([("DATABASE_URL", "".bytes), ("ADMIN_TOKEN", admin_token.bytes)])
 
-fn with_server(scene: fn()) { test_db.run(main, database.Migrations.steps, scene) }
+fn with_server(scene: fn()) {
+  mail_settings = [
+    "SMTP={mail_relay_address("smtp")}",
+    "MAIL_FROM=tracker@example.com",
+    "CASE_DESK=desk@example.com",
+  ]
+  test_db.run(main, database.Migrations.steps, settings: mail_settings, scene)
+}
 
 // ## Accounts
 
@@ -237,7 +247,7 @@ test "a correction can raise a flag, and later ones leave it as it was" {
   with_car((ann, _) => {
     expect not is_flagged(log_visit(ann, "leak", "2026-05-01", "2026-05-29"))
     expect is_flagged(ann.put("{car}/visits/1", visit("leak", "2026-05-01", "2026-05-30")))
-    flags = ann.get(car).json_at("flags")
+    crossing = ann.get(car).json_at("flags.0.crossing")
 
     expect is_flagged(ann.put("{car}/visits/1", visit("brakes", "2026-06-01", "2026-06-02")))
     expect ann.get(car).int_at("days_out_of_service") == 2
@@ -245,7 +255,8 @@ test "a correction can raise a flag, and later ones leave it as it was" {
 
     shown = ann.get(car)
     expect shown.int_at("days_out_of_service") == 0 and shown.json_at("attempts") == `{}`
-    expect is_flagged(shown) and shown.json_at("flags") == flags
+    expect is_flagged(shown) and shown.int_at("flags.size") == 1
+    expect shown.json_at("flags.0.crossing") == crossing
   })
 }
 
@@ -363,5 +374,53 @@ test "a visit that races with new terms or a new program is counted under them" 
 
     expect statuses == [200, 201]
     expect ann.get(car).int_at("flags.size") == 1
+  })
+}
+
+// ## Notices
+
+const to_desk: Str = "MAIL desk@example.com"
+
+test "the case desk gets one mail for a flag, which names the visit" {
+  with_car((ann, _) => {
+    since = checkpoint()
+    flag_car(ann)
+    expect becomes_true(5s, () => ann.get(car).contains("notified_at"))
+    expect is_flagged(log_visit(ann, "leak", "2026-07-01", "2026-07-02"))
+    expect consistently(1m, () => since.outgoing_calls("MAIL").size == 1)
+
+    notice = last_as_reply(since.outgoing_calls(to_desk))
+    expect notice.header("subject") == "Vehicle {vin} is flagged for buyback"
+    expect notice.contains("Days out of service: 30, against a threshold of 30.")
+    expect notice.contains("was visit 1.") and notice.contains("Out: 2026-05-30")
+  })
+}
+
+test "a flag that new terms raise is mailed too" {
+  with_car((ann, olga) => {
+    since = checkpoint()
+    expect not is_flagged(log_visit(ann, "leak", "2026-07-01", "2026-07-02"))
+    expect olga.put("/programs/1", terms(attempts: 1)).status() == 200
+    expect becomes_true(5s, () => since.outgoing_calls(to_desk).size == 1)
+    expect last_as_reply(since.outgoing_calls(to_desk))
+      .contains("Repair attempts for one defect: 1,")
+  })
+}
+
+test "a notice outlasts a relay that's down or refuses it, and a week with the server off" {
+  with_car((ann, _) => {
+    set_peer("smtp", each(:down, :status(550)))
+    flag_car(ann)
+    wait(1m)
+    kill()
+    wait(day * 7)
+    start([])
+    wait(1m)
+    expect not ann.get(car).contains("notified_at")
+
+    set_peer("smtp", :ok)
+    since = checkpoint()
+    expect becomes_true(30m, () => since.outgoing_calls(to_desk).size == 1)
+    expect becomes_true(5s, () => ann.get(car).contains("notified_at"))
   })
 }

@@ -55,6 +55,7 @@ data FlagView is Json, Row {
   id: Int,
   crossing: Crossing,
   raised_at: Moment,
+  notified_at: Moment?,
   reversal: AsText<Reversal>?,
 }
 
