@@ -424,3 +424,48 @@ test "a notice outlasts a relay that's down or refuses it, and a week with the s
     expect becomes_true(5s, () => ann.get(car).contains("notified_at"))
   })
 }
+
+// ## Lists and the export
+
+test "vehicles are listed a page at a time with their totals, and can be filtered" {
+  with_car((ann, _) => {
+    expect register(ann, "1HGCM82633A000001").status() == 201
+    flag_car(ann)
+
+    first = ann.get("/vehicles?limit=1")
+    expect first.int_at("items.0.days_out_of_service") == 0
+    second = ann.get("/vehicles?limit=1&after={first.text_at("next")}")
+    expect second.text_at("items.0.vin") == vin
+      and second.int_at("items.0.days_out_of_service") == 30
+
+    flagged = ann.get("/vehicles?is_flagged=true")
+    expect flagged.int_at("items.size") == 1 and flagged.text_at("items.0.vin") == vin
+    expect ann.get("/vehicles?is_flagged=false").int_at("items.size") == 1
+    expect ann.get("/vehicles?program_id=2").int_at("items.size") == 0
+  })
+}
+
+// Returns the export's lines after its header, with no quotes around their cells.
+fn exported(client: TestClient) -> List<Text> {
+  client.get("/flagged-vehicles.csv").body.lines()[1..].map(line => line.replace("\"", ""))
+}
+
+test "the export has the flagged vehicles, with their totals and the visit that crossed" {
+  with_car((ann, olga) => {
+    expect register(ann, "1HGCM82633A000001").status() == 201
+    expect ann.get("/flagged-vehicles.csv").status() == 403
+    expect exported(olga).is_empty()
+
+    flag_car(ann)
+    for date in ["2026-06-01", "2026-06-02"] { _ = log_visit(ann, "=1+1", date, date) }
+
+    [line] = exported(olga) else panic("one vehicle is flagged")
+    expect line.starts_with("{vin},1,2026-01-01,2026-12-31,32,30,'=1+1,2,3,1,2027-03-01T")
+    expect line.ends_with(",days_out_of_service,1,leak,2026-05-01,2026-05-30")
+
+    expect ann.delete("{car}/visits/1").status() == 200
+    expect exported(olga).size == 1
+    expect reverse_flag(olga).status() == 204
+    expect exported(olga).is_empty()
+  })
+}

@@ -47,7 +47,16 @@ fn summarize(found: Enrolled, logged: [VisitRow]) -> Summary {
   }
 }
 
-data VisitRow is Row { id: Int, details: Visit }
+data VisitRow is Row { id: Int, vin: Text, details: Visit }
+
+// Returns a summary of each vehicle, in the same order.
+pub fn summaries(edit tx: Tx, vehicles: [Enrolled]) -> List<Summary> {
+  vins = vehicles.map(found => found.vin)
+  logged = tx.all<VisitRow>("select * from {access.visits()} where vin = any({vins})")
+    .group_by(row => row.vin)
+  vehicles.map(found => summarize(found, logged.get(found.vin) else []))
+}
+
 data VisitView is Json { id: Int, details: Flat<Visit> }
 data ClaimView is Json, Row { id: Int, complaint: Text }
 

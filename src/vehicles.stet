@@ -1,8 +1,9 @@
 // The routes that register vehicles, correct them and show them.
 import error
 import json { Json }
-import server/db { Tx }
+import server/db { Page, Tx }
 import server/http { Created }
+import server/owned
 import server/row_ids
 import server/verbs { Verbs }
 import ./access { Adviser, Officer }
@@ -11,10 +12,11 @@ import ./histories
 import ./history { Vehicle, Vin }
 import ./inputs
 import ./programs
-import ./reports
+import ./reports { Enrolled, Summary }
 
 pub fn add_routes(edit router: http.Router<Text>) {
   router.change("POST /vehicles", register)
+  router.query("GET /vehicles", list)
   router.query("GET /vehicles/:vin", show)
   router.change("PUT /vehicles/:vin", correct)
 }
@@ -44,6 +46,17 @@ fn correct(_: Officer, edit tx: Tx, vin: Vin, vehicle: Vehicle) -> Corrected {
   inputs.require_not_future("delivered_on", vehicle.delivered_on)
   programs.require_exists(edit tx, vehicle.program_id)
   Corrected { is_flagged: histories.update(edit tx, vin, :correct_vehicle(vehicle)).is_flagged() }
+}
+
+data Filter is http.Query { program_id: Int? = none, is_flagged: Bool? = none }
+
+fn list(_: Adviser, edit tx: Tx, filter: Filter, paging: owned.Wanted<100>) -> Page<Summary> {
+  var rows = reports.enrolled()
+  if filter.program_id is some(program_id) { rows = rows.where("program_id = {program_id}") }
+  if filter.is_flagged is some(is_flagged) { rows = rows.where("is_flagged = {is_flagged}") }
+
+  page = tx.page<Enrolled>(rows, "vin", paging.page())
+  Page { items: reports.summaries(edit tx, page.items), next: page.next }
 }
 
 fn show(_: Adviser, edit tx: Tx, vin: Vin) -> reports.Report { reports.report(edit tx, vin) }
