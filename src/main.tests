@@ -3,6 +3,7 @@
 import json
 import keys { FakeKeys }
 import tasks
+import server/access_test { Customer }
 import server/db { Schema }
 import server/scenarios {
   Reply, TestClient, anonymous, as_user, becomes_true, checkpoint, consistently, day, kill,
@@ -468,4 +469,42 @@ test "the export has the flagged vehicles, with their totals and the visit that 
     expect reverse_flag(olga).status() == 204
     expect exported(olga).is_empty()
   })
+}
+
+// ## Roles
+
+// Passes through each state of a flag, so that every route has a request that works.
+fn set_up_dealer(name: Str) -> Customer {
+  (adviser, officer) = (add_account(name, :adviser), add_account("{name}-officer", :officer))
+  program_id = officer.post("/programs", terms()).int_at("id")
+  own_vin = "1HGCM82633A{program_id.zero_pad(6)}"
+  vehicle = "/vehicles/{own_vin}"
+  _ = register(adviser, own_vin, program_id)
+  details = visit("leak", "2026-05-01", "2026-05-30", log_claim(adviser, vehicle).int_at("id"))
+  visit_id = adviser.post("{vehicle}/visits", details).int_at("id")
+  _ = adviser.put("{vehicle}/visits/{visit_id}", details)
+  _ = adviser.delete("{vehicle}/visits/{visit_id}")
+  flag_id = adviser.get(vehicle).int_at("flags.0.id")
+  _ = officer.post("{vehicle}/flags/{flag_id}/reversal", `{"reason":"A mistake."}`)
+
+  Customer {
+    people: [officer, adviser],
+    never_changes: [
+      ([adviser], "select * from program"),
+      ([adviser], "select id, reversal from flag where reversal is not null"),
+      ([adviser, officer], "select id, name, role, token_hash::text from account"),
+    ],
+    refused: [(adviser, "POST PUT /programs/*"), (adviser, "POST /vehicles/:vin/flags/*")],
+  }
+}
+
+// This finds each route by itself, including any that are added later.
+test "no route lets a stranger in, or an adviser do an officer's work" {
+  set_time_limit(5m)
+  access_test.run(
+    with_server,
+    set_up_dealer,
+    [:shared("/*"), :untested("/accounts/*")],
+    read_rows: test_db.rows,
+  )
 }

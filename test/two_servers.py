@@ -1,0 +1,98 @@
+#!/usr/bin/env python3
+# Runs two copies of the built server on one database, with callers that race and with the largest
+# history. It's given the program in PROGRAM, free ports from PORT, and a database in DATABASE_URL.
+import csv
+import datetime
+import http.client
+import io
+import json
+import os
+import socket
+import subprocess
+import time
+from concurrent.futures import ThreadPoolExecutor
+
+PORTS = [int(os.environ["PORT"]), int(os.environ["PORT"]) + 1]
+TOKEN = "the-admins-token-for-tests"
+SETTINGS = {"ADMIN_TOKEN": TOKEN, "SMTP": "log", "MAIL_FROM": "tracker@example.com", "CASE_DESK": "desk@example.com"}
+DELIVERED_ON = datetime.date(2010, 1, 1)
+servers = []
+
+
+def start(port):
+    with open(f"{port}.log", "w") as log:
+        server = subprocess.Popen([os.environ["PROGRAM"]], env={**os.environ, **SETTINGS, "PORT": str(port)}, stderr=log)
+    servers.append(server)
+    while server.poll() is None:
+        try:
+            return socket.create_connection(("127.0.0.1", port)).close()
+        except ConnectionRefusedError:
+            time.sleep(0.05)
+    raise AssertionError(open(f"{port}.log").read())
+
+
+def call(method, path, body=None, status=200, turn=0):
+    """Returns the reply's body. Odd turns go to the second server."""
+    connection = http.client.HTTPConnection("127.0.0.1", PORTS[turn % 2], timeout=60)
+    headers = {"Content-Type": "application/json", "Authorization": f"Bearer {TOKEN}"}
+    connection.request(method, path, None if body is None else json.dumps(body), headers)
+    response = connection.getresponse()
+    text = response.read().decode("utf-8-sig")
+    connection.close()
+    assert response.status == status, (method, path, response.status, text)
+    return text if path.endswith(".csv") else json.loads(text)
+
+
+def terms(attempts, days):
+    return {"name": "Standard", "coverage_months": 1200, "attempt_threshold": attempts, "day_threshold": days}
+
+
+def add_vehicle(number, program_id):
+    """Returns the vehicle's path and its claim's id."""
+    vin = f"{number:017}".replace("0", "A", 1)
+    call("POST", "/vehicles", {"vin": vin, "program_id": program_id, "delivered_on": str(DELIVERED_ON)}, 201)
+    return f"/vehicles/{vin}", call("POST", f"/vehicles/{vin}/claims", {"complaint": "é" * 2000}, 201)["id"]
+
+
+def log_visit(vehicle, day_in, day_out, defect="leak", status=201, turn=0):
+    path, claim_id = vehicle
+    date_in, date_out = (str(DELIVERED_ON + datetime.timedelta(day)) for day in (day_in, day_out))
+    visit = {"claim_id": claim_id, "defect": defect, "date_in": date_in, "date_out": date_out, "outcome": "repaired"}
+    return call("POST", f"{path}/visits", visit, status, turn)
+
+
+def test_the_largest_history(pool):
+    vehicle = add_vehicle(0, call("POST", "/programs", terms(1000, 100_000), 201)["id"])
+    replies = list(pool.map(lambda n: log_visit(vehicle, n, n + 4000, "é" * 100, turn=n), range(1000)))
+    assert sum(reply["is_flagged"] for reply in replies) == 1
+    assert log_visit(vehicle, 0, 0, status=409)["code"] == "too_many"
+
+    shown = call("GET", vehicle[0])
+    assert shown["attempts"] == {"é" * 100: 1000} and shown["days_out_of_service"] == 5000
+    assert [flag["crossing"]["visit_id"] for flag in shown["flags"]] == [replies[-1]["id"]]
+
+
+def test_new_terms_race_with_visits(pool):
+    """There are enough vehicles for the recount and the export to take several batches."""
+    program_id = call("POST", "/programs", terms(3, 30), 201)["id"]
+    vehicles = list(pool.map(lambda n: add_vehicle(n, program_id), range(1, 601)))
+    logging = [pool.submit(log_visit, vehicle, 0, 9, turn=n) for n, vehicle in enumerate(vehicles)]
+    logging[450].result()
+    by_recount = call("PUT", f"/programs/{program_id}", terms(3, 10))["newly_flagged"]
+    assert by_recount + sum(reply.result()["is_flagged"] for reply in logging) == len(vehicles)
+
+    lines = csv.DictReader(io.StringIO(call("GET", "/flagged-vehicles.csv")))
+    exported = [(line["vin"], line["days_out_of_service"]) for line in lines if line["program_id"] == str(program_id)]
+    assert exported == [(path.removeprefix("/vehicles/"), "10") for path, _ in vehicles]
+
+
+try:
+    for port in PORTS:
+        start(port)
+    with ThreadPoolExecutor(8) as pool:
+        test_the_largest_history(pool)
+        test_new_terms_race_with_visits(pool)
+finally:
+    for server in servers:
+        server.kill()
+        server.wait()
