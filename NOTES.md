@@ -36,6 +36,7 @@
   corrected. Only an officer may correct a vehicle's program or day of delivery.
 - A reversed flag stays on the record, with who reversed it and why. If the vehicle reaches a
   threshold again, it gets a new flag.
-- While a program is being changed, changes to vehicles wait for its recount.
+- While a program is being changed, changes to vehicles wait for its recount, which takes about a
+  second for each 1,000 vehicles that it flags. One that has waited 30 seconds gets 503.
 - The case desk's mail is tried until the relay accepts it, even if the flag has been reversed by
   then, and may arrive twice after a crash. A reversal sends no mail.

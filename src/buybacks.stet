@@ -37,7 +37,7 @@ fn reverse_flag(officer: Officer, edit tx: Tx, vin: Vin, id: Int, new: NewRevers
 
 // ## The export
 
-const vehicles_per_batch = 200
+const vehicles_per_batch = 100
 
 data Flagged is Row { enrolled: Enrolled, flag_id: Int, flag: Flag }
 
@@ -66,11 +66,13 @@ fn export(_: Officer, edit tx: Tx) -> http.Response {
   sheet.write_header<Line>()
   loop {
     batch = tx.all<Flagged>("""
-      select enrolled.*, flag.id as flag_id, visit_id, defect, date_in, date_out, rule, total,
+      select enrolled.*, standing.id as flag_id, visit_id, defect, date_in, date_out, rule, total,
         threshold, raised_at, reversal
-      from {reports.enrolled()} enrolled join {access.flags()} using (vin)
-      where reversal is null and enrolled.vin > {after} and flag.vin > {after}
-      order by vin limit {vehicles_per_batch}
+      from (
+        select * from {access.flags()} where reversal is null and vin > {after}
+        order by vin limit {vehicles_per_batch}
+      ) standing join {reports.enrolled()} enrolled using (vin)
+      order by vin
       """)
     last = batch.last() else return sheets.download("flagged-vehicles.csv", sheet)
     after = last.enrolled.vin

@@ -16,11 +16,18 @@ import ./history { Change, History, Vin }
 // for.
 const terms_lock = 1
 
-const vehicles_per_batch = 200
+const vehicles_per_batch = 50
 
 fn tables(edit found: History, edit stored: db_group.Tables) {
   stored.required_row("vehicle (vin)", edit found.vehicle)
   stored.rows("claim (vin, id)", edit found.claims)
+  stored.rows("visit (vin, id)", edit found.visits)
+  stored.rows("flag (vin, id)", edit found.flags)
+}
+
+// A recount doesn't look at claims, and a batch's complaints could be too large to load.
+fn tables_to_recount(edit found: History, edit stored: db_group.Tables) {
+  stored.required_row("vehicle (vin)", edit found.vehicle)
   stored.rows("visit (vin, id)", edit found.visits)
   stored.rows("flag (vin, id)", edit found.flags)
 }
@@ -76,7 +83,7 @@ pub fn set_terms(edit tx: Tx, officer: Officer, program_id: Int, terms: Terms) -
       (found, groups, vin) => groups.add(
         db_group.key([vin]),
         edit found,
-        tables,
+        tables_to_recount,
         changed => changed.is_valid(terms),
       ),
       (found, _) => {
@@ -99,5 +106,6 @@ fn might_reach(edit tx: Tx, program_id: Int, terms: Terms) -> List<Text> {
       and not exists (select 1 from {access.flags()} where flag.vin = vehicle.vin and reversal is null)
     group by vin
     having count(*) >= {terms.attempt_threshold} or sum(date_out - date_in + 1) >= {terms.day_threshold}
+    order by vin
     """)
 }

@@ -20,7 +20,7 @@ pub fn add_routes(edit router: http.Router<Text>) {
 
   // New terms can flag all of a program's vehicles.
   router.with(
-    http.Options { time_limit: 10m },
+    http.Options { time_limit: 10m, cpu: 2s },
     slow => slow.change("PUT /programs/:id", change_program),
   )
 }

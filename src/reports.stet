@@ -3,6 +3,7 @@ import error
 import format { Flat }
 import json { AsText, Json }
 import sql { Row }
+import tasks
 import server/db { Tx }
 import ./access
 import ./coverage { Terms, Window }
@@ -54,7 +55,11 @@ pub fn summaries(edit tx: Tx, vehicles: [Enrolled]) -> List<Summary> {
   vins = vehicles.map(found => found.vin)
   logged = tx.all<VisitRow>("select * from {access.visits()} where vin = any({vins})")
     .group_by(row => row.vin)
-  vehicles.map(found => summarize(found, logged.get(found.vin) else []))
+  vehicles.map(found => {
+    // Counting many full histories in one go would hold up other requests.
+    _ = tasks.yield_now()
+    summarize(found, logged.get(found.vin) else [])
+  })
 }
 
 data VisitView is Json { id: Int, details: Flat<Visit> }
