@@ -63,4 +63,4 @@ For a given window and thresholds, these are proved of the code that counts and 
 - No change removes or alters a flag, except to reverse it, once. A standing flag can be reversed exactly when the totals are under both thresholds.
 - A visit is kept as it was given, until a change names it.
 
-These are only tested: the window's last day, which names are the same defect, that the flag's visit is the first to cross the line and has the right rule and total, roles, that a reversal has a reason, the checks on input, loading and saving, the locks between callers, finding the vehicles that new terms affect, the replies, the mail and the export. That a vehicle at a threshold has a flag is also checked before each save.
+These are only tested: the window's last day, which names are the same defect, that the flag's visit is the first to cross the line and has the right rule and total, roles, that a reversal has a reason, the checks on input, loading and saving, the locks between callers, finding the vehicles that new terms affect, the replies, the mail and the export.

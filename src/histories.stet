@@ -32,6 +32,10 @@ fn tables_to_recount(edit found: History, edit stored: db_group.Tables) {
   stored.rows("flag (vin, id)", edit found.flags)
 }
 
+// db_group would also test a rule on the rows as it loads them, and log each vehicle that's about
+// to be flagged by new terms as damaged. So the rule is left to the claims on `History.apply`.
+fn any_history(_: History) -> Bool { true }
+
 pub fn new_claim_id(edit tx: Tx) -> Int { db_group.next_id(edit tx, "claim (id)") }
 pub fn new_visit_id(edit tx: Tx) -> Int { db_group.next_id(edit tx, "visit (id)") }
 
@@ -45,7 +49,7 @@ pub fn update(edit tx: Tx, vin: Vin, change: Change) -> ignorable History {
     db_group.key([vin]),
     history.blank,
     tables,
-    found => found.is_valid(terms),
+    any_history,
     found => found.apply(change, terms, now),
   )
   saved
@@ -84,7 +88,7 @@ pub fn set_terms(edit tx: Tx, officer: Officer, program_id: Int, terms: Terms) -
         db_group.key([vin]),
         edit found,
         tables_to_recount,
-        changed => changed.is_valid(terms),
+        any_history,
       ),
       (found, _) => {
         found.apply(:new_terms, terms, now)

@@ -62,9 +62,6 @@ spec fn History.reaches_threshold(self, terms: Terms) -> Bool {
   totals.reaches_threshold(@visits, @window(terms), terms)
 }
 
-// What has to be true of every history that's saved.
-pub fn History.is_valid(self, terms: Terms) -> Bool { @is_flagged() or @crossing(terms) is none }
-
 // Makes the change, recounts, and raises a flag if one is due. `terms` are those of the program
 // that the vehicle is in after the change.
 pub fn History.apply(edit self, change: Change, terms: Terms, now: Moment) {
