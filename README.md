@@ -58,9 +58,9 @@ A list has up to 100 `items`, and its `next` is the `after` for the following pa
 For a given window and thresholds, these are proved of the code that counts and changes one vehicle's history (src/totals.stet and src/history.stet):
 
 - A defect's attempts are exactly its visits that start inside the window. The days out of service are exactly the window's days that some visit covers, so an overlap counts once. A void visit, or one that starts after the window closes, adds nothing.
-- After any change, a vehicle that reaches a threshold is flagged. No flag is raised on one that doesn't, or that's already flagged.
+- After any change that's accepted, a vehicle that reaches a threshold is flagged. No flag is raised on one that doesn't, or that's already flagged.
 - A new flag holds a true copy of a visit that has a day inside the window.
 - No change removes or alters a flag, except to reverse it, once. A standing flag can be reversed exactly when the totals are under both thresholds.
-- A visit is kept as it was given, until a change names it.
+- A new visit under one of the vehicle's claims is accepted, up to 1,000 of them, and is kept as it was given until a change names it.
 
-These are only tested: the window's last day, which names are the same defect, that the flag's visit is the first to cross the line and has the right rule and total, roles, that a reversal has a reason, the checks on input, loading and saving, the locks between callers, finding the vehicles that new terms affect, the replies, the mail and the export.
+These are only tested: the window's last day, which names are the same defect, that the flag's visit is the first to cross the line and has the right rule and total, roles, that a reversal has a reason, voiding a visit, correcting a vehicle, the checks on input, loading and saving, the locks between callers, finding the vehicles that new terms affect, the replies, the mail and the export.

@@ -48,7 +48,11 @@ pub type Change =
   | reverse_flag(Int, Reversal)
   | new_terms
 
-pub fn History.is_flagged(self) -> Bool { @flags.any((_, flag) => flag.reversal is none) }
+pub fn History.is_flagged(self) -> Bool {
+  claim result == not every _, flag in @flags { flag.reversal is not none }
+
+  @flags.any((_, flag) => flag.reversal is none)
+}
 
 fn History.window(self, terms: Terms) -> Window {
   coverage.window(@vehicle.delivered_on, terms.coverage_months)
@@ -98,6 +102,15 @@ pub fn History.apply(edit self, change: Change, terms: Terms, now: Moment) {
         and @reaches_threshold(terms)
         and flag.crossing.is_among(@visits, @window(terms))
     }
+  }
+
+  // Neither a fair visit nor new terms can be refused, which would keep a flag from being raised.
+  claim if change is :new_terms { succeeds }
+  claim if change is :log_visit(id, visit)
+      and (old @claims).has(visit.claim_id)
+      and not (old @visits).has(id)
+      and (old @visits).size < 1000 {
+    succeeds
   }
 
   // A visit is stored as it was given, and is only altered by a change that names it.
