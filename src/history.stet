@@ -55,6 +55,8 @@ pub fn History.is_flagged(self) -> Bool {
 }
 
 fn History.window(self, terms: Terms) -> Window {
+  claim result.covers(@vehicle.delivered_on, terms.coverage_months)
+
   coverage.window(@vehicle.delivered_on, terms.coverage_months)
 }
 

@@ -12,8 +12,7 @@ import ./visits { Visit }
 
 // Whether a visit is an attempt inside the window, which it is if it starts there.
 pub spec fn is_attempt(visit: Visit, window: Window) -> Bool {
-  not visit.is_void
-    and window.first_day.day_number() <= visit.date_in.day_number() <= window.last_day.day_number()
+  not visit.is_void and window.has(visit.date_in)
 }
 
 pub spec fn attempts_at(defect: Text, visits: Map<Int, Visit>, window: Window) -> Int {
