@@ -65,7 +65,7 @@ fn History.crossing(self, terms: Terms) -> Crossing? {
 }
 
 spec fn History.reaches_threshold(self, terms: Terms) -> Bool {
-  totals.reaches_threshold(@visits, @window(terms), terms)
+  totals.reaches_threshold(@visits.entry_list(), @window(terms), terms)
 }
 
 // Makes the change, recounts, and raises a flag if one is due. `terms` are those of the program
@@ -97,12 +97,16 @@ pub fn History.apply(edit self, change: Change, terms: Terms, now: Moment) {
     }
   }
 
-  // A flag is only raised on a vehicle that has none standing, and it names a visit that counts.
+  // A flag is only raised on a vehicle that has none standing, and it names the visit that crossed
+  // the line.
   claim every id, flag in @flags {
     if not (old @flags).has(id) {
       not (old self).is_flagged()
         and @reaches_threshold(terms)
         and flag.crossing.is_among(@visits, @window(terms))
+        and flag.crossing.is_first_among(@visits.entry_list(), @window(terms), terms)
+        and flag.raised_at == now
+        and flag.reversal is none
     }
   }
 

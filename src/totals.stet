@@ -1,7 +1,6 @@
 // Counts a vehicle's repair attempts and its days out of service, and finds the visit that took
 // either to its threshold.
 import json { Json }
-import maps
 import sql { Row }
 import time { Date }
 import ./coverage { Terms, Window }
@@ -10,26 +9,33 @@ import ./visits { Visit }
 // ## The rules
 // The claims use these, and the code doesn't, so that a slip in either makes a proof fail.
 
+// A visit, with its id as the key.
+pub type Entry = MapEntry<Int, Visit>
+
 // Whether a visit is an attempt inside the window, which it is if it starts there.
 pub spec fn is_attempt(visit: Visit, window: Window) -> Bool {
   not visit.is_void and window.has(visit.date_in)
 }
 
-pub spec fn attempts_at(defect: Text, visits: Map<Int, Visit>, window: Window) -> Int {
-  maps.count(visits, visit => visit.defect == defect and is_attempt(visit, window))
+pub spec fn attempts_at(defect: Text, visits: [Entry], window: Window) -> Int {
+  visits.count(entry => entry.value.defect == defect and is_attempt(entry.value, window))
 }
 
 spec fn is_in_shop(visit: Visit, day: Int) -> Bool {
   not visit.is_void and visit.date_in.day_number() <= day <= visit.date_out.day_number()
 }
 
-// This counts days and not visits, so a day is counted once however many visits cover it.
-pub spec fn days_out_of_service(visits: Map<Int, Visit>, window: Window) -> Int {
-  range_list(window.first_day.day_number(), window.last_day.day_number() + 1)
-    .count(day => any _, visit in visits { is_in_shop(visit, day) })
+spec fn covers(visits: [Entry], day: Int) -> Bool {
+  any entry in visits { is_in_shop(entry.value, day) }
 }
 
-pub spec fn reaches_threshold(visits: Map<Int, Visit>, window: Window, terms: Terms) -> Bool {
+// This counts days and not visits, so a day is counted once however many visits cover it.
+pub spec fn days_out_of_service(visits: [Entry], window: Window) -> Int {
+  range_list(window.first_day.day_number(), window.last_day.day_number() + 1)
+    .count(day => covers(visits, day))
+}
+
+pub spec fn reaches_threshold(visits: [Entry], window: Window, terms: Terms) -> Bool {
   days_out_of_service(visits, window) >= terms.day_threshold or any defect: Text {
     attempts_at(defect, visits, window) >= terms.attempt_threshold
   }
@@ -64,6 +70,26 @@ pub spec fn Crossing.is_among(self, visits: Map<Int, Visit>, window: Window) -> 
     and @date_out.day_number() >= window.first_day.day_number()
 }
 
+// Visits are taken by their day in, and then in the order logged.
+spec fn is_earlier(entry: Entry, day: Int, id: Int) -> Bool {
+  entry.value.date_in.day_number() < day
+    or (entry.value.date_in.day_number() == day and entry.key < id)
+}
+
+// Whether the visits before this one reach no threshold, and with it they reach the one that's
+// recorded, at the total that's recorded. If they reach both, that's the one for attempts.
+pub spec fn Crossing.is_first_among(self, visits: [Entry], window: Window, terms: Terms) -> Bool {
+  earlier = visits.filter(entry => is_earlier(entry, @date_in.day_number(), @visit_id))
+  so_far = visits.filter(entry => is_earlier(entry, @date_in.day_number(), @visit_id + 1))
+  attempts = attempts_at(@defect, so_far, window)
+  not reaches_threshold(earlier, window, terms) and @total >= @threshold and match @rule {
+    :attempts => @total == attempts and @threshold == terms.attempt_threshold
+    :days_out_of_service => @total == days_out_of_service(so_far, window)
+      and @threshold == terms.day_threshold
+      and attempts < terms.attempt_threshold
+  }
+}
+
 pub data Totals {
   attempts: Map<Text, Int> = Map(),  // by defect
   days_out: Int = 0,
@@ -72,30 +98,36 @@ pub data Totals {
 
 pub fn count(visits: Map<Int, Visit>, window: Window, terms: Terms) -> Totals {
   claim every defect: Text {
-    (result.attempts.get(defect) else 0) == attempts_at(defect, visits, window)
+    (result.attempts.get(defect) else 0) == attempts_at(defect, visits.entry_list(), window)
   }
 
-  claim result.days_out == days_out_of_service(visits, window)
-  claim (result.crossing is not none) == reaches_threshold(visits, window, terms)
+  claim result.days_out == days_out_of_service(visits.entry_list(), window)
+  claim (result.crossing is not none) == reaches_threshold(visits.entry_list(), window, terms)
   claim if result.crossing is some(crossing) { crossing.is_among(visits, window) }
+  claim if result.crossing is some(crossing) {
+    crossing.is_first_among(visits.entry_list(), window, terms)
+  }
 
   in_order = visits.entry_list().sorted_by(entry => (day_in(entry), entry.key))
   first_day: Int = window.first_day.day_number()
   last_day: Int = window.last_day.day_number()
   var totals = Totals {}
+  proof permutation_distinct(in_order, visits.entry_list(), entry => entry.key)
+  prove every j in 0..in_order.size {
+    every i in 0..j {
+      is_earlier(in_order[i], day_in(in_order[j]), in_order[j].key)
+    }
+  }
 
   // The visits are taken by their day in, so no day before this one can be new.
   var next_day = first_day
   spec var latest_in = Int.min_value()
   for at, entry in in_order {
     invariant every defect: Text {
-      (totals.attempts.get(defect) else 0) == in_order[..at].count(
-        done => done.value.defect == defect and is_attempt(done.value, window)
-      )
+      (totals.attempts.get(defect) else 0) == attempts_at(defect, in_order[..at], window)
     }
 
-    invariant totals.days_out
-      == range_list(first_day, last_day + 1).count(day => covers(in_order[..at], day))
+    invariant totals.days_out == days_out_of_service(in_order[..at], window)
     invariant first_day <= next_day
     invariant every later in in_order[at..] { latest_in <= day_in(later) }
     invariant every day in max(first_day, latest_in)..=last_day {
@@ -108,6 +140,9 @@ pub fn count(visits: Map<Int, Visit>, window: Window, terms: Terms) -> Totals {
       })
 
     invariant if totals.crossing is some(crossing) { crossing.is_among(visits, window) }
+    invariant if totals.crossing is some(crossing) {
+      crossing.is_first_among(visits.entry_list(), window, terms)
+    }
 
     visit = entry.value
     from = max(day_in(entry), next_day)
@@ -135,14 +170,19 @@ pub fn count(visits: Map<Int, Visit>, window: Window, terms: Terms) -> Totals {
       next_day = through + 1
     }
 
+    proof same_totals_as_prefix(visits.entry_list(), in_order, at, day_in(entry), entry.key, window)
+    proof same_totals_as_prefix(
+      visits.entry_list(),
+      in_order,
+      at + 1,
+      day_in(entry),
+      entry.key + 1,
+      window,
+    )
     if totals.crossing is none { totals.crossing = totals.crossed_by(entry, terms) }
   }
 
-  proof count_same(
-    range_list(first_day, last_day + 1),
-    day => covers(in_order, day),
-    day => any _, visit in visits { is_in_shop(visit, day) },
-  )
+  proof same_totals(visits.entry_list(), in_order, window)
   totals
 }
 
@@ -162,30 +202,68 @@ fn Totals.crossed_by(self, entry: Entry, terms: Terms) -> Crossing? {
   Crossing { visit_id: entry.key, defect, date_in, date_out, rule, total, threshold }
 }
 
-pub type Entry = MapEntry<Int, Visit>
-
 fn day_in(entry: Entry) -> Int { entry.value.date_in.day_number() }
 
 // ## For the proofs
 
 // Adding a visit that starts after the window closes changes neither total.
-pub proof fn late_visit_never_counts(
-  visits: Map<Int, Visit>,
-  more: Map<Int, Visit>,
-  late: Entry,
-  window: Window,
-) {
-  require identical(more.entry_list(), visits.entry_list() + [late])
+pub proof fn late_visit_never_counts(visits: [Entry], late: Entry, window: Window) {
   require late.value.date_in.day_number() > window.last_day.day_number()
   claim every defect: Text {
-    attempts_at(defect, more, window) == attempts_at(defect, visits, window)
+    attempts_at(defect, visits + [late], window) == attempts_at(defect, visits, window)
   }
 
-  claim days_out_of_service(more, window) == days_out_of_service(visits, window)
+  claim days_out_of_service(visits + [late], window) == days_out_of_service(visits, window)
 }
 
-spec fn covers(entries: [Entry], day: Int) -> Bool {
-  any entry in entries { is_in_shop(entry.value, day) }
+// The totals don't depend on the order of the visits.
+proof fn same_totals(a: [Entry], b: [Entry], window: Window) {
+  require is_permutation(a, b)
+  claim every defect: Text {
+    attempts_at(defect, a, window) == attempts_at(defect, b, window)
+  }
+
+  claim days_out_of_service(a, window) == days_out_of_service(b, window)
+
+  count_same(
+    range_list(window.first_day.day_number(), window.last_day.day_number() + 1),
+    day => covers(a, day),
+    day => covers(b, day),
+  )
+}
+
+// If the visits before `day` and `id` are the first `size` in order, those have the same totals.
+proof fn same_totals_as_prefix(
+  visits: [Entry],
+  in_order: [Entry],
+  size: Int,
+  day: Int,
+  id: Int,
+  window: Window,
+) {
+  require is_permutation(visits, in_order), 0 <= size <= in_order.size
+  require every at, entry in in_order { is_earlier(entry, day, id) == (at < size) }
+
+  spec earlier = visits.filter(entry => is_earlier(entry, day, id))
+  claim every defect: Text {
+    attempts_at(defect, earlier, window) == attempts_at(defect, in_order[..size], window)
+  }
+
+  claim days_out_of_service(earlier, window) == days_out_of_service(in_order[..size], window)
+
+  permutation_filter(visits, in_order, entry => is_earlier(entry, day, id))
+  filter_is_prefix(in_order, size, entry => is_earlier(entry, day, id))
+  same_totals(earlier, in_order[..size], window)
+}
+
+proof fn filter_is_prefix<T: Exact>(items: [T], size: Int, test: fn(T) -> Bool) {
+  require 0 <= size <= items.size, every at, item in items { test(item) == (at < size) }
+  claim identical(items.filter(test), items[..size])
+  decreases items.size
+
+  if items.size > 0 {
+    filter_is_prefix(items[..items.size - 1], min(size, items.size - 1), test)
+  }
 }
 
 // If `now` passes the same days as `before`, and also the run `from..to`, it counts that many more.
