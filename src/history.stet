@@ -68,6 +68,20 @@ spec fn History.reaches_threshold(self, terms: Terms) -> Bool {
   totals.reaches_threshold(@visits.entry_list(), @window(terms), terms)
 }
 
+// The limits are written out, so that lowering `max_entries` makes a proof fail.
+spec fn History.allows(self, change: Change, terms: Terms) -> Bool {
+  match change {
+    :log_claim(id, _) => not @claims.has(id) and @claims.size < 1000
+    :log_visit(id, visit) =>
+      not @visits.has(id) and @visits.size < 1000 and @claims.has(visit.claim_id)
+    :correct_visit(id, visit) => @visits.has(id) and @claims.has(visit.claim_id)
+    :void_visit(id) => @visits.has(id)
+    :reverse_flag(id, _) =>
+      @flags.get(id) is some(flag) and flag.reversal is none and not @reaches_threshold(terms)
+    :correct_vehicle(_) | :new_terms => true
+  }
+}
+
 // Makes the change, recounts, and raises a flag if one is due. `terms` are those of the program
 // that the vehicle is in after the change.
 pub fn History.apply(edit self, change: Change, terms: Terms, now: Moment) {
@@ -87,14 +101,8 @@ pub fn History.apply(edit self, change: Change, terms: Terms, now: Moment) {
         and @flags.get(id) == some(Flag { ..flag, reversal: AsText(reversal) }))
   }
 
-  claim if change is :reverse_flag(id, reversal) {
-    if (old @flags).get(id) is some(flag)
-        and flag.reversal is none
-        and not (old self).reaches_threshold(terms) {
-      succeeds and @flags.get(id) == some(Flag { ..flag, reversal: AsText(reversal) })
-    } else {
-      fails
-    }
+  claim if succeeds and change is :reverse_flag(id, reversal) {
+    @flags.get(id) == some(Flag { ..(old @flags)[id], reversal: AsText(reversal) })
   }
 
   // A flag is only raised on a vehicle that has none standing, and it names the visit that crossed
@@ -110,23 +118,36 @@ pub fn History.apply(edit self, change: Change, terms: Terms, now: Moment) {
     }
   }
 
-  // Neither a fair visit nor new terms can be refused, which would keep a flag from being raised.
-  claim if change is :new_terms { succeeds }
-  claim if change is :log_visit(id, visit)
-      and (old @claims).has(visit.claim_id)
-      and not (old @visits).has(id)
-      and (old @visits).size < 1000 {
-    succeeds
+  claim @flags.size <= (old @flags).size + 1
+
+  // A fair change is never refused, which could keep a flag from being raised, or a wrong count
+  // from being mended. One that is refused changes nothing.
+  claim succeeds == (old self).allows(change, terms)
+  claim if fails { identical(self, old self) }
+
+  // A change does what it says to the vehicle, the visit or the claim that it names, and adds,
+  // alters or removes no other.
+  claim if succeeds {
+    @vehicle == if change is :correct_vehicle(vehicle) { vehicle } else { old @vehicle }
   }
 
-  // A visit is stored as it was given, and is only altered by a change that names it.
-  claim if succeeds and change is :log_visit(id, visit) | :correct_visit(id, visit) {
-    @visits.get(id) == some(visit)
+  claim every id: Int {
+    if succeeds {
+      @visits.get(id) == match change {
+        :log_visit(named, visit) | :correct_visit(named, visit) if named == id => some(visit)
+        :void_visit(named) if named == id => some(Visit { ..(old @visits)[id], is_void: true })
+        else => (old @visits).get(id)
+      }
+    }
   }
 
-  claim every id, visit in old @visits {
-    @visits.get(id) == some(visit)
-      or (change is :correct_visit(named, _) | :void_visit(named) and named == id)
+  claim every id: Int {
+    if succeeds {
+      @claims.get(id) == match change {
+        :log_claim(named, new) if named == id => some(new)
+        else => (old @claims).get(id)
+      }
+    }
   }
 
   @make(change, terms)
