@@ -1,6 +1,7 @@
 // The tables.
 import server/db
 import server/db_group
+import server/db_rules
 import server/idempotency_sql
 import server/jobs_sql
 
@@ -97,6 +98,34 @@ pub Migrations is db.Schema {
       """
         alter table flag add column notified_at timestamptz;
         create index flag_to_notify on flag (id) where notified_at is null
+        """,
+    ),
+
+    // This counts for itself, so it also catches a vehicle that the server never recounted.
+    db_rules.always(
+      "due_vehicle_is_flagged",
+      "vehicle",
+      """
+        exists (select 1 from flag where flag.vin = vehicle.vin and reversal is null)
+        or not exists (
+          select 1 from program,
+            lateral (
+              select date_trunc('month', vehicle.delivered_on::timestamp)
+                + make_interval(months => program.coverage_months) as begins) last_month,
+            lateral (
+              select daterange(vehicle.delivered_on, least(
+                last_month.begins::date + (extract(day from vehicle.delivered_on)::int - 1),
+                (last_month.begins + interval '1 month')::date)) as days) covered,
+            lateral (
+              select max(stay.attempts) as attempts, range_agg(stay.days) as days_out
+              from (
+                select count(*) filter (where covered.days @> date_in) over (partition by defect) as attempts,
+                  daterange(date_in, date_out, '[]') * covered.days as days
+                from visit where visit.vin = vehicle.vin and not is_void) stay) counted
+          where program.id = vehicle.program_id and (
+            counted.attempts >= program.attempt_threshold
+            or program.day_threshold <= (
+              select sum(upper(run.days) - lower(run.days)) from unnest(counted.days_out) run (days))))
         """,
     ),
   ]

@@ -33,7 +33,8 @@ fn tables_to_recount(edit found: History, edit stored: db_group.Tables) {
 }
 
 // db_group would also test a rule on the rows as it loads them, and log each vehicle that's about
-// to be flagged by new terms as damaged. So the rule is left to the claims on `History.apply`.
+// to be flagged by new terms as damaged. So the rule is proved of `History.apply`, and the database
+// checks it at the commit.
 fn any_history(_: History) -> Bool { true }
 
 pub fn new_claim_id(edit tx: Tx) -> Int { db_group.next_id(edit tx, "claim (id)") }

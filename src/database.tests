@@ -1,0 +1,118 @@
+// The database's own rules. No route should be able to break one, so these send plain statements.
+import fake_net
+import sql { Statement }
+import time { Date }
+import server/test_db
+import ./coverage { Day, Months, Terms }
+import ./samples { Stay, delivered_on, numbered, visit }
+import ./visits { Visit }
+import ./totals
+
+with fake_net.Network = test_db.network(), Net = fake_net.FakeNet {}
+with test_db.TestDb = test_db.new(Migrations.steps)
+
+// Runs the statements as one transaction. Returns the rule that refused it, or none if it commits.
+fn broken_by(statements: [Statement]) -> Text? {
+  test_db.connect(db.all_read_committed(), opened => with db.Pool = db.new_pool(), db.Db = opened {
+    db.transaction(tx => for statement in statements { tx.execute(statement) }) catch e {
+      return "{e}".strip_prefix("it broke the rule ").map(name => copy name) else panic("{e}")
+    }
+
+    none
+  })
+}
+
+// Adds the vehicle 'car' and its visits, in a program whose thresholds are out of reach.
+fn add_car(delivered: Day, months: Months, logged: [Visit]) {
+  expect broken_by([
+    "insert into program values (1, 'Standard', {months}, 100000, 100000)",
+    "insert into vehicle values ('car', 1, {delivered})",
+    "insert into claim values (1, 'car', 'It leaks.')",
+  ]) is none
+  expect broken_by(logged.map(add_visit)) is none
+}
+
+fn add_visit(new: Visit) -> Statement {
+  """
+    insert into visit (vin, claim_id, defect, date_in, date_out, outcome, is_void)
+    values ('car', 1, {new.defect}, {new.date_in}, {new.date_out}, 'repaired', {new.is_void})
+    """
+}
+
+fn set_thresholds(attempts: Int, days: Int) -> Statement {
+  "update program set attempt_threshold = {attempts}, day_threshold = {days}"
+}
+
+fn raise_flag() -> Statement {
+  "insert into flag values (1, 'car', 1, 'leak', '2026-01-01', '2026-01-10', 'attempts', 1, 1, now())"
+}
+
+fn reverse_flag() -> Statement {
+  "update flag set reversal = jsonb_build_object('reversed_by', 1, 'reason', 'A mistake.')"
+}
+
+// ## A vehicle that's due is flagged
+
+const unflagged: Str = "due_vehicle_is_flagged"
+
+// A rule that counted too few would miss a flag, and one that counted too many would refuse a fair
+// request. So this finds its totals by moving the thresholds.
+fn expect_proved_totals(delivered: Day, months: Months, logged: [Visit]) {
+  add_car(delivered, months, logged)
+  counted = totals.count(
+    numbered(logged),
+    coverage.window(delivered, months),
+    samples.three_tries_or_twenty_days,
+  )
+  (attempts, days) = (counted.attempts.values().max() else 0, counted.days_out)
+
+  expect broken_by([set_thresholds(attempts + 1, days + 1)]) is none
+  if attempts > 0 {
+    expect broken_by([set_thresholds(attempts, days + 1)]) == unflagged
+  }
+
+  if days > 0 {
+    expect broken_by([set_thresholds(attempts + 1, days)]) == unflagged
+  }
+}
+
+test "the database counts as the proved code does" (stays: List<Stay>) {
+  expect_proved_totals(delivered_on, 1, stays.map(stay => stay.to_visit()))
+}
+
+test "the database closes a window on the day that the proved code does" {
+  (year, months) = each((2023, 1), (2024, 1), (2023, 13), (2999, 1200))
+  delivered = Date { year, month: 1, day: each(1, 28, 29, 30, 31) }
+  for_good = Visit {
+    ..visit("leak", 0, 0),
+    date_in: delivered,
+    date_out: Date { year: 3200, month: 1, day: 1 },
+  }
+
+  expect_proved_totals(delivered, months, [for_good])
+}
+
+test "no write to any table leaves a vehicle at a threshold without a flag" {
+  // Ten days count. The rest are void, or just outside the window.
+  add_car(delivered_on, 1, [
+    visit("leak", 0, 9),
+    Visit { ..visit("leak", 20, 20), is_void: true },
+    visit("leak", -1, -1),
+    visit("leak", 31, 32),
+  ])
+  expect broken_by([set_thresholds(3, 11), "insert into program values (2, 'Strict', 1, 1, 1)"])
+    is none
+
+  writes: List<Statement> = [
+    add_visit(visit("brakes", 15, 15)),
+    "update visit set date_out = date_out + 1 where id = 1",
+    "update visit set is_void = false",
+    "update vehicle set delivered_on = delivered_on - 1",
+    "update vehicle set program_id = 2",
+    "update program set coverage_months = 2",
+  ]
+  for write in writes { expect broken_by([write]) == unflagged }
+
+  expect broken_by([writes[each(0..writes.size)], raise_flag()]) is none
+  expect broken_by([reverse_flag()]) == unflagged
+}
