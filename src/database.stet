@@ -128,5 +128,25 @@ pub Migrations is db.Schema {
               select sum(upper(run.days) - lower(run.days)) from unnest(counted.days_out) run (days))))
         """,
     ),
+    db_rules.on_delete("flag_is_never_removed", "flag", "false"),
+    db_rules.on_update(
+      "flag_is_only_reversed_once",
+      "flag",
+      """
+        (new.id, new.vin, new.visit_id, new.defect, new.date_in, new.date_out, new.rule, new.total, new.threshold, new.raised_at)
+          = (old.id, old.vin, old.visit_id, old.defect, old.date_in, old.date_out, old.rule, old.total, old.threshold, old.raised_at)
+        and (old.reversal is null or new.reversal = old.reversal)
+        """,
+    ),
+    db_rules.on_update(
+      "reversal_has_officer_and_reason",
+      "flag",
+      """
+        new.reversal is not distinct from old.reversal
+        or (btrim(new.reversal->>'reason') <> '' and exists (
+          select 1 from account
+          where account.id = (new.reversal->>'reversed_by')::bigint and role in ('officer', 'admin')))
+        """,
+    ),
   ]
 }

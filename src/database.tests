@@ -47,8 +47,9 @@ fn raise_flag() -> Statement {
   "insert into flag values (1, 'car', 1, 'leak', '2026-01-01', '2026-01-10', 'attempts', 1, 1, now())"
 }
 
-fn reverse_flag() -> Statement {
-  "update flag set reversal = jsonb_build_object('reversed_by', 1, 'reason', 'A mistake.')"
+// Account 1 is the first admin.
+fn reverse_flag(account_id: Int = 1, reason: Str = "A mistake.") -> Statement {
+  "update flag set reversal = jsonb_build_object('reversed_by', {account_id}::bigint, 'reason', {reason}::text)"
 }
 
 // ## A vehicle that's due is flagged
@@ -115,4 +116,47 @@ test "no write to any table leaves a vehicle at a threshold without a flag" {
 
   expect broken_by([writes[each(0..writes.size)], raise_flag()]) is none
   expect broken_by([reverse_flag()]) == unflagged
+}
+
+// ## A flag is kept
+
+// The flag's totals are under the thresholds, so it may be reversed.
+fn add_flagged_car() {
+  add_car(delivered_on, 1, [visit("leak", 0, 9), visit("leak", 12, 12)])
+  expect broken_by([raise_flag()]) is none
+}
+
+test "a flag can't be removed or altered, and nor can its reversal" {
+  add_flagged_car()
+  expect broken_by(["delete from flag"]) == "flag_is_never_removed"
+
+  edits: List<Statement> = [
+    "update flag set visit_id = 2",
+    "update flag set defect = 'brakes'",
+    "update flag set date_in = date_in + 1",
+    "update flag set date_out = date_out + 1",
+    "update flag set rule = 'days_out_of_service'",
+    "update flag set total = 2",
+    "update flag set threshold = 0",
+    "update flag set raised_at = raised_at + interval '1 day'",
+  ]
+  for statement in edits {
+    expect broken_by([statement]) == "flag_is_only_reversed_once"
+  }
+
+  expect broken_by([reverse_flag()]) is none
+  expect broken_by(["update flag set notified_at = now()"]) is none
+  expect broken_by([reverse_flag(1, "Another reason.")]) == "flag_is_only_reversed_once"
+  expect broken_by(["update flag set reversal = null"]) is not none  // It breaks two rules.
+}
+
+test "a reversal names an officer, and has a reason" {
+  add_flagged_car()
+  expect broken_by(["insert into account values (2, 'ann', 'adviser'), (3, 'olga', 'officer')"])
+    is none
+  for refused in [reverse_flag(2), reverse_flag(4), reverse_flag(3, " ")] {
+    expect broken_by([refused]) == "reversal_has_officer_and_reason"
+  }
+
+  expect broken_by([reverse_flag(3)]) is none
 }
