@@ -86,6 +86,15 @@ fn export(_: Officer, edit tx: Tx) -> http.Response {
 }
 
 fn line_for(flagged: Flagged, summary: Summary) -> Line {
+  // A line never understates the buyer's case, or overstates it.
+  claim result.days_out_of_service == summary.days_out_of_service
+  claim every _, count in summary.attempts { count <= result.most_attempts }
+  claim if result.most_attempted_defect is some(defect) {
+    summary.attempts.get(defect) == some(result.most_attempts)
+  } else {
+    summary.attempts.is_empty() and result.most_attempts == 0
+  }
+
   attempts = summary.attempts.entry_list()
   most_attempted = attempts.max_by(entry => entry.value)
   crossing = flagged.flag.crossing

@@ -33,7 +33,21 @@ pub data Summary is Json {
   is_flagged: Bool,
 }
 
+// The page, the list and the export all get their totals here. The claims use the same definitions
+// as those on raising a flag.
 fn summarize(found: Enrolled, logged: [VisitRow]) -> Summary {
+  spec entries = logged.map(row => totals.Entry { key: row.id, value: row.details })
+  claim result.window.covers(found.vehicle.delivered_on, found.terms.coverage_months)
+  claim if logged.all_distinct(row => row.id) {
+    result.days_out_of_service == totals.days_out_of_service(entries, result.window)
+      and every defect: Text {
+        (result.attempts.get(defect) else 0) == totals.attempts_at(defect, entries, result.window)
+      }
+  }
+
+  claim result.attempt_threshold == found.terms.attempt_threshold
+    and result.day_threshold == found.terms.day_threshold
+
   window = coverage.window(found.vehicle.delivered_on, found.terms.coverage_months)
   counted = totals.count(Map.of(logged, row => (row.id, row.details)), window, found.terms)
   Summary {
