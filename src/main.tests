@@ -10,6 +10,9 @@ import server/scenarios {
   last_as_reply, mail_relay_address, set_peer, start, wait,
 }
 import server/test_db
+import ./model { Delivery, Fleet }
+import ./samples { Defect, Stay, date }
+import ./totals
 
 with scenarios
 
@@ -469,6 +472,203 @@ test "the export has the flagged vehicles, with their totals and the visit that 
     expect reverse_flag(olga).status() == 204
     expect exported(olga).is_empty()
   })
+}
+
+// ## The server against a plain model
+
+const vins: List<Text> = ["1HGCM82633A000001", "1HGCM82633A000002"]
+
+type CarAt = Int where 0 <= it <= 1
+type ProgramId = Int where 1 <= it <= 2
+type Nth = Int where 0 <= it <= 5
+type FewAttempts = Int where 1 <= it <= 4
+type FewDays = Int where 1 <= it <= 25
+
+type Step =
+  | log(CarAt, Stay)
+  | correct(CarAt, Nth, Stay)
+  | void(CarAt, Nth)
+  | move(CarAt, ProgramId, Delivery)
+  | reverse_last_flag(CarAt)
+  | set_terms(ProgramId, model.Months, FewAttempts, FewDays)
+  // These set the thresholds of the car's program just above its totals, or one of them at its
+  // total.
+  | terms_above(CarAt, model.Months)
+  | terms_at(CarAt, model.Months, totals.Rule)
+
+// Takes each step on the server and in the model, and then compares all that a caller is shown.
+fn play(steps: [Step]) {
+  with_server(() => {
+    olga = add_account("olga", :officer)
+    program = model.Program { months: 1, attempts: 3, days: 20 }
+    var fleet = Fleet { programs: [program, program], cars: [model.Car {}, model.Car {}] }
+    for _ in fleet.programs {
+      expect olga.post("/programs", terms(1, 3, 20)).status() == 201
+    }
+
+    for at, own_vin in vins {
+      expect register(olga, own_vin).status() == 201
+      expect log_claim(olga, "/vehicles/{own_vin}").int_at("id") == at + 1
+    }
+
+    for step in steps {
+      take_step(olga, edit fleet, step)
+      _ = fleet.raise_flags()
+      expect_shown(olga, fleet)
+    }
+  })
+}
+
+fn take_step(client: TestClient, edit fleet: Fleet, step: Step) {
+  match step {
+    :log(at, stay) => {
+      id = client.post("/vehicles/{vins[at]}/visits", details_of(at, stay)).int_at("id")
+      fleet.cars[at].visits.push(model.Logged { id, stay: Stay { ..stay, is_void: false } })
+    }
+    :correct(at, nth, stay) => {
+      edit logged = fleet.cars[at].visits.get(nth) else return
+      expect client.put("/vehicles/{vins[at]}/visits/{logged.id}", details_of(at, stay)).status()
+        == 200
+      logged.stay = Stay { ..stay, is_void: false }
+    }
+    :void(at, nth) => {
+      edit logged = fleet.cars[at].visits.get(nth) else return
+      expect client.delete("/vehicles/{vins[at]}/visits/{logged.id}").status() == 200
+      logged.stay.is_void = true
+    }
+    :move(at, program_id, delivery) => {
+      body = json.object()
+        .int("program_id", program_id)
+        .text("delivered_on", "{date(model.first_day(delivery))}")
+      expect client.put("/vehicles/{vins[at]}", body.finish()).status() == 200
+      fleet.cars[at].program_id = program_id
+      fleet.cars[at].delivery = delivery
+    }
+    :reverse_last_flag(at) => {
+      is_due = fleet.cars[at].tally(fleet.program_of(fleet.cars[at])).first_to_cross is not none
+      last = fleet.cars[at].flags.size - 1
+      edit flag = fleet.cars[at].flags.get(last) else return
+      id = client.get("/vehicles/{vins[at]}").int_at("flags.{last}.id")
+      reply = client.post("/vehicles/{vins[at]}/flags/{id}/reversal", `{"reason":"A mistake."}`)
+      expect reply.status() == if is_due or flag.is_reversed { 409 } else { 204 }
+      if not is_due { flag.is_reversed = true }
+    }
+    :set_terms(id, months, attempts, days) =>
+      set_terms(client, edit fleet, id, model.Program { months, attempts, days })
+    :terms_above(at, months) =>
+      set_terms(client, edit fleet, fleet.cars[at].program_id, just_above(fleet.cars[at], months))
+    :terms_at(at, months, rule) => {
+      var program = just_above(fleet.cars[at], months)
+      edit threshold = if rule is :attempts { program.attempts } else { program.days }
+      if threshold > 1 { threshold -= 1 }
+      set_terms(client, edit fleet, fleet.cars[at].program_id, program)
+    }
+  }
+}
+
+// Each car has one claim. A visit can't be sent as void.
+fn details_of(at: CarAt, stay: Stay) -> Text {
+  visit(stay.defect.name, "{date(stay.day_in)}", "{date(stay.day_in + stay.nights)}", at + 1)
+}
+
+fn just_above(own_car: model.Car, months: model.Months) -> model.Program {
+  tally = own_car.tally(model.Program { months, attempts: 1, days: 1 })
+  model.Program { months, attempts: tally.most_attempts() + 1, days: tally.days_out.size + 1 }
+}
+
+fn set_terms(client: TestClient, edit fleet: Fleet, id: Int, program: model.Program) {
+  reply = client.put("/programs/{id}", terms(program.months, program.attempts, program.days))
+  fleet.programs[id - 1] = program
+  expect reply.status() == 200 and reply.int_at("newly_flagged") == fleet.raise_flags()
+}
+
+fn expect_shown(client: TestClient, fleet: Fleet) {
+  listed = client.get("/vehicles")
+  var lines = exported(client)
+  for at, own_car in fleet.cars {
+    (program, page) = (fleet.program_of(own_car), client.get("/vehicles/{vins[at]}"))
+    expect_totals(page, "", own_car, program)
+    expect_totals(listed, "items.{at}.", own_car, program)
+
+    expect page.int_at("visits.size") == own_car.visits.size
+    expect page.int_at("flags.size") == own_car.flags.size
+    for nth, flag in own_car.flags {
+      shown = json.parse(page.json_at("flags.{nth}"))
+      crossing = shown.at("crossing").decode<totals.Crossing>()
+      Stay { defect, day_in, nights, .. } = flag.visit.stay
+      expect (crossing.visit_id, crossing.defect) == (flag.visit.id, defect.name)
+      expect (crossing.date_in, crossing.date_out) == (date(day_in), date(day_in + nights))
+      expect (crossing.rule.name, crossing.total, crossing.threshold)
+        == (flag.rule, flag.total, flag.threshold)
+      expect page.json_at("flags.{nth}").contains("reversed_by") == flag.is_reversed
+    }
+
+    if own_car.is_flagged() { expect_line(lines.remove(0), page, own_car.tally(program)) }
+  }
+
+  expect lines.is_empty()
+}
+
+fn expect_totals(reply: Reply, at: Str, own_car: model.Car, program: model.Program) {
+  tally = own_car.tally(program)
+  expect reply.int_at("{at}program_id") == own_car.program_id
+  expect reply.text_at("{at}window.first_day") == "{date(model.first_day(own_car.delivery))}"
+  expect reply.text_at("{at}window.last_day")
+    == "{date(model.last_day(own_car.delivery, program.months))}"
+  expect json.decode<Map<Text, Int>>(reply.json_at("{at}attempts"))
+    == Map.of(tally.attempts, defect => (copy defect.name, tally.attempts_at(defect)))
+  expect reply.int_at("{at}days_out_of_service") == tally.days_out.size
+  expect reply.int_at("{at}attempt_threshold") == program.attempts
+  expect reply.int_at("{at}day_threshold") == program.days
+  expect reply.json_at("{at}is_flagged") == "{own_car.is_flagged()}"
+}
+
+// A line of the export says what the vehicle's page does. Of defects that tie, it may name any.
+fn expect_line(line: Str, page: Reply, tally: model.Tally) {
+  cells = line.split(',').list()
+  most_attempted = Defect.from_name(cells[6]).map(defect => tally.attempts_at(defect)) else 0
+  expect most_attempted == tally.most_attempts() and cells[7] == "{most_attempted}"
+
+  flag = "flags.{page.int_at("flags.size") - 1}"
+  paths: List<Text> = [
+    "vin",
+    "program_id",
+    "window.first_day",
+    "window.last_day",
+    "days_out_of_service",
+    "day_threshold",
+    "attempt_threshold",
+    "{flag}.id",
+    "{flag}.raised_at",
+    "{flag}.crossing.rule",
+    "{flag}.crossing.visit_id",
+    "{flag}.crossing.defect",
+    "{flag}.crossing.date_in",
+    "{flag}.crossing.date_out",
+  ]
+  expect (cells[..6] + cells[8..]).join(",")
+    == paths.map(path => page.json_at(path).replace("\"", "")).join(",")
+}
+
+type Steps = List<Step> where it.size <= 12
+type Stays = List<Stay> where it.size <= 5
+
+// Logs the stays, and then voids those that are void.
+fn logging(at: CarAt, stays: Stays) -> List<Step> {
+  var steps = stays.map(stay => Step.log(at, stay))
+  for nth, stay in stays {
+    if stay.is_void { steps.push(:void(at, nth)) }
+  }
+
+  steps
+}
+
+test "the page, the list and the export agree with a plain model" (
+  first: Stays,
+  second: Stays,
+  steps: Steps,
+) {
+  play(logging(0, first) + logging(1, second) + steps)
 }
 
 // ## Roles

@@ -1,0 +1,100 @@
+// A slow, plain version of the service, written from the rules. It uses none of the real code. A
+// day is a number, as in samples.tests.
+import ./samples { Defect, Stay }
+
+pub type Delivery = january_1 | january_11 | january_31
+pub type Months = Int where 1 <= it <= 2
+
+pub table first_day(delivery: Delivery) -> Int {
+  :january_1  => 0
+  :january_11 => 10
+  :january_31 => 30
+}
+
+pub table last_day(delivery: Delivery, months: Int) -> Int {
+  :january_1  | 1 => 30  // January 31
+  :january_1  | _ => 58  // February 28
+  :january_11 | 1 => 40  // February 10
+  :january_11 | _ => 68  // March 10
+  :january_31 | 1 => 58  // February 28
+  :january_31 | _ => 88  // March 30
+}
+
+pub data Program { months: Months, attempts: Int, days: Int }
+pub data Logged { id: Int, stay: Stay }
+
+pub data Flag { visit: Logged, rule: Text, total: Int, threshold: Int, is_reversed: Bool = false }
+
+pub data Car {
+  program_id: Int = 1,
+  delivery: Delivery = :january_1,
+  visits: List<Logged> = [],  // in the order logged
+  flags: List<Flag> = [],
+}
+
+pub data Tally {
+  attempts: List<Defect> = [],  // one for each attempt
+  days_out: Set<Int> = Set(),
+  first_to_cross: Flag? = none,
+}
+
+pub fn Tally.attempts_at(self, defect: Defect) -> Int { @attempts.count(tried => tried == defect) }
+
+pub fn Tally.most_attempts(self) -> Int {
+  Defect.all.map(defect => @attempts_at(defect)).max() else 0
+}
+
+// Ticks the days off a calendar, a visit at a time.
+pub fn Car.tally(self, program: Program) -> Tally {
+  (first, last) = (first_day(@delivery), last_day(@delivery, program.months))
+  var tally = Tally {}
+  for visit in @visits.sorted_by(logged => logged.stay.day_in) {
+    Stay { defect, day_in, nights, is_void } = visit.stay
+    if is_void { continue }
+    if first <= day_in <= last { tally.attempts.push(defect) }
+    for day in day_in..=day_in + nights {
+      if first <= day <= last { _ = tally.days_out.add(day) }
+    }
+
+    if tally.first_to_cross is not none { continue }
+    (attempts, days) = (tally.attempts_at(defect), tally.days_out.size)
+    if attempts >= program.attempts {
+      tally.first_to_cross = Flag {
+        visit,
+        rule: "attempts",
+        total: attempts,
+        threshold: program.attempts,
+      }
+    } else if days >= program.days {
+      tally.first_to_cross = Flag {
+        visit,
+        rule: "days_out_of_service",
+        total: days,
+        threshold: program.days,
+      }
+    }
+  }
+
+  tally
+}
+
+pub fn Car.is_flagged(self) -> Bool { @flags.any(flag => not flag.is_reversed) }
+
+// A program's id is its position, counting from 1.
+pub data Fleet { programs: List<Program>, cars: List<Car> }
+
+pub fn Fleet.program_of(self, car: Car) -> Program { @programs[car.program_id - 1] }
+
+// Looks at every car, whatever has changed. Returns how many it flags.
+pub fn Fleet.raise_flags(edit self) -> Int {
+  var raised = 0
+  for edit car in @cars {
+    if not car.is_flagged()
+        and car.tally(@programs[car.program_id - 1]).first_to_cross is some(flag) {
+      car.flags.push(flag)
+      raised += 1
+    }
+  }
+
+  raised
+}
