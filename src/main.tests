@@ -491,6 +491,7 @@ type Step =
   | move(CarAt, ProgramId, Delivery)
   | reverse_last_flag(CarAt)
   | set_terms(ProgramId, model.Months, FewAttempts, FewDays)
+  | terms_out_of_reach
   // These set the thresholds of the car's program just above its totals, or one of them at its
   // total.
   | terms_above(CarAt, model.Months)
@@ -555,6 +556,9 @@ fn take_step(client: TestClient, edit fleet: Fleet, step: Step) {
     }
     :set_terms(id, months, attempts, days) =>
       set_terms(client, edit fleet, id, model.Program { months, attempts, days })
+    :terms_out_of_reach => for id in 1..=2 {
+      set_terms(client, edit fleet, id, model.Program { months: 1, attempts: 100, days: 100 })
+    }
     :terms_above(at, months) =>
       set_terms(client, edit fleet, fleet.cars[at].program_id, just_above(fleet.cars[at], months))
     :terms_at(at, months, rule) => {
@@ -669,6 +673,61 @@ test "the page, the list and the export agree with a plain model" (
   steps: Steps,
 ) {
   play(logging(0, first) + logging(1, second) + steps)
+}
+
+// Brings the first car to the line by new terms alone. The second has a standing flag throughout,
+// which mustn't hide the first from the recount.
+fn closing_in(
+  stays: Stays,
+  months: model.Months,
+  rule: totals.Rule,
+  was_reversed: Bool,
+) -> List<Step> {
+  var steps: List<Step> = [
+    :log(1, kept_stay(:leak, 0, 9)),
+    :terms_at(1, 1, :days_out_of_service),
+    :terms_out_of_reach,
+  ]
+  steps.append(logging(0, stays))
+  if was_reversed {
+    steps.append([:terms_at(0, 1, rule), :terms_above(0, 1), :reverse_last_flag(0)])
+  }
+
+  steps + [:terms_above(0, months), :terms_at(0, months, rule)]
+}
+
+test "new terms flag a vehicle that only just reaches them" (
+  stays: Stays,
+  months: model.Months,
+  rule: totals.Rule,
+  was_reversed: Bool,
+) {
+  play(closing_in(stays, months, rule, was_reversed))
+}
+
+fn kept_stay(defect: Defect, day_in: samples.NearJanuary, nights: samples.Nights) -> Stay {
+  Stay { defect, day_in, nights, is_void: false }
+}
+
+test "new terms see past overlaps, void visits and a reversed flag" {
+  stays: Stays = each(
+    [kept_stay(:leak, 3, 0), kept_stay(:leak, 5, 0)],
+    [kept_stay(:leak, 3, 4), kept_stay(:leak, 3, 4), kept_stay(:brakes, 7, 2)],
+    [
+      kept_stay(:leak, -2, 4),
+      Stay { ..kept_stay(:leak, 9, 9), is_void: true },
+      kept_stay(:leak, 30, 3),
+    ],
+  )
+  play(closing_in(stays, 1, each(totals.Rule.all), each(false, true)))
+}
+
+test "a window that grows over a visit raises a flag, with the thresholds unchanged" {
+  stays: Stays = each(
+    [kept_stay(:leak, 1, 0), kept_stay(:leak, 2, 0), kept_stay(:leak, 31, 0)],
+    [kept_stay(:leak, 0, 9), kept_stay(:brakes, 22, 9)],
+  )
+  play(logging(0, stays) + [:set_terms(1, 1, 3, 20), :set_terms(1, 2, 3, 20)])
 }
 
 // ## Roles
