@@ -6,8 +6,8 @@ import tasks
 import server/access_test { Customer }
 import server/db { Schema }
 import server/scenarios {
-  Reply, TestClient, anonymous, as_user, becomes_true, checkpoint, consistently, day, kill,
-  last_as_reply, mail_relay_address, set_peer, start, wait,
+  FakeResponse, PeerRequest, Peers, Reply, TestClient, anonymous, as_user, becomes_true, checkpoint,
+  consistently, day, kill, last_as_reply, mail_relay_address, set_peer, start, wait,
 }
 import server/test_db
 import ./model { Delivery, Fleet }
@@ -426,6 +426,130 @@ test "a notice outlasts a relay that's down or refuses it, and a week with the s
     since = checkpoint()
     expect becomes_true(30m, () => since.outgoing_calls(to_desk).size == 1)
     expect becomes_true(5s, () => ann.get(car).contains("notified_at"))
+  })
+}
+
+// Returns the ids of the flags that the relay has been sent since then, in order of id.
+fn mailed_flags(since: scenarios.Checkpoint) -> List<Int> {
+  since.outgoing_calls(to_desk).map(call => flag_in(call.body)).sorted()
+}
+
+fn flag_in(mail_text: Str) -> Int {
+  (_, rest) = mail_text.cut_text("(flag ")
+  (rest else "").cut(')').0.to_int() else panic("a mail names its flag")
+}
+
+fn waiting_flags() -> Int {
+  test_db.rows("select id from flag where notified_at is null").size
+}
+
+fn void_and_reverse(adviser: TestClient, officer: TestClient) {
+  expect adviser.delete("{car}/visits/1").status() == 200
+  expect reverse_flag(officer).status() == 204
+}
+
+test "a second flag after a reversal gets a mail of its own, and the reversal gets none" {
+  with_car((ann, olga) => {
+    since = checkpoint()
+    flag_car(ann)
+    expect becomes_true(5s, () => waiting_flags() == 0)
+    void_and_reverse(ann, olga)
+    expect consistently(10s, () => mailed_flags(since) == [1])
+
+    expect is_flagged(log_visit(ann, "brakes", "2026-07-01", "2026-07-31"))
+    expect becomes_true(5s, () => waiting_flags() == 0)
+    expect consistently(10s, () => mailed_flags(since) == [1, 2])
+
+    // A mailbox would hide the second if they had the same id.
+    mails = since.outgoing_calls(to_desk)
+    expect mails[0].header("message-id") != mails[1].header("message-id")
+    expect mails[1].contains("was visit 2.") and mails[1].contains("Days out of service: 31,")
+  })
+}
+
+test "a flag that's reversed before its mail goes is still mailed, as it was raised" {
+  with_car((ann, olga) => {
+    set_peer("smtp", :down)
+    flag_car(ann)
+    expect ann.put("{car}/visits/1", visit("wipers", "2026-06-01", "2026-06-01")).status() == 200
+    void_and_reverse(ann, olga)
+    is_flagged_again = each(false, true)
+    if is_flagged_again { flag_car(ann) }
+    wait(10s)
+
+    since = checkpoint()
+    set_peer("smtp", :ok)
+    expect becomes_true(1m, () => waiting_flags() == 0)
+    expect mailed_flags(since) == if is_flagged_again { [1, 2] } else { [1] }
+    expect since.outgoing_calls(to_desk)
+      .all(call => call.contains("Defect: leak") and call.contains("Out: 2026-05-30"))
+  })
+}
+
+test "a reversal while its flag's mail is on the way loses neither" {
+  with_car((ann, olga) => {
+    since = checkpoint()
+    set_peer("smtp", :slow(5s))
+    flag_car(ann)
+    wait(2s)
+    void_and_reverse(ann, olga)
+    expect waiting_flags() == 1
+
+    expect becomes_true(1m, () => waiting_flags() == 0)
+    expect mailed_flags(since) == [1] and not is_flagged(ann.get(car))
+  })
+}
+
+fn flag_another(client: TestClient, number: Int) {
+  own_vin = "1HGCM82633A{number.zero_pad(6)}"
+  expect register(client, own_vin).status() == 201
+  details =
+    visit("leak", "2026-05-01", "2026-05-30", log_claim(client, "/vehicles/{own_vin}").int_at("id"))
+  expect is_flagged(client.post("/vehicles/{own_vin}/visits", details))
+}
+
+// This relay can't tell one mail from another, so it refuses all but those that come while the
+// refused ones wait for their next try. test/picky_relay.py has one that can.
+test "mails that keep being refused hold up no others, and go once the relay takes them" {
+  set_time_limit(120s)
+  with_car((ann, _) => {
+    // The server tries eight at once, so ten could fill every place.
+    (status, stuck) = each((451, 1), (550, 10))
+    set_peer("smtp", :status(status))
+    for number in 1..=stuck { flag_another(ann, number) }
+    wait(1s)
+
+    for number in stuck + 1..=stuck + 2 {
+      set_peer("smtp", :status(status))
+      refusing = checkpoint()
+      wait(11m, jumps: 22)  // Tries are at most ten minutes apart.
+      expect refusing.outgoing_calls("RCPT").size >= stuck and waiting_flags() == stuck
+
+      set_peer("smtp", :ok)
+      since = checkpoint()
+      flag_another(ann, number)
+      expect becomes_true(5s, () => mailed_flags(since) == [number])
+      expect becomes_true(5s, () => waiting_flags() == stuck)
+    }
+
+    since = checkpoint()
+    wait(11m, jumps: 22)
+    expect mailed_flags(since) == List.filled_by(stuck, at => at + 1) and waiting_flags() == 0
+  })
+}
+
+test "whatever fails, a flag is only marked as sent once the case desk has its mail" {
+  with_car((ann, _) => {
+    since = checkpoint()
+    retrying = ann.with_header("idempotency-key", "k")
+    simulate(() => {
+      _ = log_visit(retrying, "leak", "2026-05-01", "2026-05-30")
+      wait(1s)
+    })
+
+    flag_car(retrying)
+    expect becomes_true(15m, () => waiting_flags() == 0)
+    expect ann.get(car).int_at("flags.size") == 1 and not mailed_flags(since).is_empty()
   })
 }
 
