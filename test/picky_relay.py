@@ -136,6 +136,7 @@ subprocess.run(
 )
 tls = ssl.SSLContext(ssl.PROTOCOL_TLS_SERVER)
 tls.load_cert_chain("relay.pem", "relay.key")
+socketserver.ThreadingTCPServer.allow_reuse_address = True
 relay = socketserver.ThreadingTCPServer(("127.0.0.1", PORT + 1), Relay)
 relay.daemon_threads = True
 threading.Thread(target=relay.serve_forever, daemon=True).start()
