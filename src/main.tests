@@ -602,6 +602,9 @@ test "the export has the flagged vehicles, with their totals and the visit that 
 
 const vins: List<Text> = ["1HGCM82633A000001", "1HGCM82633A000002"]
 
+// No generated history has this many attempts or days, even with overlaps counted twice.
+const out_of_reach = 1000
+
 type CarAt = Int where 0 <= it <= 1
 type ProgramId = Int where 1 <= it <= 2
 type Nth = Int where 0 <= it <= 5
@@ -616,9 +619,9 @@ type Step =
   | reverse_last_flag(CarAt)
   | set_terms(ProgramId, model.Months, FewAttempts, FewDays)
   | terms_out_of_reach
-  // These set the thresholds of the car's program just above its totals, or one of them at its
-  // total.
+  // Sets both thresholds of the car's program just above its totals.
   | terms_above(CarAt, model.Months)
+  // Sets one at its total, and the other out of reach, so that the recount can only go by that one.
   | terms_at(CarAt, model.Months, totals.Rule)
 
 // Takes each step on the server and in the model, and then compares all that a caller is shown.
@@ -681,14 +684,29 @@ fn take_step(client: TestClient, edit fleet: Fleet, step: Step) {
     :set_terms(id, months, attempts, days) =>
       set_terms(client, edit fleet, id, model.Program { months, attempts, days })
     :terms_out_of_reach => for id in 1..=2 {
-      set_terms(client, edit fleet, id, model.Program { months: 1, attempts: 100, days: 100 })
+      set_terms(client, edit fleet, id, model.Program {
+        months: 1,
+        attempts: out_of_reach,
+        days: out_of_reach,
+      })
     }
     :terms_above(at, months) =>
       set_terms(client, edit fleet, fleet.cars[at].program_id, just_above(fleet.cars[at], months))
     :terms_at(at, months, rule) => {
-      var program = just_above(fleet.cars[at], months)
-      edit threshold = if rule is :attempts { program.attempts } else { program.days }
-      if threshold > 1 { threshold -= 1 }
+      above = just_above(fleet.cars[at], months)
+      program = match rule {
+        :attempts => model.Program {
+          months,
+          attempts: max(above.attempts - 1, 1),
+          days: out_of_reach,
+        }
+        :days_out_of_service => model.Program {
+          months,
+          attempts: out_of_reach,
+          days: max(above.days - 1, 1),
+        }
+      }
+
       set_terms(client, edit fleet, fleet.cars[at].program_id, program)
     }
   }
@@ -836,6 +854,8 @@ fn kept_stay(defect: Defect, day_in: samples.NearJanuary, nights: samples.Nights
 test "new terms see past overlaps, void visits and a reversed flag" {
   stays: Stays = each(
     [kept_stay(:leak, 3, 0), kept_stay(:leak, 5, 0)],
+    [kept_stay(:leak, 3, 0), kept_stay(:leak, 3, 0)],
+    [kept_stay(:leak, -1, 5)],
     [kept_stay(:leak, 3, 4), kept_stay(:leak, 3, 4), kept_stay(:brakes, 7, 2)],
     [
       kept_stay(:leak, -2, 4),
