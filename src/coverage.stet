@@ -52,17 +52,9 @@ pub fn window(delivered_on: Day, months: Months) -> Window {
   }
 
   proof time.date_round_trip_from_day(anniversary.day_number() - 1)
-  prove every day: Date {
-    (day.day_number() < delivered_on.day_number()) == (age_in_months(delivered_on, day) < 0)
-  } by {
-    time.epoch_day_is_monotonic(day, delivered_on)
-  }
 
   prove every day: Date {
     (day.day_number() <= last_day.day_number()) == (age_in_months(delivered_on, day) < months)
-  } by {
-    time.epoch_day_is_monotonic(day, anniversary)
-    time.epoch_day_is_monotonic(anniversary, day)
   }
 
   Window { first_day: delivered_on, last_day }

@@ -251,7 +251,6 @@ proof fn same_totals_as_prefix(
 
   claim days_out_of_service(earlier, window) == days_out_of_service(in_order[..size], window)
 
-  permutation_filter(visits, in_order, entry => is_earlier(entry, day, id))
   filter_is_prefix(in_order, size, entry => is_earlier(entry, day, id))
   same_totals(earlier, in_order[..size], window)
 }
