@@ -29,6 +29,7 @@
 - A visit is an attempt if it starts inside the window. Of a visit that straddles either end of the
   window, only the days inside count.
 - No date may be in the future, but one that has begun in any time zone is accepted.
+- If one visit takes both totals to their thresholds, its flag records the one for attempts.
 - Visits are for the same defect if its names differ only in case or spacing, even under different
   claims. The name is kept in lower case.
 - A vehicle can have up to 1,000 claims and 1,000 visits.
@@ -37,6 +38,8 @@
 - A reversed flag stays on the record, with who reversed it and why. If the vehicle reaches a
   threshold again, it gets a new flag.
 - While a program is being changed, changes to vehicles wait for its recount, which takes about a
-  second for each 1,000 vehicles that it flags. One that has waited 30 seconds gets 503.
+  second for each 1,000 vehicles that it flags, and two for each 100,000 in the program. One that
+  has waited 30 seconds gets 503.
 - The case desk's mail is tried until the relay accepts it, even if the flag has been reversed by
-  then, and may arrive twice after a crash. A reversal sends no mail.
+  then, and may arrive twice after a crash. A mail that keeps failing holds up no other. A reversal
+  sends no mail.

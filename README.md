@@ -53,14 +53,37 @@ Each takes a bearer token. The roles are `adviser`, `officer` and `admin`, and e
 
 A list has up to 100 `items`, and its `next` is the `after` for the following page. Send an `Idempotency-Key` header with a write, so that a retry can't count an attempt twice. `GET /healthz` needs no token.
 
-## What's proved, and what's tested
+## What's proved, checked and tested
 
-For a given window and thresholds, these are proved of the code that counts and changes one vehicle's history (src/totals.stet and src/history.stet):
+### Proved
 
+These hold for any history and terms that the code is given (src/coverage.stet, src/totals.stet and src/history.stet):
+
+- The window has exactly the days from delivery on which the vehicle is less than the program's months old.
 - A defect's attempts are exactly its visits that start inside the window. The days out of service are exactly the window's days that some visit covers, so an overlap counts once. A void visit, or one that starts after the window closes, adds nothing.
 - After any change that's accepted, a vehicle that reaches a threshold is flagged. No flag is raised on one that doesn't, or that's already flagged.
-- A new flag holds a true copy of a visit that has a day inside the window.
+- A new flag holds a true copy of the visit that crossed the line. The visits before it reach no threshold, and the flag has the rule, the total and the threshold that they reach with it.
 - No change removes or alters a flag, except to reverse it, once. A standing flag can be reversed exactly when the totals are under both thresholds.
-- A new visit under one of the vehicle's claims is accepted, up to 1,000 of them, and is kept as it was given until a change names it.
+- A claim, a visit, a correction or a void is only refused if it names a visit or a claim that the vehicle doesn't have, reuses an id, or would be the 1,001st. A correction of the vehicle, or new terms, is never refused. A refusal changes nothing. The routes' own checks on input come before this.
+- A change does what it says to the vehicle, visit or claim that it names, and adds, alters or removes no other.
 
-These are only tested: the window's last day, which names are the same defect, that the flag's visit is the first to cross the line and has the right rule and total, roles, that a reversal has a reason, voiding a visit, correcting a vehicle, the checks on input, loading and saving, the locks between callers, finding the vehicles that new terms affect, the replies, the mail and the export.
+The window, totals and thresholds that are worked out for the page, the list and the export meet the same definitions, for the visits that were loaded (src/reports.stet). A line of the export has those days, and a defect with the most attempts (src/buybacks.stet).
+
+The proofs stop at values in memory. They don't say that the right rows or terms were loaded, that the result was saved, or what was sent.
+
+### Checked at each commit
+
+Postgres refuses a commit that would break one of these, whichever code made it (src/database.stet). The caller gets 500, and the log names the rule.
+
+- Every vehicle that reaches a threshold has a standing flag. This counts for itself, in SQL, so new terms whose recount missed a vehicle aren't saved. That it counts as the proved code does is only tested.
+- A vehicle has at most one standing flag. A flag is never removed, what it records never changes, and nor does its reversal.
+- An update that reverses a flag names an officer's or an admin's account, and has a reason.
+
+The first has a cost. With 100,000 vehicles in a program, it added up to 2 ms to a visit and about 2 s to a change of terms, and it has writes take turns to commit. The migration that adds it took about 4 s there. That's rolled back if it keeps others waiting for 5 s, so on a larger database, stop the old build first.
+
+### Only tested
+
+- Loading and saving, finding the vehicles that new terms affect, that no saved flag was raised too soon, and the replies. Generated changes are made on both the server and a plain model (src/model.tests), and the page, the list and the export are compared with it after each.
+- That the case desk is told of every flag: through crashes and outages, after a reversal, and while other mails keep failing. test/picky_relay.py does that last one with real TLS. Logging in to a relay isn't tested.
+- The locks between callers, in simulated races and with two built servers (test/two_servers.py).
+- Roles, the checks on input, and which names are the same defect.
