@@ -41,5 +41,5 @@
   second for each 1,000 vehicles that it flags, and two for each 100,000 in the program. One that
   has waited 30 seconds gets 503.
 - The case desk's mail is tried until the relay accepts it, even if the flag has been reversed by
-  then, and may arrive twice after a crash. A mail that keeps failing holds up no other. A reversal
-  sends no mail.
+  then, and may arrive twice after a crash. A mail that the relay keeps refusing holds up no
+  other. A reversal sends no mail.
