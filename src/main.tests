@@ -215,6 +215,15 @@ test "the third attempt at one defect raises a flag, and a fourth raises no othe
   })
 }
 
+test "a defect's name that's pasted with invisible characters is the same defect" {
+  with_car((ann, _) => {
+    expect not is_flagged(log_visit(ann, "stalling", "2026-02-01", "2026-02-01"))
+    expect not is_flagged(log_visit(ann, "stalling\u{200b}", "2026-03-01", "2026-03-01"))
+    expect is_flagged(log_visit(ann, "stal\u{ad}ling", "2026-04-01", "2026-04-01"))
+    expect ann.get(car).json_at("attempts") == `{"stalling":3}`
+  })
+}
+
 test "the thirtieth day out of service raises a flag" {
   with_car((ann, _) => {
     expect not is_flagged(log_visit(ann, "leak", "2026-05-01", "2026-05-20"))
