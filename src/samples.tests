@@ -1,5 +1,6 @@
-// Small histories for the tests. A day is a number here, and day 0 is the day of delivery.
+// Small histories, and odd text, for the tests. A day is a number here, and day 0 is the day of delivery.
 import time { Date }
+import unicode
 import ./coverage { Terms }
 import ./visits { Visit }
 
@@ -42,4 +43,18 @@ pub data Stay { defect: Defect, day_in: NearJanuary, nights: Nights, is_void: Bo
 
 pub fn Stay.to_visit(self) -> Visit {
   Visit { ..visit(@defect.name, @day_in, @day_in + @nights), is_void: @is_void }
+}
+
+// Every character that shows nothing and isn't whitespace: Unicode's ignorable ones, the control
+// characters and the blank braille cell.
+pub fn unseen_chars() -> List<Char> {
+  var found: List<Char> = ['\u{2800}']
+  for property in ["Default_Ignorable_Code_Point", "Cc"] {
+    ranges = unicode.property_ranges(property) else panic("no such property")
+    for range in ranges.chunks(2) {
+      for code in range[0]..=range[1] { found.push(Char.of(u32(code)) else panic("no such Char")) }
+    }
+  }
+
+  found.filter(c => not c.is_space())
 }
