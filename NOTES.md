@@ -30,8 +30,10 @@
   window, only the days inside count.
 - No date may be in the future, but one that has begun in any time zone is accepted.
 - If one visit takes both totals to their thresholds, its flag records the one for attempts.
-- Visits are for the same defect if its names differ only in case or spacing, even under different
-  claims. The name is kept in lower case.
+- Visits are for the same defect if its names have the same words, even under different claims.
+  Case, extra whitespace and invisible characters make no difference. The name is kept without
+  those, in lower case. One that an earlier build saved with an invisible character counts apart
+  until its visit is corrected.
 - A vehicle can have up to 1,000 claims and 1,000 visits.
 - Any adviser may correct or void any visit. A void visit is still listed, and counts again if it's
   corrected. Only an officer may correct a vehicle's program or day of delivery.

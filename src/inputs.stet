@@ -11,6 +11,20 @@ fn is_words(text: Str, most: Int) -> Bool {
   not unicode.trim(text).is_empty() and text.char_count() <= most
 }
 
+// Drops the characters that take up no room or show nothing, apart from whitespace. Text that's
+// pasted from a mail or a web page often has some.
+pub fn without_unseen(text: Str) -> Text {
+  Text.from_chars(text.char_list().filter(c => not is_unseen(c)))
+}
+
+const blank_braille_cell = '\u{2800}'
+
+fn is_unseen(c: Char) -> Bool {
+  unicode.is_default_ignorable(c)
+    or c == blank_braille_cell
+    or (unicode.category(c) == :control and not c.is_space())
+}
+
 // Returns a 400 that names the field.
 pub fn invalid(field: Str, reason: error.Sentence) -> error.Error {
   error.with_field(error.bad_request(reason), field)

@@ -51,8 +51,11 @@ fn VisitDetails.to_visit(self) -> Visit {
   }
 }
 
-// Advisers type a defect's name, and a stray capital or space mustn't split its attempts.
-fn defect_key(typed: Str) -> Text { unicode.words(unicode.name_key(typed)).join(" ") }
+// Advisers type or paste a defect's name. A stray capital, an extra space between its words or a
+// character that they can't see mustn't split its attempts.
+fn defect_key(typed: Str) -> Text {
+  unicode.words(unicode.name_key(inputs.without_unseen(typed))).join(" ")
+}
 
 expect defect_key(" Engine \u{a0}STALLS\n") == "engine stalls"
 

@@ -1,4 +1,5 @@
-// Small histories, and odd text, for the tests. A day is a number here, and day 0 is the day of delivery.
+// Small histories, and odd text, for the tests. A day is a number here, and day 0 is the day of
+// delivery.
 import time { Date }
 import unicode
 import ./coverage { Terms }
