@@ -326,6 +326,16 @@ test "only an officer reverses a flag, with a reason, once the totals are under 
   })
 }
 
+test "a reason that shows nothing is no reason, and a defect needs a name that shows" {
+  with_car((ann, olga) => {
+    flag_car(ann)
+    expect ann.delete("{car}/visits/1").status() == 200
+    expect reverse_flag(olga, "\u{200b}").status() == 400
+    expect is_flagged(ann.get(car))
+    expect log_visit(ann, "\u{200b}", "2026-02-01", "2026-02-01").text_at("field") == "defect"
+  })
+}
+
 test "a vehicle is flagged again after a reversal, even by a visit that races with it" {
   with_car((ann, olga) => {
     flag_car(ann)
