@@ -34,6 +34,7 @@
   Case, extra whitespace and invisible characters make no difference. The name is kept without
   those, in lower case. One that an earlier build saved with an invisible character counts apart
   until its visit is corrected.
+- A name, a complaint or a reason has to have a character that shows.
 - A vehicle can have up to 1,000 claims and 1,000 visits.
 - Any adviser may correct or void any visit. A void visit is still listed, and counts again if it's
   corrected. Only an officer may correct a vehicle's program or day of delivery.

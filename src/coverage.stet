@@ -6,7 +6,7 @@ import time { Date }
 pub type Months = Int where 1 <= it <= 1200
 pub type Threshold = Int where 1 <= it <= 100_000
 
-pub data Terms is Row {
+pub data Terms is Json, Row {
   coverage_months: Months,
   attempt_threshold: Threshold,
   day_threshold: Threshold,

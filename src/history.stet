@@ -5,7 +5,7 @@ import maps
 import sql { Row }
 import time { Date }
 import ./coverage { Day, Terms, Window }
-import ./inputs { Prose }
+import ./inputs
 import ./totals { Crossing }
 import ./visits { Visit }
 
@@ -17,7 +17,7 @@ fn is_vin(text: Str) -> Bool {
 
 pub data Vehicle is Json, Row { program_id: Int, delivered_on: Day }
 pub data Claim is Row { complaint: Text }
-pub data Reversal { reversed_by: Int, reversed_at: Moment, reason: Prose }
+pub data Reversal { reversed_by: Int, reversed_at: Moment, reason: Text }
 pub Reversal is Json { is_saved = true }
 
 // A flag stands until it has a reversal.

@@ -4,11 +4,12 @@ import time
 import unicode
 import ./coverage { Day }
 
+// These are only for requests. A saved row may be from a build that asked less, so read it as Text.
 pub type Name = Text where is_words(it, 100), "must have 1 to 100 characters"
 pub type Prose = Text where is_words(it, 2000), "must have 1 to 2000 characters"
 
 fn is_words(text: Str, most: Int) -> Bool {
-  not unicode.trim(text).is_empty() and text.char_count() <= most
+  not unicode.trim(without_unseen(text)).is_empty() and text.char_count() <= most
 }
 
 // Drops the characters that take up no room or show nothing, apart from whitespace. Text that's

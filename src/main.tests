@@ -336,6 +336,27 @@ test "a reason that shows nothing is no reason, and a defect needs a name that s
   })
 }
 
+test "a name or a reason that an earlier build saved can still be read" {
+  with_car((ann, _) => {
+    flag_car(ann)
+    expect ann.delete("{car}/visits/1").status() == 200
+    blank: Str = "\u{200b}"
+    with db.Pool = db.new_pool(), db.Db = test_db.of_scene() {
+      db.transaction(tx => {
+        tx.execute("update program set name = {blank}")
+        tx.execute("""
+          update flag set reversal = jsonb_build_object(
+            'reversed_by', 3, 'reversed_at', '2027-03-01T09:00:00Z', 'reason', {blank}::text)
+          """)
+      })
+    }
+
+    expect ann.get("/programs").text_at("items.0.name") == blank
+    expect ann.get(car).text_at("flags.0.reversal.reason") == blank
+    flag_car(ann)
+  })
+}
+
 test "a vehicle is flagged again after a reversal, even by a visit that races with it" {
   with_car((ann, olga) => {
     flag_car(ann)

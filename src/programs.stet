@@ -25,7 +25,7 @@ pub fn add_routes(edit router: http.Router<Text>) {
   )
 }
 
-data Settings is Json, Row {
+data Settings is Json {
   name: Name,
   coverage_months: Months,
   attempt_threshold: Threshold,
@@ -57,10 +57,12 @@ fn change_program(officer: Officer, edit tx: Tx, id: Int, new: Settings) -> Chan
   Changed { newly_flagged }
 }
 
-data Program is Row { id: Int, settings: Settings }
-data ProgramView is Json { id: Int, settings: format.Flat<Settings> }
+data Program is Row { id: Int, name: Text, terms: Terms }
+data ProgramView is Json { id: Int, name: Text, terms: format.Flat<Terms> }
 
-fn Program.view(self) -> ProgramView { ProgramView { id: @id, settings: format.Flat(@settings) } }
+fn Program.view(self) -> ProgramView {
+  ProgramView { id: @id, name: @name, terms: format.Flat(@terms) }
+}
 
 fn list_programs(_: Adviser, edit tx: Tx, paging: owned.Wanted<100>) -> Page<ProgramView> {
   page = tx.page<Program>(access.programs(), "id", paging.page())
