@@ -1,0 +1,100 @@
+#!/usr/bin/env python3
+# Runs the built server while a change of terms is held up, as a large program's recount would be.
+# It's given the program in PROGRAM, a free port in PORT, and a database in DATABASE_URL.
+import contextlib
+import http.client
+import json
+import os
+import shutil
+import socket
+import subprocess
+import sys
+import time
+from concurrent.futures import ThreadPoolExecutor
+
+PORT = int(os.environ["PORT"])
+TOKEN = "the-admins-token-for-tests"
+SETTINGS = {"ADMIN_TOKEN": TOKEN, "SMTP": "log", "MAIL_FROM": "tracker@example.com", "CASE_DESK": "desk@example.com"}
+PSQL = ["psql", "-qAtX", "-v", "ON_ERROR_STOP=1", os.environ["DATABASE_URL"]]
+
+TERMS = {"name": "Standard", "coverage_months": 12, "attempt_threshold": 1000, "day_threshold": 30}
+VIN = "1HGCM82633A004352"
+CAR = f"/vehicles/{VIN}"
+VEHICLE = {"program_id": 1, "delivered_on": "2020-01-01"}
+VISIT = {"claim_id": 1, "defect": "leak", "date_in": "2020-02-01", "date_out": "2020-02-01", "outcome": "repaired"}
+
+
+def call(method, path, body=None, timeout=60):
+    """Returns the reply's status."""
+    with contextlib.closing(http.client.HTTPConnection("127.0.0.1", PORT, timeout=timeout)) as connection:
+        headers = {"Content-Type": "application/json", "Authorization": f"Bearer {TOKEN}"}
+        connection.request(method, path, None if body is None else json.dumps(body), headers)
+        response = connection.getresponse()
+        response.read()
+        return response.status
+
+
+def wait_until(condition):
+    deadline = time.monotonic() + 45
+    while not condition():
+        assert time.monotonic() < deadline, open("server.log").read()
+        time.sleep(0.05)
+
+
+def is_listening():
+    with socket.socket() as probe:
+        return probe.connect_ex(("127.0.0.1", PORT)) == 0
+
+
+def is_anyone_waiting():
+    waiting = "select from pg_stat_activity where datname = current_database() and wait_event_type = 'Lock'"
+    return subprocess.check_output([*PSQL, "-c", f"select exists ({waiting})"]) == b"t\n"
+
+
+@contextlib.contextmanager
+def serving(**settings):
+    with open("server.log", "w") as log:
+        server = subprocess.Popen([os.environ["PROGRAM"]], env={**os.environ, **SETTINGS, **settings}, stderr=log)
+    try:
+        wait_until(is_listening)
+        yield
+    finally:
+        server.kill()
+        server.wait()
+
+
+@contextlib.contextmanager
+def recounting(pool):
+    """Starts a change of terms, and keeps it from finishing by locking its program's row."""
+    with subprocess.Popen(PSQL, stdin=subprocess.PIPE, stdout=subprocess.PIPE, bufsize=0) as holder:
+        holder.stdin.write(b"begin; select id from program where id = 1 for no key update;\n")
+        assert holder.stdout.readline() == b"1\n"
+        change = pool.submit(call, "PUT", "/programs/1", TERMS)
+        wait_until(is_anyone_waiting)
+        yield
+    assert change.result() == 200
+
+
+def add_car():
+    assert call("POST", "/programs", TERMS) == 201
+    assert call("POST", "/vehicles", {"vin": VIN, **VEHICLE}) == 201
+    assert call("POST", f"{CAR}/claims", {"complaint": "It leaks."}) == 201
+    assert call("POST", f"{CAR}/visits", VISIT) == 201
+
+
+def test_a_vehicle_can_be_read_while_visits_wait(pool):
+    with recounting(pool):
+        visits = [pool.submit(call, "POST", f"{CAR}/visits", VISIT) for _ in range(16)]
+        time.sleep(1)
+        assert call("GET", CAR, timeout=10) == 200
+    assert all(visit.result() == 201 for visit in visits)
+
+
+if not shutil.which("psql"):
+    with open(os.environ["SKIP_FILE"], "w") as reason:
+        reason.write("It needs psql, to hold a lock.")
+    sys.exit()
+
+with ThreadPoolExecutor(32) as pool, serving():
+    add_car()
+    test_a_vehicle_can_be_read_while_visits_wait(pool)
