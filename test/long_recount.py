@@ -90,11 +90,38 @@ def test_a_vehicle_can_be_read_while_visits_wait(pool):
     assert all(visit.result() == 201 for visit in visits)
 
 
+# Each write, and the status that it gets once its turn comes.
+WRITES = [
+    ("POST", f"{CAR}/claims", {"complaint": "It still leaks."}, 201),
+    ("POST", f"{CAR}/visits", VISIT, 201),
+    ("PUT", f"{CAR}/visits/1", VISIT, 200),
+    ("DELETE", f"{CAR}/visits/1", None, 200),
+    ("PUT", CAR, VEHICLE, 200),
+    ("POST", f"{CAR}/flags/1/reversal", {"reason": "There's no such flag."}, 404),
+    ("PUT", "/programs/1", TERMS, 200),
+]
+READS = [CAR, "/vehicles", "/programs", "/programs/1", "/flagged-vehicles.csv", "/healthz"]
+
+
+def test_no_kind_of_write_holds_up_any_read(pool):
+    for method, path, body, status in WRITES:
+        with recounting(pool):
+            writes = [pool.submit(call, method, path, body) for _ in range(30)]
+            time.sleep(0.5)
+            for read in READS:
+                assert call("GET", read, timeout=10) == 200, (method, path, read)
+        assert [write.result() for write in writes] == [status] * 30, (method, path)
+
+
 if not shutil.which("psql"):
     with open(os.environ["SKIP_FILE"], "w") as reason:
         reason.write("It needs psql, to hold a lock.")
     sys.exit()
 
-with ThreadPoolExecutor(32) as pool, serving():
-    add_car()
-    test_a_vehicle_can_be_read_while_visits_wait(pool)
+with ThreadPoolExecutor(32) as pool:
+    with serving():
+        add_car()
+        test_no_kind_of_write_holds_up_any_read(pool)
+        test_a_vehicle_can_be_read_while_visits_wait(pool)
+    with serving(SQL_POOL="4"):
+        test_no_kind_of_write_holds_up_any_read(pool)
