@@ -42,7 +42,8 @@
   threshold again, it gets a new flag.
 - While a program is being changed, changes to vehicles wait for its recount, which takes about a
   second for each 1,000 vehicles that it flags, and two for each 100,000 in the program. One that
-  has waited 30 seconds gets 503.
+  has waited 30 seconds gets 503. Once several are waiting, other writes queue behind them, but
+  reads go on.
 - The case desk's mail is tried until the relay accepts it, even if the flag has been reversed by
   then, and may arrive twice after a crash. A mail that the relay keeps refusing holds up no
   other. A reversal sends no mail.

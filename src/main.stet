@@ -8,6 +8,7 @@ import system
 import server/config
 import server/db { Db, Tx }
 import server/http
+import server/slots { SlotTable, Slots }
 import ./access { Role }
 import ./accounts
 import ./buybacks
@@ -16,6 +17,7 @@ import ./notices
 import ./programs
 import ./repairs
 import ./vehicles
+import ./write_slots
 
 fn add_routes(edit router: http.Router<Text>) {
   accounts.add_routes(edit router)
@@ -37,6 +39,7 @@ fn main() {
   }
 
   http_config = http.Config { max_body: 65_536, staff_role: Int(Role.admin) }
+  connections = settings.int("SQL_POOL", 1, 1024) else 16
   addresses = notices.addresses_from_settings()
   _ = notices.relay_from_settings()  // Each core makes its own, below.
 
@@ -45,24 +48,28 @@ fn main() {
 
   // histories.stet has the locks that this level needs.
   var opened = db.open_from_settings(db.all_read_committed())
+  opened.set_max_connections(connections)
   opened.migrate<database.Migrations>()
 
   // Up to four cores serve requests. They share what's created above, and the database's
-  // connections.
-  cores.each(config.core_count(port), _ => {
-    relay = notices.relay_from_settings()
-    with Db = opened {
-      http.serve(
-        host,
-        port,
-        http_config,
-        request => access.sign_in(request, admin_token),
-        http.json_errors,
-        router => {
-          add_routes(edit router)
-          router.background(() => notices.send_all(relay, addresses))
-        },
-      )
-    }
-  })
+  // connections and the slots for writes.
+  with Slots = SlotTable.new() {
+    cores.each(config.core_count(port), _ => {
+      relay = notices.relay_from_settings()
+      with Db = opened {
+        http.serve(
+          host,
+          port,
+          http_config,
+          request => access.sign_in(request, admin_token),
+          http.json_errors,
+          router => {
+            add_routes(edit router)
+            router.background(() => notices.send_all(relay, addresses))
+          },
+          order: write_slots.for_pool(connections, http_config.max_body),
+        )
+      }
+    })
+  }
 }

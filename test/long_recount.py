@@ -113,6 +113,16 @@ def test_no_kind_of_write_holds_up_any_read(pool):
         assert [write.result() for write in writes] == [status] * 30, (method, path)
 
 
+def test_slow_senders_hold_up_no_write():
+    with contextlib.ExitStack() as senders:
+        for _ in range(30):
+            sender = senders.enter_context(socket.create_connection(("127.0.0.1", PORT)))
+            headers = f"Host: 127.0.0.1\r\nAuthorization: Bearer {TOKEN}\r\nContent-Length: 100"
+            sender.sendall(f"POST {CAR}/visits HTTP/1.1\r\n{headers}\r\n\r\n{{".encode())
+        time.sleep(0.5)
+        assert call("POST", f"{CAR}/visits", VISIT, timeout=10) == 201
+
+
 if not shutil.which("psql"):
     with open(os.environ["SKIP_FILE"], "w") as reason:
         reason.write("It needs psql, to hold a lock.")
@@ -123,5 +133,6 @@ with ThreadPoolExecutor(32) as pool:
         add_car()
         test_no_kind_of_write_holds_up_any_read(pool)
         test_a_vehicle_can_be_read_while_visits_wait(pool)
+        test_slow_senders_hold_up_no_write()
     with serving(SQL_POOL="4"):
         test_no_kind_of_write_holds_up_any_read(pool)
