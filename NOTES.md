@@ -40,10 +40,10 @@
   corrected. Only an officer may correct a vehicle's program or day of delivery.
 - A reversed flag stays on the record, with who reversed it and why. If the vehicle reaches a
   threshold again, it gets a new flag.
-- While a program is being changed, changes to vehicles wait for its recount, which takes about a
-  second for each 1,000 vehicles that it flags, and two for each 100,000 in the program. One that
-  has waited 30 seconds gets 503. Once several are waiting, other writes queue behind them, but
-  reads go on.
+- While a program is being changed, changes to vehicles wait for its recount. That takes about two
+  seconds for each 100,000 vehicles in the program, and up to one more for each 1,000 that it flags,
+  or would flag if overlaps and visits outside the window counted. A change that has waited 30
+  seconds gets 503. Once several are waiting, other writes queue behind them, but reads go on.
 - The case desk's mail is tried until the relay accepts it, even if the flag has been reversed by
   then, and may arrive twice after a crash. A mail that the relay keeps refusing holds up no
   other. A reversal sends no mail.

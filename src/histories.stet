@@ -78,9 +78,15 @@ pub fn set_terms(edit tx: Tx, officer: Officer, program_id: Int, terms: Terms) -
     where id = {program_id}
     """)
 
+  vins = might_reach(edit tx, program_id, terms)
+
+  // Postgres has no statistics for the flags that this adds. As they pile up, it would start
+  // parallel workers for each batch, which takes far longer than the batch does.
+  tx.execute("set local max_parallel_workers_per_gather = 0")
+
   now = Clock.now()
   var newly_flagged = 0
-  for batch in might_reach(edit tx, program_id, terms).chunks(vehicles_per_batch) {
+  for batch in vins.chunks(vehicles_per_batch) {
     flagged = db_group.update_each(
       edit tx,
       batch,
@@ -106,11 +112,15 @@ pub fn set_terms(edit tx: Tx, officer: Officer, program_id: Int, terms: Terms) -
 // so its sums are never below the real totals.
 fn might_reach(edit tx: Tx, program_id: Int, terms: Terms) -> List<Text> {
   tx.all<Text>("""
-    select vin from {access.vehicles()} join {access.visits()} using (vin)
-    where program_id = {program_id} and not is_void
-      and not exists (select 1 from {access.flags()} where flag.vin = vehicle.vin and reversal is null)
+    select vin from (
+      select vin, count(*) as attempts, sum(date_out - date_in + 1) as days
+      from {access.vehicles()} join {access.visits()} using (vin)
+      where program_id = {program_id} and not is_void
+        and not exists (select 1 from {access.flags()} where flag.vin = vehicle.vin and reversal is null)
+      group by vin, defect
+    ) by_defect
     group by vin
-    having count(*) >= {terms.attempt_threshold} or sum(date_out - date_in + 1) >= {terms.day_threshold}
+    having max(attempts) >= {terms.attempt_threshold} or sum(days)::bigint >= {terms.day_threshold}
     order by vin
     """)
 }
