@@ -11,6 +11,17 @@
 - **Is every visit an attempt, whatever its outcome?** It is, even one that found no fault.
 - **What about a vehicle that's still in the shop?** A visit needs both of its dates, so days don't
   add up by themselves. The adviser logs the days so far, and moves the day out as the stay goes on.
+- **Should defects come from a list?** They're free text, so "air bag" and "airbag", or "stalls" and
+  "stalling", are counted apart, and a due flag can be missed until an adviser corrects a visit.
+  Codes that an officer keeps would prevent that.
+- **Is the same visit logged twice two attempts?** It is, unless both had the same Idempotency-Key.
+  So a repeated entry can raise a flag. The alternative is to refuse a second visit with the same
+  defect and dates.
+- **Should a corrected visit keep its earlier details?** It doesn't, nor who changed it. Any adviser
+  can shorten or void any dealer's visit, and so keep a vehicle under a threshold.
+- **May a relay that stalls delay other mails?** Eight are sent at once, and the relay has ten
+  minutes to confirm each. If it stalls on eight, the rest wait that long. A shorter limit would
+  send the desk duplicates whenever the relay is slow.
 
 ## Rules that must always hold
 1. A vehicle is flagged whenever one defect's attempts inside the coverage window reach the attempt
@@ -45,5 +56,5 @@
   or would flag if overlaps and visits outside the window counted. A change that has waited 30
   seconds gets 503. Once several are waiting, other writes queue behind them, but reads go on.
 - The case desk's mail is tried until the relay accepts it, even if the flag has been reversed by
-  then, and may arrive twice after a crash. A mail that the relay keeps refusing holds up no
-  other. A reversal sends no mail.
+  then, and may arrive again after a crash, or if the relay doesn't confirm it. A mail that the
+  relay keeps refusing holds up no other, once it has had its first try. A reversal sends no mail.

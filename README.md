@@ -39,7 +39,7 @@ Each takes a bearer token. The roles are `adviser`, `officer` and `admin`, and e
 | Route | Least role | Body, or what it does |
 |-|-|-|
 | `POST /accounts` | admin | `name`, `role` |
-| `POST /accounts/:id/token` | admin | Shows a new token once, and ends the account's last one |
+| `POST /accounts/:id/token` | admin | Shows a new token once, and ends the last that it gave this account. ADMIN_TOKEN is account 1's, and is only ended by changing that setting |
 | `POST /programs`, `PUT /programs/:id` | officer | `name`, `coverage_months`, `attempt_threshold`, `day_threshold`. A PUT recounts the program's vehicles |
 | `GET /programs`, `GET /programs/:id` | adviser | |
 | `POST /vehicles` | adviser | `vin`, `program_id`, `delivered_on` |
@@ -78,7 +78,7 @@ Postgres refuses a commit that would break one of these, whichever code made it 
 
 - Every vehicle that reaches a threshold has a standing flag. This counts for itself, in SQL, so new terms whose recount missed a vehicle aren't saved. That it counts as the proved code does is only tested.
 - A vehicle has at most one standing flag. A flag is never removed, what it records never changes, and nor does its reversal.
-- An update that reverses a flag names an officer's or an admin's account, and has a reason.
+- An update that reverses a flag names an officer's or an admin's account, and has a reason that isn't just spaces.
 
 The first has a cost. With 100,000 vehicles in a program, it added up to 2 ms to a visit and about 2 s to a change of terms, and it has writes take turns to commit. The migration that adds it took about 4 s there. That's rolled back if it keeps others waiting for 5 s, so on a larger database, stop the old build first.
 
@@ -87,4 +87,5 @@ The first has a cost. With 100,000 vehicles in a program, it added up to 2 ms to
 - Loading and saving, finding the vehicles that new terms affect, that no saved flag was raised too soon, and the replies. Generated changes are made on both the server and a plain model (src/model.tests), and the page, the list and the export are compared with it after each.
 - That the case desk is told of every flag: through crashes and outages, after a reversal, and while other mails keep failing. test/picky_relay.py does that last one with real TLS. Logging in to a relay isn't tested.
 - The locks between callers, in simulated races and with two built servers (test/two_servers.py).
+- That reads go on during a recount (test/long_recount.py), and how long one takes (slow/large_recount.py, which is run by hand).
 - Roles, the checks on input, and which names are the same defect.
