@@ -301,6 +301,43 @@ test "an officer's correction of a vehicle is counted under its new program and 
   })
 }
 
+// ## Repeats
+
+// Like `with_car`, but `car` has claims 1 and 2, and is covered for 18 months from 2026-01-15, with
+// thresholds of 4 attempts and 30 days.
+fn with_two_claims(scene: fn(TestClient, TestClient)) {
+  with_server(() => {
+    (ann, olga) = (add_account("ann", :adviser), add_account("olga", :officer))
+    expect olga.post("/programs", terms(18, 4, 30)).status() == 201
+    expect register(ann, vin, delivered_on: "2026-01-15").status() == 201
+    for id in 1..=2 { expect log_claim(ann, car).int_at("id") == id }
+    scene(ann, olga)
+  })
+}
+
+fn expect_repeat_of(id: Int, reply: Reply) {
+  expect reply.status() == 409 and reply.text_at("code") == "repeated_visit"
+  expect reply.text_at("error").starts_with("Visit {id} ")
+}
+
+test "one stay that's entered again and again is one attempt, and raises no flag" {
+  with_two_claims((ann, _) => {
+    id = log_visit(ann, "stalling", "2026-03-02", "2026-03-04").int_at("id")
+    for _ in 0..3 {
+      expect_repeat_of(id, log_visit(ann, "stalling", "2026-03-02", "2026-03-04"))
+    }
+
+    expect_repeat_of(
+      id,
+      ann.post("{car}/visits", visit(" STALLING", "2026-03-02", "2026-03-09", 2)),
+    )
+
+    shown = ann.get(car)
+    expect shown.int_at("visits.size") == 1 and shown.json_at("attempts") == `{"stalling":1}`
+    expect shown.int_at("days_out_of_service") == 3 and shown.int_at("flags.size") == 0
+  })
+}
+
 // ## Reversals
 
 fn reverse_flag(client: TestClient, reason: Str = "It was another car.") -> Reply {
