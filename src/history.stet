@@ -68,6 +68,17 @@ spec fn History.reaches_threshold(self, terms: Terms) -> Bool {
   totals.reaches_threshold(@visits.entry_list(), @window(terms), terms)
 }
 
+// Whether these are two visits that both count, for one defect and from one day.
+spec fn History.counts_twice(self, a: Int, b: Int) -> Bool {
+  a != b
+    and @visits.get(a) is some(first)
+    and @visits.get(b) is some(second)
+    and not first.is_void
+    and not second.is_void
+    and first.defect == second.defect
+    and first.date_in == second.date_in
+}
+
 // The limits are written out, so that lowering `max_entries` makes a proof fail.
 spec fn History.allows(self, change: Change, terms: Terms) -> Bool {
   match change {
@@ -91,6 +102,11 @@ pub fn History.apply(edit self, change: Change, terms: Terms, now: Moment) {
 
   // Whatever the change, no buyer who has reached a threshold is left without a flag.
   claim if succeeds and @reaches_threshold(terms) { @is_flagged() }
+
+  // Whatever the change, no stay comes to be counted twice. An earlier build may have saved one so.
+  claim every a: Int, b: Int {
+    if @counts_twice(a, b) { (old self).counts_twice(a, b) }
+  }
 
   // A flag is never removed, and all that can happen to it is that it's reversed, once.
   claim every id, flag in old @flags {

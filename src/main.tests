@@ -691,6 +691,9 @@ type FewDays = Int where 1 <= it <= 25
 type Step =
   | log(CarAt, Stay)
   | correct(CarAt, Nth, Stay)
+  // These two send the defect and the day in of a visit that's already there.
+  | log_again(CarAt, like: Nth, samples.Nights)
+  | correct_to_match(CarAt, Nth, like: Nth, samples.Nights)
   | void(CarAt, Nth)
   | move(CarAt, ProgramId, Delivery)
   | reverse_last_flag(CarAt)
@@ -727,14 +730,28 @@ fn play(steps: [Step]) {
 fn take_step(client: TestClient, edit fleet: Fleet, step: Step) {
   match step {
     :log(at, stay) => {
-      id = client.post("/vehicles/{vins[at]}/visits", details_of(at, stay)).int_at("id")
+      reply = client.post("/vehicles/{vins[at]}/visits", details_of(at, stay))
+      if fleet.cars[at].repeated_by(stay) is some(other) { return expect_repeat_of(other, reply) }
+      id = reply.int_at("id")
       fleet.cars[at].visits.push(model.Logged { id, stay: Stay { ..stay, is_void: false } })
     }
     :correct(at, nth, stay) => {
-      edit logged = fleet.cars[at].visits.get(nth) else return
-      expect client.put("/vehicles/{vins[at]}/visits/{logged.id}", details_of(at, stay)).status()
-        == 200
-      logged.stay = Stay { ..stay, is_void: false }
+      id = fleet.cars[at].visits.get(nth)?.id else return
+      reply = client.put("/vehicles/{vins[at]}/visits/{id}", details_of(at, stay))
+      if fleet.cars[at].repeated_by(stay, id) is some(other) {
+        return expect_repeat_of(other, reply)
+      }
+
+      expect reply.status() == 200
+      fleet.cars[at].visits[nth].stay = Stay { ..stay, is_void: false }
+    }
+    :log_again(at, nth, nights) => {
+      stay = fleet.cars[at].visits.get(nth)?.stay else return
+      take_step(client, edit fleet, :log(at, Stay { ..stay, nights }))
+    }
+    :correct_to_match(at, corrected, nth, nights) => {
+      stay = fleet.cars[at].visits.get(nth)?.stay else return
+      take_step(client, edit fleet, :correct(at, corrected, Stay { ..stay, nights }))
     }
     :void(at, nth) => {
       edit logged = fleet.cars[at].visits.get(nth) else return

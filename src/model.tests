@@ -78,6 +78,16 @@ pub fn Car.tally(self, program: Program) -> Tally {
   tally
 }
 
+// Returns the id of the visit that a stay would repeat. `own_id` is the visit that it corrects.
+pub fn Car.repeated_by(self, stay: Stay, own_id: Int? = none) -> Int? {
+  for other in @visits {
+    if other.id == own_id or other.stay.is_void { continue }
+    if (other.stay.defect, other.stay.day_in) == (stay.defect, stay.day_in) { return other.id }
+  }
+
+  none
+}
+
 pub fn Car.is_flagged(self) -> Bool { @flags.any(flag => not flag.is_reversed) }
 
 // A program's id is its position, counting from 1.
