@@ -14,9 +14,6 @@
 - **Should defects come from a list?** They're free text, so "air bag" and "airbag", or "stalls" and
   "stalling", are counted apart, and a due flag can be missed until an adviser corrects a visit.
   Codes that an officer keeps would prevent that.
-- **Is the same visit logged twice two attempts?** It is, unless both had the same Idempotency-Key.
-  So a repeated entry can raise a flag. The alternative is to refuse a second visit with the same
-  defect and dates.
 - **Should a corrected visit keep its earlier details?** It doesn't, nor who changed it. Any adviser
   can shorten or void any dealer's visit, and so keep a vehicle under a threshold.
 - **May a relay that stalls delay other mails?** Eight are sent at once, and the relay has ten
@@ -32,6 +29,8 @@
 4. A flag records the visit that crossed the line, and no later edit changes or removes it.
 5. Only an officer can reverse a flag, and only with a reason.
 6. The case desk is told of every flag, even if the mail relay or this service was down for a while.
+7. No accepted request makes a visit a repeat, even when callers send it at the same time. A visit
+   is a repeat if another of its vehicle's, not void, has the same defect and the same day in.
 
 ## Other rules
 - The window opens on the day of delivery, and closes the day before the same day of the month, the
@@ -45,6 +44,10 @@
   Case, extra whitespace and invisible characters make no difference. The name is kept without
   those, in lower case. One that an earlier build saved with an invisible character counts apart
   until its visit is corrected.
+- A repeat's claim, day out and outcome make no difference, and any other refusal comes first.
+- Repeats that an earlier build saved still count, and block no other change. One can be voided, or
+  corrected without leaving its defect and day in. Once it's void or has left them, it can't return
+  while another visit has them.
 - A name, a complaint or a reason has to have a character that shows.
 - A vehicle can have up to 1,000 claims and 1,000 visits.
 - Any adviser may correct or void any visit. A void visit is still listed, and counts again if it's

@@ -52,7 +52,9 @@ Each takes a bearer token. The roles are `adviser`, `officer` and `admin`, and e
 | `POST /vehicles/:vin/flags/:id/reversal` | officer | `reason` |
 | `GET /flagged-vehicles.csv` | officer | Each flagged vehicle's current totals, and the visit that crossed the line |
 
-A list has up to 100 `items`, and its `next` is the `after` for the following page. Send an `Idempotency-Key` header with a write, so that a retry can't count an attempt twice. `GET /healthz` needs no token.
+Two trips for one defect that begin on the same day are one visit. Logging a second, making one by a correction or bringing a void one back gets 409, with the code `repeated_visit` and the other visit's id in the message. If the stay went on, correct that visit's day out. Any other overlap is accepted.
+
+A list has up to 100 `items`, and its `next` is the `after` for the following page. Send an `Idempotency-Key` header with a write, so that a retry gets the first reply. `GET /healthz` needs no token.
 
 ## What's proved, checked and tested
 
@@ -64,8 +66,9 @@ These hold for any history and terms that the code is given (src/coverage.stet, 
 - A defect's attempts are exactly its visits that start inside the window. The days out of service are exactly the window's days that some visit covers, so an overlap counts once. A void visit, or one that starts after the window closes, adds nothing.
 - After any change that's accepted, a vehicle that reaches a threshold is flagged. No flag is raised on one that doesn't, or that's already flagged.
 - A new flag holds a true copy of the visit that crossed the line. The visits before it reach no threshold, and the flag has the rule, the total and the threshold that they reach with it.
+- No change leaves two visits, neither of them void, with the same defect and day in, unless they were already a pair.
 - No change removes or alters a flag, except to reverse it, once. A standing flag can be reversed exactly when the totals are under both thresholds.
-- A claim, a visit, a correction or a void is only refused if it names a visit or a claim that the vehicle doesn't have, reuses an id, or would be the 1,001st. A correction of the vehicle, or new terms, is never refused. A refusal changes nothing. The routes' own checks on input come before this.
+- A claim, a visit, a correction or a void is only refused if it names a visit or a claim that the vehicle doesn't have, reuses an id, would be the 1,001st, or would make a repeat. A correction of the vehicle, or new terms, is never refused. A refusal changes nothing. The routes' own checks on input come before this.
 - A change does what it says to the vehicle, visit or claim that it names, and adds, alters or removes no other.
 
 The window, totals and thresholds that are worked out for the page, the list and the export meet the same definitions, for the visits that were loaded (src/reports.stet). A line of the export has those days, and a defect with the most attempts (src/buybacks.stet).
@@ -86,6 +89,6 @@ The first has a cost. With 100,000 vehicles in a program, it added up to 2 ms to
 
 - Loading and saving, finding the vehicles that new terms affect, that no saved flag was raised too soon, and the replies. Generated changes are made on both the server and a plain model (src/model.tests), and the page, the list and the export are compared with it after each.
 - That the case desk is told of every flag: through crashes and outages, after a reversal, and while other mails keep failing. test/picky_relay.py does that last one with real TLS. Logging in to a relay isn't tested.
-- The locks between callers, in simulated races and with two built servers (test/two_servers.py).
+- The locks between callers, which keep two who send the same visit from both logging it, in simulated races and with two built servers (test/two_servers.py).
 - That reads go on during a recount (test/long_recount.py), and how long one takes (slow/large_recount.py, which is run by hand).
 - Roles, the checks on input, and which names are the same defect.

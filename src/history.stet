@@ -68,24 +68,38 @@ spec fn History.reaches_threshold(self, terms: Terms) -> Bool {
   totals.reaches_threshold(@visits.entry_list(), @window(terms), terms)
 }
 
-// Whether these are two visits that both count, for one defect and from one day.
+// Whether the visit with this id counts, as a stay for that defect from that day.
+spec fn History.has_stay(self, id: Int, defect: Text, date_in: Date) -> Bool {
+  @visits.get(id) is some(visit)
+    and not visit.is_void
+    and visit.defect == defect
+    and visit.date_in == date_in
+}
+
 spec fn History.counts_twice(self, a: Int, b: Int) -> Bool {
   a != b
-    and @visits.get(a) is some(first)
-    and @visits.get(b) is some(second)
-    and not first.is_void
-    and not second.is_void
-    and first.defect == second.defect
-    and first.date_in == second.date_in
+    and @visits.get(a) is some(visit)
+    and not visit.is_void
+    and @has_stay(b, visit.defect, visit.date_in)
+}
+
+// Whether giving this id these details would make it a repeat, of a stay that it doesn't have yet.
+spec fn History.would_repeat(self, id: Int, visit: Visit) -> Bool {
+  not visit.is_void
+    and not @has_stay(id, visit.defect, visit.date_in)
+    and any other: Int { @has_stay(other, visit.defect, visit.date_in) }
 }
 
 // The limits are written out, so that lowering `max_entries` makes a proof fail.
 spec fn History.allows(self, change: Change, terms: Terms) -> Bool {
   match change {
     :log_claim(id, _) => not @claims.has(id) and @claims.size < 1000
-    :log_visit(id, visit) =>
-      not @visits.has(id) and @visits.size < 1000 and @claims.has(visit.claim_id)
-    :correct_visit(id, visit) => @visits.has(id) and @claims.has(visit.claim_id)
+    :log_visit(id, visit) => not @visits.has(id)
+      and @visits.size < 1000
+      and @claims.has(visit.claim_id)
+      and not @would_repeat(id, visit)
+    :correct_visit(id, visit) =>
+      @visits.has(id) and @claims.has(visit.claim_id) and not @would_repeat(id, visit)
     :void_visit(id) => @visits.has(id)
     :reverse_flag(id, _) =>
       @flags.get(id) is some(flag) and flag.reversal is none and not @reaches_threshold(terms)
@@ -181,11 +195,13 @@ fn History.make(edit self, change: Change, terms: Terms) {
     :log_visit(id, visit) => {
       if @visits.size >= max_entries { fail too_many() }
       @require_claim(visit.claim_id)
+      @require_no_repeat(id, visit)
       maps.insert(edit @visits, id, visit)
     }
     :correct_visit(id, visit) => {
       if not @visits.has(id) { fail error.not_found() }
       @require_claim(visit.claim_id)
+      @require_no_repeat(id, visit)
       @visits[id] = visit
     }
     :void_visit(id) => {
@@ -216,6 +232,22 @@ fn History.make(edit self, change: Change, terms: Terms) {
 fn History.require_claim(self, id: Int) {
   if not @claims.has(id) {
     fail inputs.invalid("claim_id", "must be one of this vehicle's claims")
+  }
+}
+
+fn History.require_no_repeat(self, id: Int, visit: Visit) {
+  claim fails == @would_repeat(id, visit)
+
+  // A correction that keeps its visit's stay makes no repeat, even if an earlier build saved one.
+  if @visits.get(id) is some(saved) and saved.is_same_stay(visit) { return }
+
+  for other_id, other in @visits {
+    if other.is_same_stay(visit) {
+      fail error.conflict(
+        "Visit {other_id} already has that defect and day in. If the stay has changed, correct that visit.",
+        code: "repeated_visit",
+      )
+    }
   }
 }
 

@@ -30,7 +30,14 @@ test "a vehicle is flagged from the time that it crosses a line until a reversal
       :reverse_standing_flag => :reverse_flag(standing.first() else continue, reversal)
     }
 
-    if step is :reverse_standing_flag and found.crossing(terms) is not none {
+    is_refused = match change {
+      :log_visit(id, visit) | :correct_visit(id, visit) =>
+        found.visits.any((other_id, other) => other_id != id and other.is_same_stay(visit))
+      :reverse_flag(_, _) => found.crossing(terms) is not none
+      else => false
+    }
+
+    if is_refused {
       expect found.apply(change, terms, Moment.epoch()) fails error.Error { status: 409, .. }
     } else {
       found.apply(change, terms, Moment.epoch())
@@ -46,9 +53,13 @@ test "a vehicle is flagged from the time that it crosses a line until a reversal
 test "a full history takes no more visits, but can still be corrected" {
   late = samples.visit("leak", 40, 40)
   var found = History { ..new_history(), visits: samples.numbered(List.filled(999, late)) }
-  found.apply(:log_visit(1000, late), terms, Moment.epoch())
-  expect found.apply(:log_visit(1001, late), terms, Moment.epoch()) fails error.Error {
+  found.apply(:log_visit(1000, samples.visit("leak", 41, 41)), terms, Moment.epoch())
+
+  // The limit comes first, even for a repeat.
+  one_more = each(late, samples.visit("leak", 42, 42))
+  expect found.apply(:log_visit(1001, one_more), terms, Moment.epoch()) fails error.Error {
     status: 409,
+    code: "too_many",
     ..,
   }
 

@@ -2,6 +2,7 @@
 // clock starts on 2027-03-01.
 import json
 import keys { FakeKeys }
+import sql
 import tasks
 import server/access_test { Customer }
 import server/db { Schema }
@@ -22,13 +23,21 @@ const admin_token: Str = "the admin's token for tests"
 with Keys, KeyChecks =
   FakeKeys.with_keys([("DATABASE_URL", "".bytes), ("ADMIN_TOKEN", admin_token.bytes)])
 
-fn with_server(scene: fn()) {
-  mail_settings = [
+fn mail_settings() -> List<Text> {
+  [
     "SMTP={mail_relay_address("smtp")}",
     "MAIL_FROM=tracker@example.com",
     "CASE_DESK=desk@example.com",
   ]
-  test_db.run(main, database.Migrations.steps, settings: mail_settings, scene)
+}
+
+fn with_server(scene: fn()) {
+  test_db.run(
+    main,
+    database.Migrations.steps,
+    settings: mail_settings().map(line => line[..]),
+    scene,
+  )
 }
 
 // ## Accounts
@@ -242,7 +251,7 @@ test "visits that are logged at the same time raise exactly one flag" {
     (at_once, clients) = (each(3, 5), [ann, olga])
     flagged = tasks.map_index(
       at_once,
-      i => is_flagged(log_visit(clients[i % 2], "leak", "2026-02-01", "2026-02-01")),
+      i => is_flagged(log_visit(clients[i % 2], "leak", "{date(i)}", "{date(i)}")),
     )
     expect flagged.count(is_set => not is_set) == 2
     expect ann.get(car).int_at("flags.size") == 1
@@ -335,6 +344,157 @@ test "one stay that's entered again and again is one attempt, and raises no flag
     shown = ann.get(car)
     expect shown.int_at("visits.size") == 1 and shown.json_at("attempts") == `{"stalling":1}`
     expect shown.int_at("days_out_of_service") == 3 and shown.int_at("flags.size") == 0
+  })
+}
+
+fn correct_visit(client: TestClient, id: Int, defect: Str, date_in: Str, date_out: Str) -> Reply {
+  client.put("{car}/visits/{id}", visit(defect, date_in, date_out))
+}
+
+test "other overlaps are accepted, but a correction can't make a repeat" {
+  with_two_claims((ann, _) => {
+    expect log_visit(ann, "stalling", "2026-03-02", "2026-03-04").status() == 201
+    expect log_visit(ann, "brakes", "2026-03-02", "2026-03-04").status() == 201
+    expect log_visit(ann, "stalling", "2026-03-04", "2026-03-06").status() == 201
+    shown = ann.get(car)
+    expect shown.int_at("attempts.stalling") == 2 and shown.int_at("attempts.brakes") == 1
+    expect shown.int_at("days_out_of_service") == 5
+
+    expect_repeat_of(1, correct_visit(ann, 3, "stalling", "2026-03-02", "2026-03-06"))
+    expect_repeat_of(1, correct_visit(ann, 2, "stalling", "2026-03-02", "2026-03-04"))
+    expect ann.get(car).body == shown.body
+
+    expect correct_visit(ann, 1, "stalling", "2026-03-02", "2026-03-08").status() == 200
+    expect ann.get(car).int_at("days_out_of_service") == 7
+  })
+}
+
+test "a void visit can be logged again, and then can't be brought back until that one is void" {
+  with_two_claims((ann, _) => {
+    details = visit("stalling", "2026-03-02", "2026-03-04")
+    expect ann.post("{car}/visits", details).int_at("id") == 1
+    expect ann.delete("{car}/visits/1").status() == 200
+    expect ann.post("{car}/visits", details).int_at("id") == 2
+    expect_repeat_of(2, ann.put("{car}/visits/1", details))
+
+    expect ann.delete("{car}/visits/2").status() == 200
+    expect ann.put("{car}/visits/1", details).status() == 200
+    expect ann.get(car).int_at("attempts.stalling") == 1
+  })
+}
+
+test "a repeat that's wrong in another way gets that refusal, and a retry gets its first reply" {
+  with_two_claims((ann, _) => {
+    retrying = ann.with_header("idempotency-key", "k")
+    for _ in 0..2 {
+      reply = log_visit(retrying, "stalling", "2026-03-02", "2026-03-04")
+      expect reply.status() == 201 and reply.int_at("id") == 1
+    }
+
+    expect log_visit(ann, "brakes", "2026-03-02", "2026-03-04").int_at("id") == 2
+    no_such_claim = visit("stalling", "2026-03-02", "2026-03-04", 3)
+    expect ann.post("{car}/visits", no_such_claim).text_at("field") == "claim_id"
+    expect ann.put("{car}/visits/2", no_such_claim).text_at("field") == "claim_id"
+    expect log_visit(ann, "stalling", "2026-03-02", "2026-03-01").text_at("field") == "date_out"
+    expect correct_visit(ann, 9, "stalling", "2026-03-02", "2026-03-04").status() == 404
+  })
+}
+
+test "of eight callers who send one visit at once, one logs it" {
+  with_two_claims((ann, olga) => {
+    clients = [ann, olga]
+    replies =
+      tasks.map_index(8, i => log_visit(clients[i % 2], "stalling", "2026-03-02", "2026-03-04"))
+    shown = ann.get(car)
+    expect shown.int_at("visits.size") == 1 and replies.count(reply => reply.status() == 201) == 1
+    for refused in replies.filter(reply => reply.status() != 201) {
+      expect_repeat_of(shown.int_at("visits.0.id"), refused)
+    }
+  })
+}
+
+test "a correction that races with another, or with a new visit, makes no repeat" {
+  with_two_claims((ann, olga) => {
+    details = visit("stalling", "2026-03-02", "2026-03-04")
+    expect ann.post("{car}/visits", details).status() == 201
+    expect ann.delete("{car}/visits/1").status() == 200
+    expect log_visit(ann, "brakes", "2026-03-02", "2026-03-04").status() == 201
+
+    is_new = each(false, true)
+    statuses = simulate(only: [], () => tasks.map_index(2, i => {
+      if i == 0 {
+        ann.put("{car}/visits/1", details).status()
+      } else if is_new {
+        olga.post("{car}/visits", details).status()
+      } else {
+        olga.put("{car}/visits/2", details).status()
+      }
+    }))
+
+    expect statuses == [200, 409] or statuses == [409, if is_new { 201 } else { 200 }]
+    expect ann.get(car).int_at("attempts.stalling") == 1
+  })
+}
+
+// How many migrations the last build that accepted repeats had.
+const steps_with_repeats = 15
+
+// Like `with_two_claims`, but that build has saved one stay as visits 1 to 4, which raised flag 1.
+fn with_saved_repeats(scene: fn(TestClient, TestClient)) {
+  saved: Sql = """
+    insert into program (name, coverage_months, attempt_threshold, day_threshold) values ('Standard', 18, 4, 30);
+    insert into vehicle values ('1HGCM82633A004352', 1, '2026-01-15');
+    insert into claim (vin, complaint) select vin, 'It stalls.' from vehicle, generate_series(1, 2);
+    with logged as (
+      insert into visit (vin, claim_id, defect, date_in, date_out, outcome, is_void)
+      select vin, 1, 'stalling', '2026-03-02', '2026-03-04', 'not_repaired', false from vehicle, generate_series(1, 4)
+      returning *)
+    insert into flag (vin, visit_id, defect, date_in, date_out, rule, total, threshold, raised_at)
+      select vin, id, defect, date_in, date_out, 'attempts', 4, 4, now() from logged where id = 4
+    """
+  test_db.run(
+    main,
+    database.Migrations.steps[..steps_with_repeats],
+    settings: mail_settings().map(line => line[..]),
+    inserts: [saved],
+    () => scene(add_account("ann", :adviser), add_account("olga", :officer)),
+  )
+}
+
+test "saved repeats still count, block nothing else, and can be voided" {
+  with_saved_repeats((ann, olga) => {
+    expect ann.get(car).int_at("attempts.stalling") == 4 and is_flagged(ann.get(car))
+    expect log_visit(ann, "brakes", "2026-04-01", "2026-04-01").status() == 201
+    expect correct_visit(ann, 5, "brakes", "2026-04-02", "2026-04-02").status() == 200
+    expect log_claim(ann, car).status() == 201
+    expect olga.put(car, `{"program_id":1,"delivered_on":"2026-01-16"}`).status() == 200
+
+    for id in 2..=4 { expect ann.delete("{car}/visits/{id}").status() == 200 }
+    expect ann.get(car).int_at("attempts.stalling") == 1
+    expect reverse_flag(olga).status() == 204
+  })
+}
+
+test "a saved repeat can be corrected, but no other can join it" {
+  with_saved_repeats((ann, _) => {
+    expect correct_visit(ann, 2, "stalling", "2026-03-02", "2026-03-09").status() == 200
+    expect ann.get(car).int_at("days_out_of_service") == 8
+    expect_repeat_of(1, log_visit(ann, "stalling", "2026-03-02", "2026-03-04"))
+
+    expect correct_visit(ann, 3, "stalling", "2026-04-01", "2026-04-01").status() == 200
+    expect_repeat_of(3, correct_visit(ann, 2, "stalling", "2026-04-01", "2026-04-01"))
+    expect_repeat_of(1, correct_visit(ann, 3, "stalling", "2026-03-02", "2026-03-04"))
+    expect ann.delete("{car}/visits/4").status() == 200
+    expect_repeat_of(1, correct_visit(ann, 4, "stalling", "2026-03-02", "2026-03-04"))
+  })
+}
+
+test "new terms count saved repeats" {
+  with_saved_repeats((ann, olga) => {
+    expect olga.put("/programs/1", terms(18, 5, 30)).int_at("newly_flagged") == 0
+    expect reverse_flag(olga).status() == 204
+    expect olga.put("/programs/1", terms(18, 4, 30)).int_at("newly_flagged") == 1
+    expect ann.get(car).int_at("flags.1.crossing.visit_id") == 4
   })
 }
 
@@ -893,10 +1053,11 @@ fn expect_line(line: Str, page: Reply, tally: model.Tally) {
 type Steps = List<Step> where it.size <= 12
 type Stays = List<Stay> where it.size <= 5
 
-// Logs the stays, and then voids those that are void.
+// Logs the stays, and then voids those that are void. A repeat is refused, so it takes no place.
 fn logging(at: CarAt, stays: Stays) -> List<Step> {
   var steps = stays.map(stay => Step.log(at, stay))
-  for nth, stay in stays {
+  accepted = stays.group_by(stay => (stay.defect, stay.day_in)).map((_, alike) => alike[0])
+  for nth, stay in accepted {
     if stay.is_void { steps.push(:void(at, nth)) }
   }
 
@@ -949,8 +1110,9 @@ test "new terms see past overlaps, void visits and a reversed flag" {
   stays: Stays = each(
     [kept_stay(:leak, 3, 0), kept_stay(:leak, 5, 0)],
     [kept_stay(:leak, 3, 0), kept_stay(:leak, 3, 0)],
+    [kept_stay(:leak, 3, 1), kept_stay(:leak, 4, 0)],
     [kept_stay(:leak, -1, 5)],
-    [kept_stay(:leak, 3, 4), kept_stay(:leak, 3, 4), kept_stay(:brakes, 7, 2)],
+    [kept_stay(:leak, 3, 4), kept_stay(:leak, 4, 3), kept_stay(:brakes, 7, 2)],
     [
       kept_stay(:leak, -2, 4),
       Stay { ..kept_stay(:leak, 9, 9), is_void: true },

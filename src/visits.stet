@@ -19,3 +19,8 @@ pub data Visit {
 
 pub Visit is Json
 pub Visit is Row
+
+// Whether both visits count, and are for one defect from one day.
+pub fn Visit.is_same_stay(self, other: Visit) -> Bool {
+  @date_in == other.date_in and @defect == other.defect and not @is_void and not other.is_void
+}

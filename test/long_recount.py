@@ -3,6 +3,7 @@
 # It's given the program in PROGRAM, a free port in PORT, and a database in DATABASE_URL.
 import contextlib
 import http.client
+import itertools
 import json
 import os
 import shutil
@@ -22,6 +23,12 @@ VIN = "1HGCM82633A004352"
 CAR = f"/vehicles/{VIN}"
 VEHICLE = {"program_id": 1, "delivered_on": "2020-01-01"}
 VISIT = {"claim_id": 1, "defect": "leak", "date_in": "2020-02-01", "date_out": "2020-02-01", "outcome": "repaired"}
+numbers = itertools.count()
+
+
+def new_visit():
+    """Each is for a defect of its own, so that it's no repeat."""
+    return {**VISIT, "defect": f"leak {next(numbers)}"}
 
 
 def call(method, path, body=None, timeout=60):
@@ -84,16 +91,16 @@ def add_car():
 
 def test_a_vehicle_can_be_read_while_visits_wait(pool):
     with recounting(pool):
-        visits = [pool.submit(call, "POST", f"{CAR}/visits", VISIT) for _ in range(16)]
+        visits = [pool.submit(call, "POST", f"{CAR}/visits", new_visit()) for _ in range(16)]
         time.sleep(1)
         assert call("GET", CAR, timeout=10) == 200
     assert all(visit.result() == 201 for visit in visits)
 
 
-# Each write, and the status that it gets once its turn comes.
+# Each write, its body or a function that makes one, and the status that it gets once its turn comes.
 WRITES = [
     ("POST", f"{CAR}/claims", {"complaint": "It still leaks."}, 201),
-    ("POST", f"{CAR}/visits", VISIT, 201),
+    ("POST", f"{CAR}/visits", new_visit, 201),
     ("PUT", f"{CAR}/visits/1", VISIT, 200),
     ("DELETE", f"{CAR}/visits/1", None, 200),
     ("PUT", CAR, VEHICLE, 200),
@@ -106,7 +113,7 @@ READS = [CAR, "/vehicles", "/programs", "/programs/1", "/flagged-vehicles.csv", 
 def test_no_kind_of_write_holds_up_any_read(pool):
     for method, path, body, status in WRITES:
         with recounting(pool):
-            writes = [pool.submit(call, method, path, body) for _ in range(30)]
+            writes = [pool.submit(call, method, path, body() if callable(body) else body) for _ in range(30)]
             time.sleep(0.5)
             for read in READS:
                 assert call("GET", read, timeout=10) == 200, (method, path, read)
@@ -120,7 +127,7 @@ def test_slow_senders_hold_up_no_write():
             headers = f"Host: 127.0.0.1\r\nAuthorization: Bearer {TOKEN}\r\nContent-Length: 100"
             sender.sendall(f"POST {CAR}/visits HTTP/1.1\r\n{headers}\r\n\r\n{{".encode())
         time.sleep(0.5)
-        assert call("POST", f"{CAR}/visits", VISIT, timeout=10) == 201
+        assert call("POST", f"{CAR}/visits", new_visit(), timeout=10) == 201
 
 
 if not shutil.which("psql"):

@@ -31,15 +31,21 @@ def start(port):
     raise AssertionError(open(f"{port}.log").read())
 
 
-def call(method, path, body=None, status=200, turn=0):
-    """Returns the reply's body. Odd turns go to the second server."""
+def send(method, path, body, turn):
+    """Returns the reply's status and text. Odd turns go to the second server."""
     connection = http.client.HTTPConnection("127.0.0.1", PORTS[turn % 2], timeout=60)
     headers = {"Content-Type": "application/json", "Authorization": f"Bearer {TOKEN}"}
     connection.request(method, path, None if body is None else json.dumps(body), headers)
     response = connection.getresponse()
     text = response.read().decode("utf-8-sig")
     connection.close()
-    assert response.status == status, (method, path, response.status, text)
+    return response.status, text
+
+
+def call(method, path, body=None, status=200, turn=0):
+    """Returns the reply's body."""
+    replied, text = send(method, path, body, turn)
+    assert replied == status, (method, path, replied, text)
     return text if path.endswith(".csv") else json.loads(text)
 
 
@@ -54,11 +60,13 @@ def add_vehicle(number, program_id):
     return f"/vehicles/{vin}", call("POST", f"/vehicles/{vin}/claims", {"complaint": "é" * 2000}, 201)["id"]
 
 
-def log_visit(vehicle, day_in, day_out, defect="leak", status=201, turn=0):
-    path, claim_id = vehicle
+def visit(vehicle, day_in, day_out, defect="leak"):
     date_in, date_out = (str(DELIVERED_ON + datetime.timedelta(day)) for day in (day_in, day_out))
-    visit = {"claim_id": claim_id, "defect": defect, "date_in": date_in, "date_out": date_out, "outcome": "repaired"}
-    return call("POST", f"{path}/visits", visit, status, turn)
+    return {"claim_id": vehicle[1], "defect": defect, "date_in": date_in, "date_out": date_out, "outcome": "repaired"}
+
+
+def log_visit(vehicle, day_in, day_out, defect="leak", status=201, turn=0):
+    return call("POST", f"{vehicle[0]}/visits", visit(vehicle, day_in, day_out, defect), status, turn)
 
 
 def test_the_largest_history(pool):
@@ -70,6 +78,14 @@ def test_the_largest_history(pool):
     shown = call("GET", vehicle[0])
     assert shown["attempts"] == {"é" * 100: 1000} and shown["days_out_of_service"] == 5000
     assert [flag["crossing"]["visit_id"] for flag in shown["flags"]] == [replies[-1]["id"]]
+
+
+def test_one_visit_from_eight_callers(pool):
+    vehicle = add_vehicle(1000, call("POST", "/programs", terms(100, 100), 201)["id"])
+    for day in range(20):
+        replies = list(pool.map(lambda n: send("POST", f"{vehicle[0]}/visits", visit(vehicle, day, day), n), range(8)))
+        assert sorted(status for status, _ in replies) == [201] + [409] * 7, replies
+    assert call("GET", vehicle[0])["attempts"] == {"leak": 20}
 
 
 def test_new_terms_race_with_visits(pool):
@@ -91,6 +107,7 @@ try:
         start(port)
     with ThreadPoolExecutor(8) as pool:
         test_the_largest_history(pool)
+        test_one_visit_from_eight_callers(pool)
         test_new_terms_race_with_visits(pool)
 finally:
     for server in servers:
