@@ -52,6 +52,8 @@ Each takes a bearer token. The roles are `adviser`, `officer` and `admin`, and e
 | `POST /vehicles/:vin/flags/:id/reversal` | officer | `reason` |
 | `GET /flagged-vehicles.csv` | officer | Each flagged vehicle's current totals, and the visit that crossed the line |
 
+A defect is free text, so two wordings count apart, as "air bag" and "airbag" or "stalls" and "stalling" do. That can hide a due flag until an adviser corrects a visit, so use the name that the vehicle's page shows.
+
 Two trips for one defect that begin on the same day are one visit. Logging a second, making one by a correction or bringing a void one back gets 409, with the code `repeated_visit` and the other visit's id in the message. If the stay went on, correct that visit's day out. Any other overlap is accepted.
 
 A list has up to 100 `items`, and its `next` is the `after` for the following page. Send an `Idempotency-Key` header with a write, so that a retry gets the first reply. `GET /healthz` needs no token.
