@@ -49,6 +49,7 @@ Each takes a bearer token. The roles are `adviser`, `officer` and `admin`, and e
 | `POST /vehicles/:vin/claims` | adviser | `complaint` |
 | `POST /vehicles/:vin/visits`, `PUT /vehicles/:vin/visits/:id` | adviser | `claim_id`, `defect`, `date_in`, `date_out`, and an `outcome` of `repaired`, `not_repaired`, `no_fault_found` or `awaiting_parts` |
 | `DELETE /vehicles/:vin/visits/:id` | adviser | Voids a visit that was logged by mistake |
+| `GET /vehicles/:vin/visits/:id/changes` | adviser | The visit's entries, oldest first. Each has an `id`, an `action` of `logged`, `corrected` or `voided`, `changed_by` (an account's id), `changed_at`, and the `visit` as that change left it. Bringing back a void visit is `corrected` |
 | `POST /vehicles/:vin/flags/:id/reversal` | officer | `reason` |
 | `GET /flagged-vehicles.csv` | officer | Each flagged vehicle's current totals, and the visit that crossed the line |
 

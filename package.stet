@@ -12,4 +12,5 @@ limits src/main.stet
 
   // Besides histories.stet, all that writes to a history is a new vehicle and a flag's notified_at.
   only src/histories, src/vehicles may use src/access.vehicles_to_edit
+  only src/histories may use src/access.visit_changes_to_add
   only src/notices may use src/access.flags_to_notify

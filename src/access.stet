@@ -43,8 +43,8 @@ pub fn sign_in(request: http.SignInRequest, admin_token: keys.Key) -> auth.SignI
   })
 }
 
-pub fn account_id(officer: Officer) -> Int {
-  officer.caller.id.to_int() else panic("sign_in names each caller by their account's id")
+pub fn account_id(caller: Adviser) -> Int {
+  caller.id.to_int() else panic("sign_in names each caller by their account's id")
 }
 
 // ## Tables
@@ -81,6 +81,12 @@ pub type Visits {}
 Visits is tables.Shared { name = "visit" }
 
 pub fn visits() -> sql.Rows<Visits> { Visits.rows().read_only() }
+
+pub type VisitChanges {}
+VisitChanges is tables.Shared { name = "visit_change" }
+
+pub fn visit_changes() -> sql.Rows<VisitChanges> { VisitChanges.rows().read_only() }
+pub fn visit_changes_to_add() -> sql.Writable<VisitChanges, sql.Everyone> { VisitChanges.rows() }
 
 pub type Flags {}
 

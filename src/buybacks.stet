@@ -27,12 +27,12 @@ data NewReversal is Json { reason: Prose }
 
 fn reverse_flag(officer: Officer, edit tx: Tx, vin: Vin, id: Int, new: NewReversal) {
   reversal = Reversal {
-    reversed_by: access.account_id(officer),
+    reversed_by: access.account_id(officer.caller),
     reversed_at: Clock.now(),
     reason: new.reason,
   }
 
-  histories.update(edit tx, vin, :reverse_flag(id, reversal))
+  histories.update(edit tx, officer.caller, vin, :reverse_flag(id, reversal))
 }
 
 // ## The export

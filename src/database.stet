@@ -148,5 +148,32 @@ pub Migrations is db.Schema {
           where account.id = (new.reversal->>'reversed_by')::bigint and role in ('officer', 'admin')))
         """,
     ),
+
+    // An older build would change visits off the record, so it mustn't start.
+    db.step(
+      "create_visit_change",
+      """
+        create table visit_change (
+          id bigserial primary key,
+          visit_id bigint not null references visit,
+          action text not null,
+          changed_by bigint references account,
+          changed_at timestamptz,
+          claim_id bigint not null,
+          defect text not null,
+          date_in date not null,
+          date_out date not null,
+          outcome text not null,
+          is_void boolean not null);
+        create index visit_change_by_visit on visit_change (visit_id, id)
+        """,
+    ).block_rollback(),
+    db.step(
+      "record_saved_visits",
+      """
+        insert into visit_change (visit_id, action, claim_id, defect, date_in, date_out, outcome, is_void)
+        select id, 'logged', claim_id, defect, date_in, date_out, outcome, is_void from visit order by id
+        """,
+    ),
   ]
 }

@@ -5,12 +5,14 @@
 // - A change to one vehicle shares the terms lock, and then locks the vehicle's row.
 // - A change to a program's terms has the terms lock to itself.
 import error
+import sql { Row }
 import server/db { Tx }
 import server/db_group
 import server/row
-import ./access { Officer }
+import ./access { Adviser, Officer }
 import ./coverage { Terms }
 import ./history { Change, History, Vin }
+import ./visits { VisitChange }
 
 // The key of an advisory lock. Unlike a shared row lock, it's granted in the order it was asked
 // for.
@@ -41,11 +43,11 @@ pub fn new_claim_id(edit tx: Tx) -> Int { db_group.next_id(edit tx, "claim (id)"
 pub fn new_visit_id(edit tx: Tx) -> Int { db_group.next_id(edit tx, "visit (id)") }
 
 // Returns the history as it's saved. Fails with 404 if there's no such vehicle.
-pub fn update(edit tx: Tx, vin: Vin, change: Change) -> ignorable History {
+pub fn update(edit tx: Tx, caller: Adviser, vin: Vin, change: Change) -> ignorable History {
   tx.execute("select pg_advisory_xact_lock_shared({terms_lock})")
   terms = terms_after(edit tx, vin, change)
   now = Clock.now()
-  (_, saved) = db_group.update(
+  (to_record, saved) = db_group.update(
     edit tx,
     db_group.key([vin]),
     history.blank,
@@ -53,7 +55,20 @@ pub fn update(edit tx: Tx, vin: Vin, change: Change) -> ignorable History {
     any_history,
     found => found.apply(change, terms, now),
   )
+  if to_record is some(changed) { record(edit tx, changed, caller, now) }
   saved
+}
+
+data NewEntry is Row { change: VisitChange, changed_by: Int, changed_at: Moment }
+
+// Entries aren't part of a History, so that a change costs the same however many there are. The
+// vehicle is locked, so a visit's entries get their ids in order.
+fn record(edit tx: Tx, change: VisitChange, caller: Adviser, now: Moment) {
+  tx.insert(access.visit_changes_to_add(), NewEntry {
+    change,
+    changed_by: access.account_id(caller),
+    changed_at: now,
+  })
 }
 
 // Returns the terms of the program that the vehicle will be in once the change is made.
@@ -98,7 +113,7 @@ pub fn set_terms(edit tx: Tx, officer: Officer, program_id: Int, terms: Terms) -
         any_history,
       ),
       (found, _) => {
-        found.apply(:new_terms, terms, now)
+        _ = found.apply(:new_terms, terms, now)  // This changes no visit.
         found.is_flagged()
       },
     )

@@ -7,7 +7,7 @@ import time { Date }
 import ./coverage { Day, Terms, Window }
 import ./inputs
 import ./totals { Crossing }
-import ./visits { Visit }
+import ./visits { Action, Visit, VisitChange }
 
 pub type Vin = Text where is_vin(it), "must be 17 digits and capital letters, with no I, O or Q"
 
@@ -108,8 +108,8 @@ spec fn History.allows(self, change: Change, terms: Terms) -> Bool {
 }
 
 // Makes the change, recounts, and raises a flag if one is due. `terms` are those of the program
-// that the vehicle is in after the change.
-pub fn History.apply(edit self, change: Change, terms: Terms, now: Moment) {
+// that the vehicle is in after the change. If a visit has changed, returns that for the record.
+pub fn History.apply(edit self, change: Change, terms: Terms, now: Moment) -> VisitChange? {
   claim if succeeds and change is not :reverse_flag(_, _) {
     @is_flagged() == (@reaches_threshold(terms) or (old self).is_flagged())
   }
@@ -180,10 +180,41 @@ pub fn History.apply(edit self, change: Change, terms: Terms, now: Moment) {
     }
   }
 
+  // No visit changes off the record, and nothing goes on the record that didn't happen.
+  claim every id: Int {
+    if succeeds {
+      (@visits.get(id) != (old @visits).get(id)) == (result is some(entry) and entry.visit_id == id)
+    }
+  }
+
+  claim if succeeds and result is some(entry) {
+    @visits.get(entry.visit_id) == some(entry.visit) and match entry.action {
+      :logged => change is :log_visit(_, _)
+      :corrected => change is :correct_visit(_, _)
+      :voided => change is :void_visit(_)
+    }
+  }
+
+  to_record = @entry_for(change)
   @make(change, terms)
   if not @is_flagged() and @crossing(terms) is some(crossing) {
     maps.add(edit @flags, Flag { crossing, raised_at: now })
   }
+
+  to_record
+}
+
+// Returns what a change would do to a visit, if it's accepted.
+fn History.entry_for(self, change: Change) -> VisitChange? {
+  (visit_id, action, visit) = match change {
+    :log_visit(id, new) => (id, Action.logged, new)
+    :correct_visit(id, new) => (id, Action.corrected, new)
+    :void_visit(id) => (id, Action.voided, Visit { ..try @visits.get(id), is_void: true })
+    :log_claim(_, _) | :correct_vehicle(_) | :reverse_flag(_, _) | :new_terms => return none
+  }
+
+  if @visits.get(visit_id) == some(visit) { return none }
+  VisitChange { visit_id, action, visit }
 }
 
 fn History.make(edit self, change: Change, terms: Terms) {

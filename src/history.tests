@@ -40,7 +40,7 @@ test "a vehicle is flagged from the time that it crosses a line until a reversal
     if is_refused {
       expect found.apply(change, terms, Moment.epoch()) fails error.Error { status: 409, .. }
     } else {
-      found.apply(change, terms, Moment.epoch())
+      _ = found.apply(change, terms, Moment.epoch())
       if step is :reverse_standing_flag { should_be_flagged = false }
     }
 
@@ -53,7 +53,7 @@ test "a vehicle is flagged from the time that it crosses a line until a reversal
 test "a full history takes no more visits, but can still be corrected" {
   late = samples.visit("leak", 40, 40)
   var found = History { ..new_history(), visits: samples.numbered(List.filled(999, late)) }
-  found.apply(:log_visit(1000, samples.visit("leak", 41, 41)), terms, Moment.epoch())
+  _ = found.apply(:log_visit(1000, samples.visit("leak", 41, 41)), terms, Moment.epoch())
 
   // The limit comes first, even for a repeat.
   one_more = each(late, samples.visit("leak", 42, 42))
@@ -63,6 +63,6 @@ test "a full history takes no more visits, but can still be corrected" {
     ..,
   }
 
-  found.apply(:correct_visit(1, samples.visit("leak", 0, 19)), terms, Moment.epoch())
+  _ = found.apply(:correct_visit(1, samples.visit("leak", 0, 19)), terms, Moment.epoch())
   expect found.is_flagged()
 }

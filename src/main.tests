@@ -14,6 +14,7 @@ import server/test_db
 import ./model { Delivery, Fleet }
 import ./samples { Defect, Stay, date }
 import ./totals
+import ./visits
 
 with scenarios
 
@@ -200,6 +201,7 @@ test "a retry doesn't count an attempt twice, even if a reply is lost" {
     _ = simulate(only: [:lost_reply], () => log_visit(retrying, "leak", "2026-02-01", "2026-02-01"))
     expect log_visit(retrying, "leak", "2026-02-01", "2026-02-01").status() == 201
     expect ann.get(car).int_at("attempts.leak") == 1
+    expect actions(ann, ann.get(car).int_at("visits.0.id")) == ["logged"]
   })
 }
 
@@ -312,6 +314,15 @@ test "an officer's correction of a vehicle is counted under its new program and 
 
 // ## Repeats
 
+fn entries(client: TestClient, visit_id: Int) -> Reply {
+  client.get("{car}/visits/{visit_id}/changes")
+}
+
+fn actions(client: TestClient, visit_id: Int) -> List<Text> {
+  page = entries(client, visit_id)
+  List.filled_by(page.int_at("items.size"), at => page.text_at("items.{at}.action"))
+}
+
 // Like `with_car`, but `car` has claims 1 and 2, and is covered for 18 months from 2026-01-15, with
 // thresholds of 4 attempts and 30 days.
 fn with_two_claims(scene: fn(TestClient, TestClient)) {
@@ -344,6 +355,7 @@ test "one stay that's entered again and again is one attempt, and raises no flag
     shown = ann.get(car)
     expect shown.int_at("visits.size") == 1 and shown.json_at("attempts") == `{"stalling":1}`
     expect shown.int_at("days_out_of_service") == 3 and shown.int_at("flags.size") == 0
+    expect actions(ann, id) == ["logged"]
   })
 }
 
@@ -363,6 +375,7 @@ test "other overlaps are accepted, but a correction can't make a repeat" {
     expect_repeat_of(1, correct_visit(ann, 3, "stalling", "2026-03-02", "2026-03-06"))
     expect_repeat_of(1, correct_visit(ann, 2, "stalling", "2026-03-02", "2026-03-04"))
     expect ann.get(car).body == shown.body
+    expect actions(ann, 2) == ["logged"] and actions(ann, 3) == ["logged"]
 
     expect correct_visit(ann, 1, "stalling", "2026-03-02", "2026-03-08").status() == 200
     expect ann.get(car).int_at("days_out_of_service") == 7
@@ -380,6 +393,7 @@ test "a void visit can be logged again, and then can't be brought back until tha
     expect ann.delete("{car}/visits/2").status() == 200
     expect ann.put("{car}/visits/1", details).status() == 200
     expect ann.get(car).int_at("attempts.stalling") == 1
+    expect actions(ann, 1) == ["logged", "voided", "corrected"]
   })
 }
 
@@ -390,6 +404,8 @@ test "a repeat that's wrong in another way gets that refusal, and a retry gets i
       reply = log_visit(retrying, "stalling", "2026-03-02", "2026-03-04")
       expect reply.status() == 201 and reply.int_at("id") == 1
     }
+
+    expect actions(ann, 1) == ["logged"]
 
     expect log_visit(ann, "brakes", "2026-03-02", "2026-03-04").int_at("id") == 2
     no_such_claim = visit("stalling", "2026-03-02", "2026-03-04", 3)
@@ -440,7 +456,8 @@ test "a correction that races with another, or with a new visit, makes no repeat
 const steps_with_repeats = 15
 
 // Like `with_two_claims`, but that build has saved one stay as visits 1 to 4, which raised flag 1.
-fn with_saved_repeats(scene: fn(TestClient, TestClient)) {
+// `later` is what it did after that.
+fn with_saved_repeats(later: [Sql] = [], scene: fn(TestClient, TestClient)) {
   saved: Sql = """
     insert into program (name, coverage_months, attempt_threshold, day_threshold) values ('Standard', 18, 4, 30);
     insert into vehicle values ('1HGCM82633A004352', 1, '2026-01-15');
@@ -456,7 +473,7 @@ fn with_saved_repeats(scene: fn(TestClient, TestClient)) {
     main,
     database.Migrations.steps[..steps_with_repeats],
     settings: mail_settings().map(line => line[..]),
-    inserts: [saved],
+    inserts: [saved] + later,
     () => scene(add_account("ann", :adviser), add_account("olga", :officer)),
   )
 }
@@ -464,12 +481,17 @@ fn with_saved_repeats(scene: fn(TestClient, TestClient)) {
 test "saved repeats still count, block nothing else, and can be voided" {
   with_saved_repeats((ann, olga) => {
     expect ann.get(car).int_at("attempts.stalling") == 4 and is_flagged(ann.get(car))
+    for id in 1..=4 { expect actions(ann, id) == ["logged"] }
     expect log_visit(ann, "brakes", "2026-04-01", "2026-04-01").status() == 201
     expect correct_visit(ann, 5, "brakes", "2026-04-02", "2026-04-02").status() == 200
     expect log_claim(ann, car).status() == 201
     expect olga.put(car, `{"program_id":1,"delivered_on":"2026-01-16"}`).status() == 200
 
-    for id in 2..=4 { expect ann.delete("{car}/visits/{id}").status() == 200 }
+    for id in 2..=4 {
+      expect ann.delete("{car}/visits/{id}").status() == 200
+      expect actions(ann, id) == ["logged", "voided"]
+    }
+
     expect ann.get(car).int_at("attempts.stalling") == 1
     expect reverse_flag(olga).status() == 204
   })
@@ -495,6 +517,114 @@ test "new terms count saved repeats" {
     expect reverse_flag(olga).status() == 204
     expect olga.put("/programs/1", terms(18, 4, 30)).int_at("newly_flagged") == 1
     expect ann.get(car).int_at("flags.1.crossing.visit_id") == 4
+  })
+}
+
+// ## The record of changes
+
+test "a visit's entries say who changed it, when, and what its page then showed" {
+  with_two_claims((ann, _) => {
+    bob = add_account("bob", :adviser)
+    began = Clock.now()
+    expect log_visit(ann, "stalling", "2026-03-01", "2026-03-25").status() == 201
+    var shown = [ann.get(car).json_at("visits.0")].map(text => copy text)
+    wait(1m)
+    for _ in 0..2 {
+      expect correct_visit(bob, 1, "stalling", "2026-03-01", "2026-03-05").status() == 200
+    }
+
+    shown.push(ann.get(car).json_at("visits.0"))
+    wait(1m)
+    for _ in 0..2 { expect bob.delete("{car}/visits/1").status() == 200 }
+    shown.push(ann.get(car).json_at("visits.0"))
+
+    page = entries(ann, 1)
+    expect actions(ann, 1) == ["logged", "corrected", "voided"]
+    expected = [(2, "2026-03-25", false), (4, "2026-03-05", false), (4, "2026-03-05", true)]
+    for at, (account_id, date_out, is_void) in expected {
+      expect page.int_at("items.{at}.id") == at + 1
+      expect page.int_at("items.{at}.changed_by") == account_id
+      changed_at = json.decode<Moment>(page.json_at("items.{at}.changed_at"))
+      expect (changed_at - began).seconds() / 60 == at
+      expect page.json_at("items.{at}.visit") == shown[at]
+      expect page.text_at("items.{at}.visit.date_out") == date_out
+      expect page.json_at("items.{at}.visit.is_void") == "{is_void}"
+    }
+
+    expect register(ann, "1HGCM82633A000001").status() == 201
+    expect ann.get("/vehicles/1HGCM82633A000001/visits/1/changes").status() == 404
+    expect entries(ann, 2).status() == 404
+    expect entries(anonymous(), 1).status() == 401
+  })
+}
+
+test "a change of claim alone has an entry, but respelling a defect or a late retry has none" {
+  with_two_claims((ann, _) => {
+    retrying = ann.with_header("idempotency-key", "k")
+    expect log_visit(ann, "stalling", "2026-03-02", "2026-03-04").status() == 201
+    expect correct_visit(ann, 1, " STALLING", "2026-03-02", "2026-03-04").status() == 200
+    expect retrying.delete("{car}/visits/1").status() == 200
+    expect correct_visit(ann, 1, "stalling", "2026-03-02", "2026-03-04").status() == 200
+    expect retrying.delete("{car}/visits/1").status() == 200
+    expect actions(ann, 1) == ["logged", "voided", "corrected"]
+
+    expect ann.put("{car}/visits/1", visit("stalling", "2026-03-02", "2026-03-04", 2)).status()
+      == 200
+    expect entries(ann, 1).int_at("items.3.visit.claim_id") == 2
+  })
+}
+
+test "a visit's entries are listed a page at a time" {
+  set_time_limit(120s)
+  with_two_claims((ann, _) => {
+    details = visit("stalling", "2026-03-02", "2026-03-04")
+    by_turns = [details.replace("not_repaired", "repaired"), details]
+    expect ann.post("{car}/visits", details).status() == 201
+    for turn in 0..150 {
+      expect ann.put("{car}/visits/1", by_turns[turn % 2]).status() == 200
+    }
+
+    first = entries(ann, 1)
+    second = ann.get("{car}/visits/1/changes?after={first.text_at("next")}")
+    expect first.int_at("items.size") == 100 and second.int_at("items.size") == 51
+    expect first.int_at("items.99.id") == 100 and second.int_at("items.0.id") == 101
+    expect second.json_at("items.50.visit") == ann.get(car).json_at("visits.0")
+    expect json.parse(second.body).at("next").opt_text() is none
+  })
+}
+
+test "callers who change a visit at once each get an entry, unless they change nothing" {
+  with_two_claims((ann, olga) => {
+    expect log_visit(ann, "stalling", "2026-03-02", "2026-03-04").status() == 201
+    date_out = each("2026-03-05", "2026-03-06")
+    statuses = simulate(only: [], () => tasks.map_index(2, i => {
+      if i == 0 {
+        correct_visit(ann, 1, "stalling", "2026-03-02", "2026-03-05").status()
+      } else {
+        correct_visit(olga, 1, "stalling", "2026-03-02", date_out).status()
+      }
+    }))
+
+    (page, last) = (entries(ann, 1), if date_out == "2026-03-05" { 1 } else { 2 })
+    expect statuses == [200, 200] and page.int_at("items.size") == last + 1
+    expect page.json_at("items.{last}.visit") == ann.get(car).json_at("visits.0")
+  })
+}
+
+test "a visit that an earlier build saved begins with its details at the upgrade, by nobody" {
+  later: List<Sql> = [
+    "update visit set claim_id = 2, defect = 'brakes', date_out = '2026-03-09', outcome = 'repaired' where id = 2",
+    "update visit set is_void = true where id = 3",
+  ]
+  with_saved_repeats(later, (ann, _) => {
+    for id in 1..=4 {
+      shown = ann.get(car).json_at("visits.{id - 1}")
+      expected = json.object()
+        .int("id", id)
+        .text("action", "logged")
+        .put("visit", json.decode<json.RawJson>(shown))
+      expect entries(ann, id).json_at("items") == "[{expected.finish()}]"
+    }
   })
 }
 
@@ -865,6 +995,7 @@ type Step =
   | terms_at(CarAt, model.Months, totals.Rule)
 
 // Takes each step on the server and in the model, and then compares all that a caller is shown.
+// Entries never change, so they're only compared at the end.
 fn play(steps: [Step]) {
   with_server(() => {
     olga = add_account("olga", :officer)
@@ -884,6 +1015,8 @@ fn play(steps: [Step]) {
       _ = fleet.raise_flags()
       expect_shown(olga, fleet)
     }
+
+    for at, own_car in fleet.cars { expect_entries(olga, vins[at], own_car) }
   })
 }
 
@@ -893,7 +1026,7 @@ fn take_step(client: TestClient, edit fleet: Fleet, step: Step) {
       reply = client.post("/vehicles/{vins[at]}/visits", details_of(at, stay))
       if fleet.cars[at].repeated_by(stay) is some(other) { return expect_repeat_of(other, reply) }
       id = reply.int_at("id")
-      fleet.cars[at].visits.push(model.Logged { id, stay: Stay { ..stay, is_void: false } })
+      fleet.cars[at].save(model.Logged { id, stay: Stay { ..stay, is_void: false } }, "logged")
     }
     :correct(at, nth, stay) => {
       id = fleet.cars[at].visits.get(nth)?.id else return
@@ -903,7 +1036,7 @@ fn take_step(client: TestClient, edit fleet: Fleet, step: Step) {
       }
 
       expect reply.status() == 200
-      fleet.cars[at].visits[nth].stay = Stay { ..stay, is_void: false }
+      fleet.cars[at].save(model.Logged { id, stay: Stay { ..stay, is_void: false } }, "corrected")
     }
     :log_again(at, nth, nights) => {
       stay = fleet.cars[at].visits.get(nth)?.stay else return
@@ -914,9 +1047,9 @@ fn take_step(client: TestClient, edit fleet: Fleet, step: Step) {
       take_step(client, edit fleet, :correct(at, corrected, Stay { ..stay, nights }))
     }
     :void(at, nth) => {
-      edit logged = fleet.cars[at].visits.get(nth) else return
-      expect client.delete("/vehicles/{vins[at]}/visits/{logged.id}").status() == 200
-      logged.stay.is_void = true
+      model.Logged { id, stay } = fleet.cars[at].visits.get(nth) else return
+      expect client.delete("/vehicles/{vins[at]}/visits/{id}").status() == 200
+      fleet.cars[at].save(model.Logged { id, stay: Stay { ..stay, is_void: true } }, "voided")
     }
     :move(at, program_id, delivery) => {
       body = json.object()
@@ -1007,6 +1140,19 @@ fn expect_shown(client: TestClient, fleet: Fleet) {
   }
 
   expect lines.is_empty()
+}
+
+fn expect_entries(client: TestClient, own_vin: Str, own_car: model.Car) {
+  for logged in own_car.visits {
+    page = client.get("/vehicles/{own_vin}/visits/{logged.id}/changes")
+    expected = own_car.entries.filter(entry => entry.visit.id == logged.id)
+    expect page.int_at("items.size") == expected.size
+    for at, entry in expected {
+      shown = json.decode<visits.Visit>(page.json_at("items.{at}.visit"))
+      expect page.text_at("items.{at}.action") == entry.action
+      expect shown == visits.Visit { ..entry.visit.stay.to_visit(), claim_id: shown.claim_id }
+    }
+  }
 }
 
 fn expect_totals(reply: Reply, at: Str, own_car: model.Car, program: model.Program) {

@@ -23,12 +23,15 @@ pub table last_day(delivery: Delivery, months: Int) -> Int {
 pub data Program { months: Months, attempts: Int, days: Int }
 pub data Logged { id: Int, stay: Stay }
 
+pub data Entry { visit: Logged, action: Text }
+
 pub data Flag { visit: Logged, rule: Text, total: Int, threshold: Int, is_reversed: Bool = false }
 
 pub data Car {
   program_id: Int = 1,
   delivery: Delivery = :january_1,
   visits: List<Logged> = [],  // in the order logged
+  entries: List<Entry> = [],  // of all its visits, oldest first
   flags: List<Flag> = [],
 }
 
@@ -86,6 +89,18 @@ pub fn Car.repeated_by(self, stay: Stay, own_id: Int? = none) -> Int? {
   }
 
   none
+}
+
+// Adds or replaces a visit, on the record, unless it's already just so.
+pub fn Car.save(edit self, visit: Logged, action: Str) {
+  if @visits.has(visit) { return }
+  if @visits.find_where(saved => saved.id == visit.id) is some(at) {
+    @visits[at] = visit
+  } else {
+    @visits.push(visit)
+  }
+
+  @entries.push(Entry { visit, action })
 }
 
 pub fn Car.is_flagged(self) -> Bool { @flags.any(flag => not flag.is_reversed) }

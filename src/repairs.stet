@@ -1,14 +1,16 @@
-// The routes by which advisers log warranty claims and repair visits.
+// The routes by which advisers log warranty claims and repair visits, and see a visit's changes.
 import json { Json }
 import unicode
-import server/db { Tx }
+import server/db { Page, Tx }
 import server/http { Created }
+import server/owned
 import server/verbs { Verbs }
 import ./access { Adviser }
 import ./coverage { Day }
 import ./histories
 import ./history { Claim, Vin }
 import ./inputs { Name, Prose }
+import ./reports { EntryView }
 import ./visits { Outcome, Visit }
 
 pub fn add_routes(edit router: http.Router<Text>) {
@@ -16,14 +18,15 @@ pub fn add_routes(edit router: http.Router<Text>) {
   router.change("POST /vehicles/:vin/visits", log_visit)
   router.change("PUT /vehicles/:vin/visits/:id", correct_visit)
   router.change("DELETE /vehicles/:vin/visits/:id", void_visit)
+  router.query("GET /vehicles/:vin/visits/:id/changes", list_changes)
 }
 
 data NewClaim is Json { complaint: Prose }
 data Logged is Json { id: Int }
 
-fn log_claim(_: Adviser, edit tx: Tx, vin: Vin, new: NewClaim) -> Created<Logged> {
+fn log_claim(caller: Adviser, edit tx: Tx, vin: Vin, new: NewClaim) -> Created<Logged> {
   id = histories.new_claim_id(edit tx)
-  histories.update(edit tx, vin, :log_claim(id, Claim { complaint: new.complaint }))
+  histories.update(edit tx, caller, vin, :log_claim(id, Claim { complaint: new.complaint }))
   Created(Logged { id })
 }
 
@@ -61,19 +64,35 @@ expect defect_key(" Engine \u{a0}STALLS\n") == "engine stalls"
 
 data Recounted is Json { id: Int, is_flagged: Bool }
 
-fn log_visit(_: Adviser, edit tx: Tx, vin: Vin, details: VisitDetails) -> Created<Recounted> {
+fn log_visit(caller: Adviser, edit tx: Tx, vin: Vin, details: VisitDetails) -> Created<Recounted> {
   visit = details.to_visit()
   id = histories.new_visit_id(edit tx)
-  saved = histories.update(edit tx, vin, :log_visit(id, visit))
+  saved = histories.update(edit tx, caller, vin, :log_visit(id, visit))
   Created(Recounted { id, is_flagged: saved.is_flagged() })
 }
 
-fn correct_visit(_: Adviser, edit tx: Tx, vin: Vin, id: Int, details: VisitDetails) -> Recounted {
-  saved = histories.update(edit tx, vin, :correct_visit(id, details.to_visit()))
+fn correct_visit(
+  caller: Adviser,
+  edit tx: Tx,
+  vin: Vin,
+  id: Int,
+  details: VisitDetails,
+) -> Recounted {
+  saved = histories.update(edit tx, caller, vin, :correct_visit(id, details.to_visit()))
   Recounted { id, is_flagged: saved.is_flagged() }
 }
 
-fn void_visit(_: Adviser, edit tx: Tx, vin: Vin, id: Int) -> Recounted {
-  saved = histories.update(edit tx, vin, :void_visit(id))
+fn void_visit(caller: Adviser, edit tx: Tx, vin: Vin, id: Int) -> Recounted {
+  saved = histories.update(edit tx, caller, vin, :void_visit(id))
   Recounted { id, is_flagged: saved.is_flagged() }
+}
+
+fn list_changes(
+  _: Adviser,
+  edit tx: Tx,
+  vin: Vin,
+  id: Int,
+  paging: owned.Wanted<100>,
+) -> Page<EntryView> {
+  reports.visit_changes(edit tx, vin, id, paging.page())
 }

@@ -4,12 +4,12 @@ import format { Flat }
 import json { AsText, Json }
 import sql { Row }
 import tasks
-import server/db { Tx }
+import server/db { Page, Tx }
 import ./access
 import ./coverage { Terms, Window }
 import ./history { Reversal, Vehicle, Vin }
 import ./totals { Crossing }
-import ./visits { Visit }
+import ./visits { Action, Visit, VisitChange }
 
 // A vehicle, with what its program says.
 pub data Enrolled is Row { vin: Text, vehicle: Vehicle, terms: Terms, is_flagged: Bool }
@@ -104,4 +104,32 @@ pub fn report(edit tx: Tx, vin: Vin) -> Report {
     visits: logged.map(row => VisitView { id: row.id, details: Flat(row.details) }),
     flags: tx.all<FlagView>("select * from {access.flags()} where vin = {vin} order by id"),
   }
+}
+
+// The entry that a visit was given at the upgrade has no `changed_by` or `changed_at`.
+data EntryRow is Row { id: Int, change: VisitChange, changed_by: Int?, changed_at: Moment? }
+
+pub data EntryView is Json {
+  id: Int,
+  action: Action,
+  changed_by: Int?,
+  changed_at: Moment?,
+  visit: VisitView,
+}
+
+fn EntryRow.view(self) -> EntryView {
+  EntryView {
+    id: @id,
+    action: @change.action,
+    changed_by: @changed_by,
+    changed_at: @changed_at,
+    visit: VisitView { id: @change.visit_id, details: Flat(@change.visit) },
+  }
+}
+
+// Returns a visit's entries, oldest first. Fails with 404 if the vehicle has no such visit.
+pub fn visit_changes(edit tx: Tx, vin: Vin, id: Int, wanted: db.PageRequest) -> Page<EntryView> {
+  _ = error.found(tx.one<Int>("select id from {access.visits()} where vin = {vin} and id = {id}"))
+  page = tx.page<EntryRow>(access.visit_changes().where("visit_id = {id}"), "id", wanted)
+  Page { items: page.items.map(entry => entry.view()), next: page.next }
 }

@@ -42,10 +42,11 @@ fn register(_: Adviser, edit tx: Tx, new: NewVehicle) -> Created<Registered> {
 data Corrected is Json { is_flagged: Bool }
 
 // This moves the vehicle's window or its thresholds, so it's for an officer.
-fn correct(_: Officer, edit tx: Tx, vin: Vin, vehicle: Vehicle) -> Corrected {
+fn correct(officer: Officer, edit tx: Tx, vin: Vin, vehicle: Vehicle) -> Corrected {
   inputs.require_not_future("delivered_on", vehicle.delivered_on)
   programs.require_exists(edit tx, vehicle.program_id)
-  Corrected { is_flagged: histories.update(edit tx, vin, :correct_vehicle(vehicle)).is_flagged() }
+  saved = histories.update(edit tx, officer.caller, vin, :correct_vehicle(vehicle))
+  Corrected { is_flagged: saved.is_flagged() }
 }
 
 data Filter is http.Query { program_id: Int? = none, is_flagged: Bool? = none }

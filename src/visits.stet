@@ -24,3 +24,11 @@ pub Visit is Row
 pub fn Visit.is_same_stay(self, other: Visit) -> Bool {
   @date_in == other.date_in and @defect == other.defect and not @is_void and not other.is_void
 }
+
+// Bringing back a void visit is `corrected`.
+pub type Action = logged | corrected | voided
+pub Action is Json
+pub Action is Row
+
+// What happened to one visit, and how that left it.
+pub data VisitChange is Row { visit_id: Int, action: Action, visit: Visit }
