@@ -85,8 +85,11 @@ Postgres refuses a commit that would break one of these, whichever code made it 
 - Every vehicle that reaches a threshold has a standing flag. This counts for itself, in SQL, so new terms whose recount missed a vehicle aren't saved. That it counts as the proved code does is only tested.
 - A vehicle has at most one standing flag. A flag is never removed, what it records never changes, and nor does its reversal.
 - An update that reverses a flag names an officer's or an admin's account, and has a reason that isn't just spaces.
+- A visit that's added or changed matches its last entry. A new entry matches its visit, and differs from the entry before it. An entry is never altered or removed.
 
 The first has a cost. With 100,000 vehicles in a program, it added up to 2 ms to a visit and about 2 s to a change of terms, and it has writes take turns to commit. The migration that adds it took about 4 s there. That's rolled back if it keeps others waiting for 5 s, so on a larger database, stop the old build first.
+
+The entries and their rules add under 2 ms to a visit. Giving 400,000 saved visits their first entries took about 30 s. From the start of that upgrade, a build from before the record gets 500 for any change to a visit, and won't start again, so stop it first.
 
 ### Only tested
 

@@ -40,7 +40,9 @@ def add_fleet():
         insert into visit (vin, claim_id, defect, date_in, date_out, outcome, is_void)
           select vin, id, 'defect ' || n, date '2020-02-01' + n, date '2020-02-01' + n, 'repaired', false
           from claim, generate_series(1, 4) n;
-        analyze vehicle, claim, visit, flag"""
+        insert into visit_change (visit_id, action, claim_id, defect, date_in, date_out, outcome, is_void)
+          select id, 'logged', claim_id, defect, date_in, date_out, outcome, is_void from visit;
+        analyze vehicle, claim, visit, visit_change, flag"""
     subprocess.run(["psql", "-qX", os.environ["DATABASE_URL"], "-c", statements], check=True)
 
 

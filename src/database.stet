@@ -7,6 +7,13 @@ import server/jobs_sql
 
 pub type Migrations {}
 
+// This is part of two steps, so never edit it.
+const matches_last_entry: Literal = """
+  (new.claim_id, new.defect, new.date_in, new.date_out, new.outcome, new.is_void) = (
+    select claim_id, defect, date_in, date_out, outcome, is_void from visit_change
+    where visit_change.visit_id = new.id order by visit_change.id desc limit 1)
+  """
+
 // At startup the server runs any of these that it hasn't run before. To change a table, add a step
 // at the end, and never edit one that has run.
 pub Migrations is db.Schema {
@@ -154,7 +161,7 @@ pub Migrations is db.Schema {
       "create_visit_change",
       """
         create table visit_change (
-          id bigserial primary key,
+          id bigserial,
           visit_id bigint not null references visit,
           action text not null,
           changed_by bigint references account,
@@ -164,10 +171,15 @@ pub Migrations is db.Schema {
           date_in date not null,
           date_out date not null,
           outcome text not null,
-          is_void boolean not null);
-        create index visit_change_by_visit on visit_change (visit_id, id)
+          is_void boolean not null,
+          primary key (visit_id, id))
         """,
     ).block_rollback(),
+
+    // These come before the saved visits' entries, so that an older build that's still serving
+    // can't add or change a visit after those are made.
+    db_rules.on_insert("new_visit_has_entry", "visit", matches_last_entry),
+    db_rules.on_update("changed_visit_has_entry", "visit", matches_last_entry),
     db.step(
       "record_saved_visits",
       """
@@ -175,5 +187,18 @@ pub Migrations is db.Schema {
         select id, 'logged', claim_id, defect, date_in, date_out, outcome, is_void from visit order by id
         """,
     ),
+    db_rules.on_insert(
+      "entry_is_for_a_change",
+      "visit_change",
+      """
+        (new.claim_id, new.defect, new.date_in, new.date_out, new.outcome, new.is_void) = (
+          select claim_id, defect, date_in, date_out, outcome, is_void from visit where visit.id = new.visit_id)
+        and (new.claim_id, new.defect, new.date_in, new.date_out, new.outcome, new.is_void) is distinct from (
+          select (claim_id, defect, date_in, date_out, outcome, is_void) from visit_change earlier
+          where earlier.visit_id = new.visit_id and earlier.id < new.id order by earlier.id desc limit 1)
+        """,
+    ),
+    db_rules.on_update("entry_is_never_altered", "visit_change", "false"),
+    db_rules.on_delete("entry_is_never_removed", "visit_change", "false"),
   ]
 }

@@ -29,13 +29,25 @@ fn add_car(delivered: Day, months: Months, logged: [Visit]) {
     "insert into vehicle values ('car', 1, {delivered})",
     "insert into claim values (1, 'car', 'It leaks.')",
   ]) is none
-  expect broken_by(logged.map(add_visit)) is none
+  expect broken_by(logged.map(add_visit) + [record_changes()]) is none
 }
 
 fn add_visit(new: Visit) -> Statement {
   """
     insert into visit (vin, claim_id, defect, date_in, date_out, outcome, is_void)
     values ('car', 1, {new.defect}, {new.date_in}, {new.date_out}, 'repaired', {new.is_void})
+    """
+}
+
+// Adds an entry for each visit that differs from its last.
+fn record_changes() -> Statement {
+  """
+    insert into visit_change (visit_id, claim_id, defect, date_in, date_out, outcome, is_void, action)
+    select *, 'corrected' from (
+      select id, claim_id, defect, date_in, date_out, outcome, is_void from visit
+      except
+      select visit_id, claim_id, defect, date_in, date_out, outcome, is_void from visit_change
+      where id in (select max(id) from visit_change group by visit_id)) changed
     """
 }
 
@@ -112,9 +124,9 @@ test "no write to any table leaves a vehicle at a threshold without a flag" {
     "update vehicle set program_id = 2",
     "update program set coverage_months = 2",
   ]
-  for write in writes { expect broken_by([write]) == unflagged }
+  for write in writes { expect broken_by([write, record_changes()]) == unflagged }
 
-  expect broken_by([writes[each(0..writes.size)], raise_flag()]) is none
+  expect broken_by([writes[each(0..writes.size)], record_changes(), raise_flag()]) is none
   expect broken_by([reverse_flag()]) == unflagged
 }
 
@@ -159,4 +171,41 @@ test "a reversal names an officer, and has a reason" {
   }
 
   expect broken_by([reverse_flag(3)]) is none
+}
+
+// ## Each change to a visit has one entry, which is kept
+
+test "no visit can be added or changed without an entry that matches it" {
+  add_car(delivered_on, 1, [visit("leak", 0, 9)])
+  expect broken_by(["insert into claim values (2, 'car', 'It still leaks.')"]) is none
+  expect broken_by([add_visit(visit("brakes", 0, 9))]) == "new_visit_has_entry"
+
+  // The last goes back to what an earlier entry has.
+  edits: List<Statement> = [
+    "update visit set claim_id = 2",
+    "update visit set defect = 'brakes'",
+    "update visit set date_in = date_in + 1",
+    "update visit set date_out = date_out - 1",
+    "update visit set outcome = 'awaiting_parts'",
+    "update visit set is_void = true",
+    "update visit set is_void = false",
+  ]
+  for statement in edits {
+    expect broken_by([statement]) == "changed_visit_has_entry"
+    expect broken_by([statement, record_changes()]) is none
+  }
+}
+
+test "an entry can't be added without a change, or be altered or removed" {
+  add_car(delivered_on, 1, [visit("leak", 0, 9)])
+  for is_void in [false, true] {
+    extra: Statement = """
+      insert into visit_change (visit_id, action, claim_id, defect, date_in, date_out, outcome, is_void)
+      select id, 'corrected', claim_id, defect, date_in, date_out, outcome, {is_void} from visit
+      """
+    expect broken_by([extra]) == "entry_is_for_a_change"
+  }
+
+  expect broken_by(["update visit_change set changed_by = 1"]) == "entry_is_never_altered"
+  expect broken_by(["delete from visit_change"]) == "entry_is_never_removed"
 }
