@@ -58,3 +58,5 @@
   relay keeps refusing holds up no other, once it has had its first try. A reversal sends no mail.
 - A relay that stalls may delay other mails. Eight are sent at once, and it has ten minutes to
   confirm each, so if it stalls on eight, the rest wait that long.
+- If the relay refuses the login, the mail's next try is at least a minute later, even after a
+  restart with the right password.

@@ -94,7 +94,7 @@ The entries and their rules add under 2 ms to a visit. Giving 400,000 saved visi
 ### Only tested
 
 - Loading and saving, finding the vehicles that new terms affect, that no saved flag was raised too soon, and the replies. Generated changes are made on both the server and a plain model (src/model.tests), and the page, the list and the export are compared with it after each.
-- That the case desk is told of every flag: through crashes and outages, after a reversal, and while other mails keep failing. test/picky_relay.py does that last one with real TLS. Logging in to a relay isn't tested.
+- That the case desk is told of every flag: through crashes and outages, after a reversal, while other mails keep failing, and through a relay that needs a login. test/picky_relay.py and test/relay_login.py do those last two with real TLS. A wrong password leaves the mail waiting, and slow/login_restart.py, which is run by hand, sees it go after a restart with the right one.
 - The locks between callers, which keep two who send the same visit from both logging it, in simulated races and with two built servers (test/two_servers.py).
 - That reads go on during a recount (test/long_recount.py), and how long one takes (slow/large_recount.py, which is run by hand).
 - Roles, the checks on input, and which names are the same defect.
