@@ -73,6 +73,7 @@ These hold for any history and terms that the code is given (src/coverage.stet, 
 - No change removes or alters a flag, except to reverse it, once. A standing flag can be reversed exactly when the totals are under both thresholds.
 - A claim, a visit, a correction or a void is only refused if it names a visit or a claim that the vehicle doesn't have, reuses an id, would be the 1,001st, or would make a repeat. A correction of the vehicle, or new terms, is never refused. A refusal changes nothing. The routes' own checks on input come before this.
 - A change does what it says to the vehicle, visit or claim that it names, and adds, alters or removes no other.
+- An accepted change gives an entry to record exactly when it leaves a visit different. The entry names that visit, and has its new details and the action that was asked for.
 
 The window, totals and thresholds that are worked out for the page, the list and the export meet the same definitions, for the visits that were loaded (src/reports.stet). A line of the export has those days, and a defect with the most attempts (src/buybacks.stet).
 
@@ -97,4 +98,5 @@ The entries and their rules add under 2 ms to a visit. Giving 400,000 saved visi
 - That the case desk is told of every flag: through crashes and outages, after a reversal, while other mails keep failing, and through a relay that needs a login. test/picky_relay.py and test/relay_login.py do those last two with real TLS. A wrong password leaves the mail waiting, and slow/login_restart.py, which is run by hand, sees it go after a restart with the right one.
 - The locks between callers, which keep two who send the same visit from both logging it, in simulated races and with two built servers (test/two_servers.py).
 - That reads go on during a recount (test/long_recount.py), and how long one takes (slow/large_recount.py, which is run by hand).
+- Who and when an entry names, the list of a visit's entries, and the first entries of visits that an earlier build saved. Which visit a repeat's refusal names, and that other refusals come first.
 - Roles, the checks on input, and which names are the same defect.

@@ -107,7 +107,7 @@ WRITES = [
     ("POST", f"{CAR}/flags/1/reversal", {"reason": "There's no such flag."}, 404),
     ("PUT", "/programs/1", TERMS, 200),
 ]
-READS = [CAR, "/vehicles", "/programs", "/programs/1", "/flagged-vehicles.csv", "/healthz"]
+READS = [CAR, f"{CAR}/visits/1/changes", "/vehicles", "/programs", "/programs/1", "/flagged-vehicles.csv", "/healthz"]
 
 
 def test_no_kind_of_write_holds_up_any_read(pool):

@@ -79,6 +79,11 @@ def test_the_largest_history(pool):
     assert shown["attempts"] == {"é" * 100: 1000} and shown["days_out_of_service"] == 5000
     assert [flag["crossing"]["visit_id"] for flag in shown["flags"]] == [replies[-1]["id"]]
 
+    first = f"{vehicle[0]}/visits/{replies[0]['id']}"
+    assert call("PUT", first, visit(vehicle, 999, 999, "é" * 100), 409)["code"] == "repeated_visit"
+    call("PUT", first, visit(vehicle, 1000, 1000, "é" * 100))
+    assert [entry["action"] for entry in call("GET", f"{first}/changes")["items"]] == ["logged", "corrected"]
+
 
 def test_one_visit_from_eight_callers(pool):
     vehicle = add_vehicle(1000, call("POST", "/programs", terms(100, 100), 201)["id"])
