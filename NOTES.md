@@ -1,13 +1,13 @@
 # Notes
 
 ## Open questions
-- **What about a vehicle that's still in the shop?** A visit needs both of its dates, so days don't
-  add up by themselves. The adviser logs the days so far, and moves the day out as the stay goes on.
+None.
 
 ## Rules that must always hold
 1. A vehicle is flagged whenever one defect's attempts inside the coverage window reach the attempt
    threshold, or its days out of service inside the window reach the day threshold. A flag is never
-   raised at any other time.
+   raised at any other time. A change raises it at once, and a new day within a minute, or within a
+   minute of the service's start, even with 5,000 vehicles due.
 2. A day on which two visits overlap counts once.
 3. A visit that starts after the window closes never counts toward either total.
 4. A flag records the visit that crossed the line, and no later edit changes or removes it.
@@ -17,6 +17,12 @@
    is a repeat if another of its vehicle's, not void, has the same defect and the same day in.
 8. Every change to a visit has exactly one entry, so its last entry always matches the visit.
 9. An entry is never altered or removed.
+10. A vehicle that's left alone is flagged when its `flag_due_on` becomes today, and never sooner. It
+    gets one flag, through restarts and with several copies running.
+11. No accepted request leaves an open visit with a later one for the same defect, neither of them
+    void, even when callers race.
+12. Closing a visit on today's date changes neither total.
+13. No request fails because a flag is waiting to be raised.
 
 ## Other rules
 - The window opens on the day of delivery, and closes the day before the same day of the month, the
@@ -25,6 +31,11 @@
 - A visit is an attempt if it starts inside the window, whatever its outcome. Of a visit that
   straddles either end of the window, only the days inside count.
 - No date may be in the future, but one that has begun in any time zone is accepted.
+- An open visit counts as if its day out were today, or its day in if that's later. Today is the
+  latest day that has begun in every time zone. Days passing add no entry.
+- While a flag is waiting to be raised, the vehicle shows its full totals, and a `flag_due_on` of
+  today or earlier. A change that's accepted then raises the flag, unless it takes the totals back
+  under the thresholds, and then none is raised.
 - The visit that crossed the line is the first with which a total reaches its threshold, going by
   day in and then by the order logged. So it may not be the one whose logging raised the flag.
 - If one visit takes both totals to their thresholds, its flag records the one for attempts.
@@ -32,7 +43,8 @@
   different claims. Case, extra whitespace and invisible characters make no difference. The name is
   kept without those, in lower case. One that an earlier build saved with an invisible character
   counts apart until its visit is corrected.
-- A repeat's claim, day out and outcome make no difference, and any other refusal comes first.
+- A repeat's claim, day out and outcome make no difference. Any other refusal comes first, except
+  `visit_still_open`, which comes last.
 - Repeats that an earlier build saved still count, and block no other change. One can be voided, or
   corrected without leaving its defect and day in. Once it's void or has left them, it can't return
   while another visit has them.
