@@ -14,6 +14,13 @@ const matches_last_entry: Literal = """
     where visit_change.visit_id = new.id order by visit_change.id desc limit 1)
   """
 
+// Like that, but an open visit's missing day out matches too. This is also part of two steps.
+const same_as_last_entry: Literal = """
+  (new.claim_id, new.defect, new.date_in, new.date_out, new.outcome, new.is_void) is not distinct from (
+    select (claim_id, defect, date_in, date_out, outcome, is_void) from visit_change
+    where visit_change.visit_id = new.id order by visit_change.id desc limit 1)
+  """
+
 // At startup the server runs any of these that it hasn't run before. To change a table, add a step
 // at the end, and never edit one that has run.
 pub Migrations is db.Schema {
@@ -200,5 +207,34 @@ pub Migrations is db.Schema {
     ),
     db_rules.on_update("entry_is_never_altered", "visit_change", "false"),
     db_rules.on_delete("entry_is_never_removed", "visit_change", "false"),
+
+    // An open visit has no day out, and nor do its entries or its flag. A null would break the four
+    // rules that compare that by `=`, so each is replaced.
+    db_rules.on_insert("new_visit_is_recorded", "visit", same_as_last_entry),
+    db_rules.drop("new_visit_has_entry"),
+    db_rules.on_update("changed_visit_is_recorded", "visit", same_as_last_entry),
+    db_rules.drop("changed_visit_has_entry"),
+    db_rules.on_insert(
+      "entry_records_a_change",
+      "visit_change",
+      """
+        (new.claim_id, new.defect, new.date_in, new.date_out, new.outcome, new.is_void) is not distinct from (
+          select (claim_id, defect, date_in, date_out, outcome, is_void) from visit where visit.id = new.visit_id)
+        and (new.claim_id, new.defect, new.date_in, new.date_out, new.outcome, new.is_void) is distinct from (
+          select (claim_id, defect, date_in, date_out, outcome, is_void) from visit_change earlier
+          where earlier.visit_id = new.visit_id and earlier.id < new.id order by earlier.id desc limit 1)
+        """,
+    ),
+    db_rules.drop("entry_is_for_a_change"),
+    db_rules.on_update(
+      "flag_is_kept_but_for_one_reversal",
+      "flag",
+      """
+        (new.id, new.vin, new.visit_id, new.defect, new.date_in, new.date_out, new.rule, new.total, new.threshold, new.raised_at)
+          is not distinct from (old.id, old.vin, old.visit_id, old.defect, old.date_in, old.date_out, old.rule, old.total, old.threshold, old.raised_at)
+        and (old.reversal is null or new.reversal = old.reversal)
+        """,
+    ),
+    db_rules.drop("flag_is_only_reversed_once"),
   ]
 }

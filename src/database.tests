@@ -153,12 +153,12 @@ test "a flag can't be removed or altered, and nor can its reversal" {
     "update flag set raised_at = raised_at + interval '1 day'",
   ]
   for statement in edits {
-    expect broken_by([statement]) == "flag_is_only_reversed_once"
+    expect broken_by([statement]) == "flag_is_kept_but_for_one_reversal"
   }
 
   expect broken_by([reverse_flag()]) is none
   expect broken_by(["update flag set notified_at = now()"]) is none
-  expect broken_by([reverse_flag(1, "Another reason.")]) == "flag_is_only_reversed_once"
+  expect broken_by([reverse_flag(1, "Another reason.")]) == "flag_is_kept_but_for_one_reversal"
   expect broken_by(["update flag set reversal = null"]) is not none  // It breaks two rules.
 }
 
@@ -178,7 +178,7 @@ test "a reversal names an officer, and has a reason" {
 test "no visit can be added or changed without an entry that matches it" {
   add_car(delivered_on, 1, [visit("leak", 0, 9)])
   expect broken_by(["insert into claim values (2, 'car', 'It still leaks.')"]) is none
-  expect broken_by([add_visit(visit("brakes", 0, 9))]) == "new_visit_has_entry"
+  expect broken_by([add_visit(visit("brakes", 0, 9))]) == "new_visit_is_recorded"
 
   // The last goes back to what an earlier entry has.
   edits: List<Statement> = [
@@ -191,7 +191,7 @@ test "no visit can be added or changed without an entry that matches it" {
     "update visit set is_void = false",
   ]
   for statement in edits {
-    expect broken_by([statement]) == "changed_visit_has_entry"
+    expect broken_by([statement]) == "changed_visit_is_recorded"
     expect broken_by([statement, record_changes()]) is none
   }
 }
@@ -203,7 +203,7 @@ test "an entry can't be added without a change, or be altered or removed" {
       insert into visit_change (visit_id, action, claim_id, defect, date_in, date_out, outcome, is_void)
       select id, 'corrected', claim_id, defect, date_in, date_out, outcome, {is_void} from visit
       """
-    expect broken_by([extra]) == "entry_is_for_a_change"
+    expect broken_by([extra]) == "entry_records_a_change"
   }
 
   expect broken_by(["update visit_change set changed_by = 1"]) == "entry_is_never_altered"
