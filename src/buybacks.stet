@@ -14,6 +14,7 @@ import ./history { Flag, Reversal, Vin }
 import ./inputs { Prose }
 import ./reports { Enrolled, Summary }
 import ./totals { Rule }
+import ./visits
 
 pub fn add_routes(edit router: http.Router<Text>) {
   router.change("POST /vehicles/:vin/flags/:id/reversal", reverse_flag)
@@ -58,10 +59,11 @@ data Line is csv.Csv {
   visit_id: Int,
   visit_defect: Text,
   visit_date_in: Date,
-  visit_date_out: Date,
+  visit_date_out: Date?,
 }
 
 fn export(_: Officer, edit tx: Tx) -> http.Response {
+  today = visits.today(Clock.now())
   var sheet = csv.Writer.for_people(','), after = ""
   sheet.write_header<Line>()
   loop {
@@ -77,7 +79,7 @@ fn export(_: Officer, edit tx: Tx) -> http.Response {
     last = batch.last() else return sheets.download("flagged-vehicles.csv", sheet)
     after = last.enrolled.vin
 
-    for at, summary in reports.summaries(edit tx, batch.map(flagged => flagged.enrolled)) {
+    for at, summary in reports.summaries(edit tx, batch.map(flagged => flagged.enrolled), today) {
       sheet.write_record(line_for(batch[at], summary)) catch e {
         fail error.other("can't write a line: {e}")
       }

@@ -236,5 +236,45 @@ pub Migrations is db.Schema {
         """,
     ),
     db_rules.drop("flag_is_only_reversed_once"),
+
+    // A rule can't read the clock, so this counts an open visit for its day in alone.
+    db_rules.always(
+      "vehicle_is_flagged_when_due",
+      "vehicle",
+      """
+        exists (select 1 from flag where flag.vin = vehicle.vin and reversal is null)
+        or not exists (
+          select 1 from program,
+            lateral (
+              select date_trunc('month', vehicle.delivered_on::timestamp)
+                + make_interval(months => program.coverage_months) as begins) last_month,
+            lateral (
+              select daterange(vehicle.delivered_on, least(
+                last_month.begins::date + (extract(day from vehicle.delivered_on)::int - 1),
+                (last_month.begins + interval '1 month')::date)) as days) covered,
+            lateral (
+              select max(stay.attempts) as attempts, range_agg(stay.days) as days_out
+              from (
+                select count(*) filter (where covered.days @> date_in) over (partition by defect) as attempts,
+                  daterange(date_in, coalesce(date_out, date_in), '[]') * covered.days as days
+                from visit where visit.vin = vehicle.vin and not is_void) stay) counted
+          where program.id = vehicle.program_id and (
+            counted.attempts >= program.attempt_threshold
+            or program.day_threshold <= (
+              select sum(upper(run.days) - lower(run.days)) from unnest(counted.days_out) run (days))))
+        """,
+    ),
+    db_rules.drop("due_vehicle_is_flagged"),
+
+    // An older build can't read an open visit, so it mustn't start.
+    db.step(
+      "allow_open_visit",
+      """
+        alter table visit alter column date_out drop not null,
+          add constraint open_visit_has_no_day_out check ((date_out is null) = (outcome = 'in_shop'))
+        """,
+    ).block_rollback(),
+    db.step("allow_open_entry", "alter table visit_change alter column date_out drop not null"),
+    db.step("allow_open_flag", "alter table flag alter column date_out drop not null"),
   ]
 }

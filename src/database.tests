@@ -4,7 +4,7 @@ import sql { Statement }
 import time { Date }
 import server/test_db
 import ./coverage { Day, Months, Terms }
-import ./samples { Stay, delivered_on, numbered, visit }
+import ./samples { Stay, delivered_on, numbered, open_visit, visit }
 import ./visits { Visit }
 import ./totals
 
@@ -35,7 +35,7 @@ fn add_car(delivered: Day, months: Months, logged: [Visit]) {
 fn add_visit(new: Visit) -> Statement {
   """
     insert into visit (vin, claim_id, defect, date_in, date_out, outcome, is_void)
-    values ('car', 1, {new.defect}, {new.date_in}, {new.date_out}, 'repaired', {new.is_void})
+    values ('car', 1, {new.defect}, {new.date_in}, {new.date_out}, {new.outcome}, {new.is_void})
     """
 }
 
@@ -66,7 +66,7 @@ fn reverse_flag(account_id: Int = 1, reason: Str = "A mistake.") -> Statement {
 
 // ## A vehicle that's due is flagged
 
-const unflagged: Str = "due_vehicle_is_flagged"
+const unflagged: Str = "vehicle_is_flagged_when_due"
 
 // A rule that counted too few would miss a flag, and one that counted too many would refuse a fair
 // request. So this finds its totals by moving the thresholds.
@@ -76,6 +76,7 @@ fn expect_proved_totals(delivered: Day, months: Months, logged: [Visit]) {
     numbered(logged),
     coverage.window(delivered, months),
     samples.three_tries_or_twenty_days,
+    delivered,
   )
   (attempts, days) = (counted.attempts.values().max() else 0, counted.days_out)
 
@@ -147,6 +148,7 @@ test "a flag can't be removed or altered, and nor can its reversal" {
     "update flag set defect = 'brakes'",
     "update flag set date_in = date_in + 1",
     "update flag set date_out = date_out + 1",
+    "update flag set date_out = null",
     "update flag set rule = 'days_out_of_service'",
     "update flag set total = 2",
     "update flag set threshold = 0",
@@ -187,6 +189,7 @@ test "no visit can be added or changed without an entry that matches it" {
     "update visit set date_in = date_in + 1",
     "update visit set date_out = date_out - 1",
     "update visit set outcome = 'awaiting_parts'",
+    "update visit set date_out = null, outcome = 'in_shop'",
     "update visit set is_void = true",
     "update visit set is_void = false",
   ]
@@ -197,7 +200,7 @@ test "no visit can be added or changed without an entry that matches it" {
 }
 
 test "an entry can't be added without a change, or be altered or removed" {
-  add_car(delivered_on, 1, [visit("leak", 0, 9)])
+  add_car(delivered_on, 1, [each(visit("leak", 0, 9), open_visit("leak", 0))])
   for is_void in [false, true] {
     extra: Statement = """
       insert into visit_change (visit_id, action, claim_id, defect, date_in, date_out, outcome, is_void)

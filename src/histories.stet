@@ -123,19 +123,21 @@ pub fn set_terms(edit tx: Tx, officer: Officer, program_id: Int, terms: Terms) -
   newly_flagged
 }
 
-// Returns the program's unflagged vehicles that need a recount. It ignores the window and overlaps,
-// so its sums are never below the real totals.
+// Returns the program's unflagged vehicles that need a recount: those in the shop, and those whose
+// sums reach the terms. The sums ignore the window and overlaps, so they're never too low.
 fn might_reach(edit tx: Tx, program_id: Int, terms: Terms) -> List<Text> {
   tx.all<Text>("""
     select vin from (
-      select vin, count(*) as attempts, sum(date_out - date_in + 1) as days
+      select vin, count(*) as attempts, sum(date_out - date_in + 1) as days,
+        bool_or(date_out is null) as is_open
       from {access.vehicles()} join {access.visits()} using (vin)
       where program_id = {program_id} and not is_void
         and not exists (select 1 from {access.flags()} where flag.vin = vehicle.vin and reversal is null)
       group by vin, defect
     ) by_defect
     group by vin
-    having max(attempts) >= {terms.attempt_threshold} or sum(days)::bigint >= {terms.day_threshold}
+    having bool_or(is_open)
+      or max(attempts) >= {terms.attempt_threshold} or sum(days)::bigint >= {terms.day_threshold}
     order by vin
     """)
 }

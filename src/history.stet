@@ -7,7 +7,7 @@ import time { Date }
 import ./coverage { Day, Terms, Window }
 import ./inputs
 import ./totals { Crossing }
-import ./visits { Action, Visit, VisitChange }
+import ./visits { Action, Visit, VisitChange, today }
 
 pub type Vin = Text where is_vin(it), "must be 17 digits and capital letters, with no I, O or Q"
 
@@ -60,12 +60,12 @@ fn History.window(self, terms: Terms) -> Window {
   coverage.window(@vehicle.delivered_on, terms.coverage_months)
 }
 
-fn History.crossing(self, terms: Terms) -> Crossing? {
-  totals.count(@visits, @window(terms), terms).crossing
+fn History.crossing(self, terms: Terms, now: Moment) -> Crossing? {
+  totals.count(@visits, @window(terms), terms, today(now)).crossing
 }
 
-spec fn History.reaches_threshold(self, terms: Terms) -> Bool {
-  totals.reaches_threshold(@visits.entry_list(), @window(terms), terms)
+spec fn History.reaches_threshold(self, terms: Terms, day: Date) -> Bool {
+  totals.reaches_threshold(@visits.entry_list(), @window(terms), terms, day)
 }
 
 // Whether the visit with this id counts, as a stay for that defect from that day.
@@ -91,7 +91,7 @@ spec fn History.would_repeat(self, id: Int, visit: Visit) -> Bool {
 }
 
 // The limits are written out, so that lowering `max_entries` makes a proof fail.
-spec fn History.allows(self, change: Change, terms: Terms) -> Bool {
+spec fn History.allows(self, change: Change, terms: Terms, now: Moment) -> Bool {
   match change {
     :log_claim(id, _) => not @claims.has(id) and @claims.size < 1000
     :log_visit(id, visit) => not @visits.has(id)
@@ -101,8 +101,9 @@ spec fn History.allows(self, change: Change, terms: Terms) -> Bool {
     :correct_visit(id, visit) =>
       @visits.has(id) and @claims.has(visit.claim_id) and not @would_repeat(id, visit)
     :void_visit(id) => @visits.has(id)
-    :reverse_flag(id, _) =>
-      @flags.get(id) is some(flag) and flag.reversal is none and not @reaches_threshold(terms)
+    :reverse_flag(id, _) => @flags.get(id) is some(flag)
+      and flag.reversal is none
+      and not @reaches_threshold(terms, today(now))
     :correct_vehicle(_) | :new_terms => true
   }
 }
@@ -111,11 +112,11 @@ spec fn History.allows(self, change: Change, terms: Terms) -> Bool {
 // that the vehicle is in after the change. If a visit has changed, returns that for the record.
 pub fn History.apply(edit self, change: Change, terms: Terms, now: Moment) -> VisitChange? {
   claim if succeeds and change is not :reverse_flag(_, _) {
-    @is_flagged() == (@reaches_threshold(terms) or (old self).is_flagged())
+    @is_flagged() == (@reaches_threshold(terms, today(now)) or (old self).is_flagged())
   }
 
   // Whatever the change, no buyer who has reached a threshold is left without a flag.
-  claim if succeeds and @reaches_threshold(terms) { @is_flagged() }
+  claim if succeeds and @reaches_threshold(terms, today(now)) { @is_flagged() }
 
   // Whatever the change, no stay comes to be counted twice. An earlier build may have saved one so.
   claim every a: Int, b: Int {
@@ -140,9 +141,9 @@ pub fn History.apply(edit self, change: Change, terms: Terms, now: Moment) -> Vi
   claim every id, flag in @flags {
     if not (old @flags).has(id) {
       not (old self).is_flagged()
-        and @reaches_threshold(terms)
-        and flag.crossing.is_among(@visits, @window(terms))
-        and flag.crossing.is_first_among(@visits.entry_list(), @window(terms), terms)
+        and @reaches_threshold(terms, today(now))
+        and flag.crossing.is_among(@visits, @window(terms), today(now))
+        and flag.crossing.is_first_among(@visits.entry_list(), @window(terms), terms, today(now))
         and flag.raised_at == now
         and flag.reversal is none
     }
@@ -152,7 +153,7 @@ pub fn History.apply(edit self, change: Change, terms: Terms, now: Moment) -> Vi
 
   // A fair change is never refused, which could keep a flag from being raised, or a wrong count
   // from being mended. One that is refused changes nothing.
-  claim succeeds == (old self).allows(change, terms)
+  claim succeeds == (old self).allows(change, terms, now)
   claim if fails { identical(self, old self) }
 
   // A change does what it says to the vehicle, the visit or the claim that it names, and adds,
@@ -196,8 +197,8 @@ pub fn History.apply(edit self, change: Change, terms: Terms, now: Moment) -> Vi
   }
 
   to_record = @entry_for(change)
-  @make(change, terms)
-  if not @is_flagged() and @crossing(terms) is some(crossing) {
+  @make(change, terms, now)
+  if not @is_flagged() and @crossing(terms, now) is some(crossing) {
     maps.add(edit @flags, Flag { crossing, raised_at: now })
   }
 
@@ -217,7 +218,7 @@ fn History.entry_for(self, change: Change) -> VisitChange? {
   VisitChange { visit_id, action, visit }
 }
 
-fn History.make(edit self, change: Change, terms: Terms) {
+fn History.make(edit self, change: Change, terms: Terms, now: Moment) {
   match change {
     :log_claim(id, new) => {
       if @claims.size >= max_entries { fail too_many() }
@@ -241,7 +242,7 @@ fn History.make(edit self, change: Change, terms: Terms) {
     }
     :correct_vehicle(vehicle) => @vehicle = vehicle
     :reverse_flag(id, reversal) => {
-      is_still_due = @crossing(terms) is not none
+      is_still_due = @crossing(terms, now) is not none
       edit flag = @flags.get(id) else fail error.not_found()
       if flag.reversal is not none {
         fail error.conflict("That flag has already been reversed.", code: "already_reversed")

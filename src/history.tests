@@ -33,7 +33,7 @@ test "a vehicle is flagged from the time that it crosses a line until a reversal
     is_refused = match change {
       :log_visit(id, visit) | :correct_visit(id, visit) =>
         found.visits.any((other_id, other) => other_id != id and other.is_same_stay(visit))
-      :reverse_flag(_, _) => found.crossing(terms) is not none
+      :reverse_flag(_, _) => found.crossing(terms, Moment.epoch()) is not none
       else => false
     }
 
@@ -44,7 +44,7 @@ test "a vehicle is flagged from the time that it crosses a line until a reversal
       if step is :reverse_standing_flag { should_be_flagged = false }
     }
 
-    if found.crossing(terms) is not none { should_be_flagged = true }
+    if found.crossing(terms, Moment.epoch()) is not none { should_be_flagged = true }
     expect maps.count(found.flags, flag => flag.reversal is none)
       == if should_be_flagged { 1 } else { 0 }
   }

@@ -4,11 +4,12 @@ import json
 import keys { FakeKeys }
 import sql
 import tasks
+import time
 import server/access_test { Customer }
 import server/db { Schema }
 import server/scenarios {
   FakeResponse, PeerRequest, Peers, Reply, TestClient, anonymous, as_user, becomes_true, checkpoint,
-  consistently, day, kill, last_as_reply, mail_relay_address, set_peer, start, wait,
+  consistently, day, kill, last_as_reply, mail_relay_address, move_clock, set_peer, start, wait,
 }
 import server/test_db
 import ./model { Delivery, Fleet }
@@ -965,6 +966,174 @@ test "the export has the flagged vehicles, with their totals and the visit that 
   })
 }
 
+// ## Open visits
+// Dates here are written as "03-10", and are in 2026.
+
+// Sets the clock to a time in UTC, such as "03-10T13:00".
+fn set_clock(to: Str) {
+  moment = time.parse("2026-{to}:00Z") else panic("not a time")
+  move_clock(moment - Moment.from_ms(checkpoint().at))
+}
+
+// A vehicle with one claim, and the client who deals with it.
+data Car { client: TestClient, vin: Text, path: Text, claim_id: Int }
+
+// Registers a vehicle in program 1, delivered on 01-15.
+fn new_car(client: TestClient, number: Int) -> Car {
+  own_vin = "1HGCM82633A{number.zero_pad(6)}"
+  path = "/vehicles/{own_vin}"
+  expect register(client, own_vin, delivered_on: "2026-01-15").status() == 201
+  Car { client, vin: own_vin, path, claim_id: log_claim(client, path).int_at("id") }
+}
+
+// Runs a scene from 03-10 13:00, with a vehicle and an officer. Program 1 has 18 months, 4 attempts
+// and 30 days.
+fn in_march(scene: fn(Car, TestClient)) {
+  with_server(() => {
+    set_clock("03-10T13:00")
+    (ann, olga) = (add_account("ann", :adviser), add_account("olga", :officer))
+    expect olga.post("/programs", terms(18, 4, 30)).status() == 201
+    scene(new_car(ann, 1), olga)
+  })
+}
+
+// With no day out, the visit is open.
+fn Car.details(self, defect: Str, day_in: Str, day_out: Str? = none) -> Text {
+  body =
+    json.object().int("claim_id", @claim_id).text("defect", defect).text("date_in", "2026-{day_in}")
+  last = day_out else return body.text("outcome", "in_shop").finish()
+  body.text("date_out", "2026-{last}").text("outcome", "repaired").finish()
+}
+
+fn Car.log(self, defect: Str, day_in: Str, day_out: Str? = none) -> Reply {
+  @client.post("{@path}/visits", @details(defect, day_in, day_out))
+}
+
+fn Car.correct(self, id: Int, defect: Str, day_in: Str, day_out: Str? = none) -> Reply {
+  @client.put("{@path}/visits/{id}", @details(defect, day_in, day_out))
+}
+
+fn Car.page(self) -> Reply { @client.get(@path) }
+fn Car.days(self) -> Int { @page().int_at("days_out_of_service") }
+
+fn Car.actions(self, visit_id: Int) -> List<Text> {
+  page = @client.get("{@path}/visits/{visit_id}/changes")
+  List.filled_by(page.int_at("items.size"), at => page.text_at("items.{at}.action"))
+}
+
+test "an open visit gains a day at 12:00 UTC, with no entry, and closing it today changes no total" {
+  in_march((a, olga) => {
+    expect a.log("gearbox", "03-01").status() == 201
+    expect a.page().int_at("attempts.gearbox") == 1 and a.days() == 10
+    expect a.page().text_at("visits.0.outcome") == "in_shop" and not a.page().contains("date_out")
+
+    for (now, days) in [("03-11T11:59", 10), ("03-11T12:00", 11), ("03-12T00:00", 11)] {
+      set_clock(now)
+      expect a.days() == days
+        and olga.get("/vehicles").int_at("items.0.days_out_of_service") == days
+    }
+
+    expect a.actions(1) == ["logged"]
+    expect a.correct(1, "gearbox", "03-01", "03-11").status() == 200
+    expect a.page().int_at("attempts.gearbox") == 1 and a.days() == 11
+    set_clock("03-15T13:00")
+    expect a.days() == 11
+
+    for _ in 0..2 { expect a.correct(1, "gearbox", "03-01").status() == 200 }
+    expect a.days() == 15 and a.actions(1) == ["logged", "corrected", "corrected"]
+  })
+}
+
+test "a visit has no day out just when it's open, and its day in has begun somewhere" {
+  in_march((a, olga) => {
+    set_clock("03-10T09:00")
+    (open, closed) = (a.details("leak", "03-01"), a.details("leak", "03-01", "03-02"))
+    with_null = closed.replace(`"2026-03-02"`, "null")
+    for bad in [
+      closed.replace("repaired", "in_shop"),
+      open.replace("in_shop", "awaiting_parts"),
+      with_null,
+    ] {
+      refused = olga.post("{a.path}/visits", bad)
+      expect refused.status() == 400 and refused.text_at("field") == "date_out"
+    }
+
+    refused = a.log("leak", "03-11")
+    expect refused.status() == 400 and refused.text_at("field") == "date_in"
+    set_clock("03-10T11:00")
+    expect a.log("leak", "03-11").status() == 201
+    expect a.page().int_at("attempts.leak") == 1 and a.days() == 1
+
+    expect olga.put("{a.path}/visits/1", with_null).text_at("field") == "date_out"
+    expect olga.put("{a.path}/visits/1", with_null.replace("repaired", "in_shop")).status() == 200
+    expect a.days() == 9
+  })
+}
+
+test "an open visit is an attempt at once, and its flag, mail and line have no day out" {
+  in_march((a, olga) => {
+    since = checkpoint()
+    for on in ["02-01", "02-08", "02-15"] { expect not is_flagged(a.log("stalling", on, on)) }
+    expect is_flagged(a.log("stalling", "03-10"))
+    crossing = a.page().json_at("flags.0.crossing")
+    expect a.page().text_at("flags.0.crossing.rule") == "attempts"
+      and not crossing.contains("date_out")
+
+    expect becomes_true(5s, () => waiting_flags() == 0)
+    notice = last_as_reply(since.outgoing_calls(to_desk))
+    expect notice.contains("The vehicle is still in the shop.") and not notice.contains("Out:")
+
+    expect a.correct(4, "stalling", "03-10", "03-10").status() == 200
+    expect a.page().json_at("flags.0.crossing") == crossing
+    expect exported(olga)[0].ends_with(",attempts,4,stalling,2026-03-10,")
+  })
+}
+
+test "an open visit stops counting when the window closes, and counts on if new terms extend it" {
+  in_march((a, olga) => {
+    expect olga.put("/programs/1", terms(2, 4, 30)).status() == 200
+    expect a.log("gearbox", "03-01").status() == 201 and a.days() == 10
+
+    set_clock("05-01T13:00")
+    b = new_car(a.client, 2)
+    expect b.log("gearbox", "03-15").status() == 201
+    expect a.days() == 14 and not is_flagged(a.page())
+    expect b.days() == 0 and b.page().json_at("attempts") == `{}`
+
+    expect olga.put("/programs/1", terms(18, 4, 30)).int_at("newly_flagged") == 2
+    expect a.page().int_at("flags.0.crossing.total") == 62
+    expect b.page().int_at("flags.0.crossing.total") == 48
+  })
+}
+
+// How many migrations the last build without open visits had.
+const steps_before_open_visits = 22
+
+test "a visit that an earlier build saved as awaiting parts stays closed, with the same entries" {
+  saved: Sql = """
+    insert into program values (1, 'Standard', 18, 4, 30);
+    insert into vehicle values ('1HGCM82633A004352', 1, '2026-01-15');
+    insert into claim values (1, '1HGCM82633A004352', 'It grinds.');
+    with logged as (
+      insert into visit values (1, '1HGCM82633A004352', 1, 'gearbox', '2026-03-01', '2026-03-05', 'awaiting_parts', false)
+      returning *)
+    insert into visit_change (visit_id, action, changed_by, claim_id, defect, date_in, date_out, outcome, is_void)
+      select id, 'logged', 1, claim_id, defect, date_in, date_out, outcome, is_void from logged
+    """
+  test_db.run(
+    main,
+    database.Migrations.steps[..steps_before_open_visits],
+    settings: mail_settings().map(line => line[..]),
+    inserts: [saved],
+    () => {
+      (shown, page) = (admin().get(car), entries(admin(), 1))
+      expect shown.int_at("days_out_of_service") == 5 and actions(admin(), 1) == ["logged"]
+      expect page.int_at("items.0.changed_by") == 1
+      expect page.json_at("items.0.visit") == shown.json_at("visits.0")
+    },
+  )
+}
+
 // ## The server against a plain model
 
 const vins: List<Text> = ["1HGCM82633A000001", "1HGCM82633A000002"]
@@ -1130,7 +1299,7 @@ fn expect_shown(client: TestClient, fleet: Fleet) {
       crossing = shown.at("crossing").decode<totals.Crossing>()
       Stay { defect, day_in, nights, .. } = flag.visit.stay
       expect (crossing.visit_id, crossing.defect) == (flag.visit.id, defect.name)
-      expect (crossing.date_in, crossing.date_out) == (date(day_in), date(day_in + nights))
+      expect (crossing.date_in, crossing.date_out) == (date(day_in), some(date(day_in + nights)))
       expect (crossing.rule.name, crossing.total, crossing.threshold)
         == (flag.rule, flag.total, flag.threshold)
       expect page.json_at("flags.{nth}").contains("reversed_by") == flag.is_reversed
@@ -1287,8 +1456,11 @@ fn set_up_dealer(name: Str) -> Customer {
   _ = register(adviser, own_vin, program_id)
   details = visit("leak", "2026-05-01", "2026-05-30", log_claim(adviser, vehicle).int_at("id"))
   visit_id = adviser.post("{vehicle}/visits", details).int_at("id")
-  _ = adviser.put("{vehicle}/visits/{visit_id}", details)
+  open = details.replace(`"2026-05-30"`, "null").replace("not_repaired", "in_shop")
+  for sent in [open, details] { _ = adviser.put("{vehicle}/visits/{visit_id}", sent) }
   _ = adviser.delete("{vehicle}/visits/{visit_id}")
+  open_id = adviser.post("{vehicle}/visits", open).int_at("id")
+  _ = adviser.delete("{vehicle}/visits/{open_id}")
   flag_id = adviser.get(vehicle).int_at("flags.0.id")
   _ = officer.post("{vehicle}/flags/{flag_id}/reversal", `{"reason":"A mistake."}`)
 

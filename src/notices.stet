@@ -64,6 +64,12 @@ fn Notice.to_mail(self, addresses: Addresses) -> smtp.Mail {
     :days_out_of_service => "Days out of service"
   }
 
+  out = if @crossing.date_out is some(date_out) {
+    "Out: {date_out}"
+  } else {
+    "The vehicle is still in the shop."
+  }
+
   smtp.Mail {
     sender: addresses.sender,
     to: [addresses.case_desk],
@@ -76,7 +82,7 @@ fn Notice.to_mail(self, addresses: Addresses) -> smtp.Mail {
       The visit that crossed the line was visit {@crossing.visit_id}.
       Defect: {@crossing.defect}
       In: {@crossing.date_in}
-      Out: {@crossing.date_out}
+      {out}
       """,
   }
 }

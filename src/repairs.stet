@@ -34,15 +34,23 @@ data VisitDetails is Json {
   claim_id: Int,
   defect: Name,
   date_in: Day,
-  date_out: Day,
+  date_out: Day?,
   outcome: Outcome,
 }
 
 // Fails with 400 if the dates can't be right.
 fn VisitDetails.to_visit(self) -> Visit {
-  inputs.require_not_future("date_out", @date_out)
-  if @date_out.day_number() < @date_in.day_number() {
-    fail inputs.invalid("date_out", "can't be before date_in")
+  if (@date_out is none) != (@outcome == :in_shop) {
+    fail inputs.invalid("date_out", "must be left out if the outcome is in_shop, and only then")
+  }
+
+  if @date_out is some(date_out) {
+    inputs.require_not_future("date_out", date_out)
+    if date_out.day_number() < @date_in.day_number() {
+      fail inputs.invalid("date_out", "can't be before date_in")
+    }
+  } else {
+    inputs.require_not_future("date_in", @date_in)
   }
 
   Visit {

@@ -4,6 +4,7 @@ import format { Flat }
 import json { AsText, Json }
 import sql { Row }
 import tasks
+import time { Date }
 import server/db { Page, Tx }
 import ./access
 import ./coverage { Terms, Window }
@@ -35,11 +36,11 @@ pub data Summary is Json {
 
 // The page, the list and the export all get their totals here. The claims use the same definitions
 // as those on raising a flag.
-fn summarize(found: Enrolled, logged: [VisitRow]) -> Summary {
+fn summarize(found: Enrolled, logged: [VisitRow], today: Date) -> Summary {
   spec entries = logged.map(row => totals.Entry { key: row.id, value: row.details })
   claim result.window.covers(found.vehicle.delivered_on, found.terms.coverage_months)
   claim if logged.all_distinct(row => row.id) {
-    result.days_out_of_service == totals.days_out_of_service(entries, result.window)
+    result.days_out_of_service == totals.days_out_of_service(entries, result.window, today)
       and every defect: Text {
         (result.attempts.get(defect) else 0) == totals.attempts_at(defect, entries, result.window)
       }
@@ -49,7 +50,7 @@ fn summarize(found: Enrolled, logged: [VisitRow]) -> Summary {
     and result.day_threshold == found.terms.day_threshold
 
   window = coverage.window(found.vehicle.delivered_on, found.terms.coverage_months)
-  counted = totals.count(Map.of(logged, row => (row.id, row.details)), window, found.terms)
+  counted = totals.count(Map.of(logged, row => (row.id, row.details)), window, found.terms, today)
   Summary {
     vin: found.vin,
     program_id: found.vehicle.program_id,
@@ -65,14 +66,14 @@ fn summarize(found: Enrolled, logged: [VisitRow]) -> Summary {
 data VisitRow is Row { id: Int, vin: Text, details: Visit }
 
 // Returns a summary of each vehicle, in the same order.
-pub fn summaries(edit tx: Tx, vehicles: [Enrolled]) -> List<Summary> {
+pub fn summaries(edit tx: Tx, vehicles: [Enrolled], today: Date) -> List<Summary> {
   vins = vehicles.map(found => found.vin)
   logged = tx.all<VisitRow>("select * from {access.visits()} where vin = any({vins})")
     .group_by(row => row.vin)
   vehicles.map(found => {
     // Counting many full histories in one go would hold up other requests.
     _ = tasks.yield_now()
-    summarize(found, logged.get(found.vin) else [])
+    summarize(found, logged.get(found.vin) else [], today)
   })
 }
 
@@ -99,7 +100,7 @@ pub fn report(edit tx: Tx, vin: Vin) -> Report {
   logged =
     tx.all<VisitRow>("select * from {access.visits()} where vin = {vin} order by date_in, id")
   Report {
-    summary: Flat(summarize(found, logged)),
+    summary: Flat(summarize(found, logged, visits.today(Clock.now()))),
     claims: tx.all<ClaimView>("select * from {access.claims()} where vin = {vin} order by id"),
     visits: logged.map(row => VisitView { id: row.id, details: Flat(row.details) }),
     flags: tx.all<FlagView>("select * from {access.flags()} where vin = {vin} order by id"),

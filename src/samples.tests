@@ -28,6 +28,10 @@ pub fn visit(defect: Str, day_in: Int, day_out: Int) -> Visit {
   }
 }
 
+pub fn open_visit(defect: Str, day_in: Int) -> Visit {
+  Visit { ..visit(defect, day_in, day_in), date_out: none, outcome: :in_shop }
+}
+
 // Gives the visits the ids 1, 2 and so on.
 pub fn numbered(visits: [Visit]) -> Map<Int, Visit> {
   var by_id = Map<Int, Visit>()

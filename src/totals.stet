@@ -21,22 +21,32 @@ pub spec fn attempts_at(defect: Text, visits: [Entry], window: Window) -> Int {
   visits.count(entry => entry.value.defect == defect and is_attempt(entry.value, window))
 }
 
-spec fn is_in_shop(visit: Visit, day: Int) -> Bool {
-  not visit.is_void and visit.date_in.day_number() <= day <= visit.date_out.day_number()
+// An open visit counts as if its day out were today, or its day in if that's later.
+spec fn last_day_out(visit: Visit, today: Date) -> Int {
+  if visit.date_out is some(date_out) { return date_out.day_number() }
+  if visit.date_in.day_number() > today.day_number() {
+    visit.date_in.day_number()
+  } else {
+    today.day_number()
+  }
 }
 
-spec fn covers(visits: [Entry], day: Int) -> Bool {
-  any entry in visits { is_in_shop(entry.value, day) }
+spec fn is_in_shop(visit: Visit, day: Int, today: Date) -> Bool {
+  not visit.is_void and visit.date_in.day_number() <= day <= last_day_out(visit, today)
+}
+
+spec fn covers(visits: [Entry], day: Int, today: Date) -> Bool {
+  any entry in visits { is_in_shop(entry.value, day, today) }
 }
 
 // This counts days and not visits, so a day is counted once however many visits cover it.
-pub spec fn days_out_of_service(visits: [Entry], window: Window) -> Int {
+pub spec fn days_out_of_service(visits: [Entry], window: Window, today: Date) -> Int {
   range_list(window.first_day.day_number(), window.last_day.day_number() + 1)
-    .count(day => covers(visits, day))
+    .count(day => covers(visits, day, today))
 }
 
-pub spec fn reaches_threshold(visits: [Entry], window: Window, terms: Terms) -> Bool {
-  days_out_of_service(visits, window) >= terms.day_threshold or any defect: Text {
+pub spec fn reaches_threshold(visits: [Entry], window: Window, terms: Terms, today: Date) -> Bool {
+  days_out_of_service(visits, window, today) >= terms.day_threshold or any defect: Text {
     attempts_at(defect, visits, window) >= terms.attempt_threshold
   }
 }
@@ -53,21 +63,21 @@ pub data Crossing is Json, Row {
   visit_id: Int,
   defect: Text,
   date_in: Date,
-  date_out: Date,
+  date_out: Date?,  // none if the visit was open
   rule: Rule,
   total: Int,  // as it stood after this visit
   threshold: Int,
 }
 
 // Whether the crossing is a true copy of a visit that has a day inside the window.
-pub spec fn Crossing.is_among(self, visits: Map<Int, Visit>, window: Window) -> Bool {
+pub spec fn Crossing.is_among(self, visits: Map<Int, Visit>, window: Window, today: Date) -> Bool {
   visits.get(@visit_id) is some(visit)
     and not visit.is_void
     and visit.defect == @defect
     and visit.date_in == @date_in
     and visit.date_out == @date_out
     and @date_in.day_number() <= window.last_day.day_number()
-    and @date_out.day_number() >= window.first_day.day_number()
+    and last_day_out(visit, today) >= window.first_day.day_number()
 }
 
 // Visits are taken by their day in, and then in the order logged.
@@ -78,13 +88,19 @@ spec fn is_earlier(entry: Entry, day: Int, id: Int) -> Bool {
 
 // Whether the visits before this one reach no threshold, and with it they reach the one that's
 // recorded, at the total that's recorded. If they reach both, that's the one for attempts.
-pub spec fn Crossing.is_first_among(self, visits: [Entry], window: Window, terms: Terms) -> Bool {
+pub spec fn Crossing.is_first_among(
+  self,
+  visits: [Entry],
+  window: Window,
+  terms: Terms,
+  today: Date,
+) -> Bool {
   earlier = visits.filter(entry => is_earlier(entry, @date_in.day_number(), @visit_id))
   so_far = visits.filter(entry => is_earlier(entry, @date_in.day_number(), @visit_id + 1))
   attempts = attempts_at(@defect, so_far, window)
-  not reaches_threshold(earlier, window, terms) and @total >= @threshold and match @rule {
+  not reaches_threshold(earlier, window, terms, today) and @total >= @threshold and match @rule {
     :attempts => @total == attempts and @threshold == terms.attempt_threshold
-    :days_out_of_service => @total == days_out_of_service(so_far, window)
+    :days_out_of_service => @total == days_out_of_service(so_far, window, today)
       and @threshold == terms.day_threshold
       and attempts < terms.attempt_threshold
   }
@@ -96,16 +112,17 @@ pub data Totals {
   crossing: Crossing? = none,
 }
 
-pub fn count(visits: Map<Int, Visit>, window: Window, terms: Terms) -> Totals {
+pub fn count(visits: Map<Int, Visit>, window: Window, terms: Terms, today: Date) -> Totals {
   claim every defect: Text {
     (result.attempts.get(defect) else 0) == attempts_at(defect, visits.entry_list(), window)
   }
 
-  claim result.days_out == days_out_of_service(visits.entry_list(), window)
-  claim (result.crossing is not none) == reaches_threshold(visits.entry_list(), window, terms)
-  claim if result.crossing is some(crossing) { crossing.is_among(visits, window) }
+  claim result.days_out == days_out_of_service(visits.entry_list(), window, today)
+  claim (result.crossing is not none)
+    == reaches_threshold(visits.entry_list(), window, terms, today)
+  claim if result.crossing is some(crossing) { crossing.is_among(visits, window, today) }
   claim if result.crossing is some(crossing) {
-    crossing.is_first_among(visits.entry_list(), window, terms)
+    crossing.is_first_among(visits.entry_list(), window, terms, today)
   }
 
   in_order = visits.entry_list().sorted_by(entry => (day_in(entry), entry.key))
@@ -127,11 +144,11 @@ pub fn count(visits: Map<Int, Visit>, window: Window, terms: Terms) -> Totals {
       (totals.attempts.get(defect) else 0) == attempts_at(defect, in_order[..at], window)
     }
 
-    invariant totals.days_out == days_out_of_service(in_order[..at], window)
+    invariant totals.days_out == days_out_of_service(in_order[..at], window, today)
     invariant first_day <= next_day
     invariant every later in in_order[at..] { latest_in <= day_in(later) }
     invariant every day in max(first_day, latest_in)..=last_day {
-      covers(in_order[..at], day) == (day < next_day)
+      covers(in_order[..at], day, today) == (day < next_day)
     }
 
     invariant (totals.crossing is not none)
@@ -139,19 +156,19 @@ pub fn count(visits: Map<Int, Visit>, window: Window, terms: Terms) -> Totals {
         (totals.attempts.get(defect) else 0) >= terms.attempt_threshold
       })
 
-    invariant if totals.crossing is some(crossing) { crossing.is_among(visits, window) }
+    invariant if totals.crossing is some(crossing) { crossing.is_among(visits, window, today) }
     invariant if totals.crossing is some(crossing) {
-      crossing.is_first_among(visits.entry_list(), window, terms)
+      crossing.is_first_among(visits.entry_list(), window, terms, today)
     }
 
     visit = entry.value
     from = max(day_in(entry), next_day)
-    through = min(visit.date_out.day_number(), last_day)
+    through = min(day_out(entry, today), last_day)
     spec latest_in = day_in(entry)
     spec earlier = in_order[..at]
     spec so_far = in_order[..at + 1]
     prove every day: Int {
-      covers(so_far, day) == (covers(earlier, day) or is_in_shop(visit, day))
+      covers(so_far, day, today) == (covers(earlier, day, today) or is_in_shop(visit, day, today))
     }
 
     proof count_gains_run(
@@ -159,8 +176,8 @@ pub fn count(visits: Map<Int, Visit>, window: Window, terms: Terms) -> Totals {
       last_day + 1,
       from,
       if visit.is_void { from } else { through + 1 },
-      day => covers(earlier, day),
-      day => covers(so_far, day),
+      day => covers(earlier, day, today),
+      day => covers(so_far, day, today),
     )
 
     if visit.is_void { continue }
@@ -170,7 +187,15 @@ pub fn count(visits: Map<Int, Visit>, window: Window, terms: Terms) -> Totals {
       next_day = through + 1
     }
 
-    proof same_totals_as_prefix(visits.entry_list(), in_order, at, day_in(entry), entry.key, window)
+    proof same_totals_as_prefix(
+      visits.entry_list(),
+      in_order,
+      at,
+      day_in(entry),
+      entry.key,
+      window,
+      today,
+    )
     proof same_totals_as_prefix(
       visits.entry_list(),
       in_order,
@@ -178,11 +203,12 @@ pub fn count(visits: Map<Int, Visit>, window: Window, terms: Terms) -> Totals {
       day_in(entry),
       entry.key + 1,
       window,
+      today,
     )
     if totals.crossing is none { totals.crossing = totals.crossed_by(entry, terms) }
   }
 
-  proof same_totals(visits.entry_list(), in_order, window)
+  proof same_totals(visits.entry_list(), in_order, window, today)
   totals
 }
 
@@ -204,31 +230,36 @@ fn Totals.crossed_by(self, entry: Entry, terms: Terms) -> Crossing? {
 
 fn day_in(entry: Entry) -> Int { entry.value.date_in.day_number() }
 
+fn day_out(entry: Entry, today: Date) -> Int {
+  max(day_in(entry), (entry.value.date_out else today).day_number())
+}
+
 // ## For the proofs
 
 // Adding a visit that starts after the window closes changes neither total.
-pub proof fn late_visit_never_counts(visits: [Entry], late: Entry, window: Window) {
+pub proof fn late_visit_never_counts(visits: [Entry], late: Entry, window: Window, today: Date) {
   require late.value.date_in.day_number() > window.last_day.day_number()
   claim every defect: Text {
     attempts_at(defect, visits + [late], window) == attempts_at(defect, visits, window)
   }
 
-  claim days_out_of_service(visits + [late], window) == days_out_of_service(visits, window)
+  claim days_out_of_service(visits + [late], window, today)
+    == days_out_of_service(visits, window, today)
 }
 
 // The totals don't depend on the order of the visits.
-proof fn same_totals(a: [Entry], b: [Entry], window: Window) {
+proof fn same_totals(a: [Entry], b: [Entry], window: Window, today: Date) {
   require is_permutation(a, b)
   claim every defect: Text {
     attempts_at(defect, a, window) == attempts_at(defect, b, window)
   }
 
-  claim days_out_of_service(a, window) == days_out_of_service(b, window)
+  claim days_out_of_service(a, window, today) == days_out_of_service(b, window, today)
 
   count_same(
     range_list(window.first_day.day_number(), window.last_day.day_number() + 1),
-    day => covers(a, day),
-    day => covers(b, day),
+    day => covers(a, day, today),
+    day => covers(b, day, today),
   )
 }
 
@@ -240,6 +271,7 @@ proof fn same_totals_as_prefix(
   day: Int,
   id: Int,
   window: Window,
+  today: Date,
 ) {
   require is_permutation(visits, in_order), 0 <= size <= in_order.size
   require every at, entry in in_order { is_earlier(entry, day, id) == (at < size) }
@@ -249,10 +281,11 @@ proof fn same_totals_as_prefix(
     attempts_at(defect, earlier, window) == attempts_at(defect, in_order[..size], window)
   }
 
-  claim days_out_of_service(earlier, window) == days_out_of_service(in_order[..size], window)
+  claim days_out_of_service(earlier, window, today)
+    == days_out_of_service(in_order[..size], window, today)
 
   filter_is_prefix(in_order, size, entry => is_earlier(entry, day, id))
-  same_totals(earlier, in_order[..size], window)
+  same_totals(earlier, in_order[..size], window, today)
 }
 
 proof fn filter_is_prefix<T: Exact>(items: [T], size: Int, test: fn(T) -> Bool) {

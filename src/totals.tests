@@ -1,7 +1,7 @@
-import ./samples { Defect, Stay, january, numbered, three_tries_or_twenty_days, visit }
+import ./samples { Defect, Stay, january, numbered, open_visit, three_tries_or_twenty_days, visit }
 
-fn in_january(logged: [Visit]) -> Totals {
-  count(numbered(logged), january, three_tries_or_twenty_days)
+fn in_january(logged: [Visit], today: Int = 0) -> Totals {
+  count(numbered(logged), january, three_tries_or_twenty_days, samples.date(today))
 }
 
 expect in_january([]) == Totals {}
@@ -27,6 +27,15 @@ test "only the part of a visit that's inside the window counts" {
   expect in_january([visit("leak", 30, 40)])
     == Totals { attempts: Map.of_pairs([("leak", 1)]), days_out: 1 }
   expect in_january([visit("leak", 31, 40)]) == Totals {}
+}
+
+test "an open visit runs through today, or its day in if that's later, and stops with the window" {
+  for (today, days) in [(3, 1), (5, 1), (6, 2), (30, 26), (400, 26)] {
+    expect in_january([open_visit("leak", 5)], today).days_out == days
+  }
+
+  expect in_january([open_visit("leak", -3)], 1) == Totals { days_out: 2 }
+  expect in_january([open_visit("leak", 31)], 40) == Totals {}
 }
 
 test "the totals match ticking off a calendar" (stays: List<Stay>) {

@@ -13,6 +13,7 @@ import ./history { Vehicle, Vin }
 import ./inputs
 import ./programs
 import ./reports { Enrolled, Summary }
+import ./visits
 
 pub fn add_routes(edit router: http.Router<Text>) {
   router.change("POST /vehicles", register)
@@ -57,7 +58,7 @@ fn list(_: Adviser, edit tx: Tx, filter: Filter, paging: owned.Wanted<100>) -> P
   if filter.is_flagged is some(is_flagged) { rows = rows.where("is_flagged = {is_flagged}") }
 
   page = tx.page<Enrolled>(rows, "vin", paging.page())
-  Page { items: reports.summaries(edit tx, page.items), next: page.next }
+  Page { items: reports.summaries(edit tx, page.items, visits.today(Clock.now())), next: page.next }
 }
 
 fn show(_: Adviser, edit tx: Tx, vin: Vin) -> reports.Report { reports.report(edit tx, vin) }

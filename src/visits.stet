@@ -3,22 +3,31 @@ import json { Json }
 import sql { Row }
 import time { Date }
 
-pub type Outcome = repaired | not_repaired | no_fault_found | awaiting_parts
+pub type Outcome = repaired | not_repaired | no_fault_found | awaiting_parts | in_shop
 pub Outcome is Json
 pub Outcome is Row
 
-// The vehicle is out of service on both dates, and on every day between them.
+// The vehicle is out of service on both dates, and on every day between them. A visit is *open*
+// while the vehicle is still in the shop, and then it has no day out.
 pub data Visit {
   claim_id: Int,
   defect: Text,
   date_in: Date,
-  date_out: Date,
+  date_out: Date?,
   outcome: Outcome,
   is_void: Bool = false,  // It was logged by mistake. It's kept because a flag may name it.
-} where @date_in.day_number() <= @date_out.day_number()
+}
+  where (@date_out is none) == (@outcome == :in_shop)
+    and @date_in.day_number() <= (@date_out else @date_in).day_number()
 
 pub Visit is Json
 pub Visit is Row
+
+// How far the latest time zone is behind UTC.
+const latest_zone = 12h
+
+// Returns the latest day that has begun in every time zone, so that no flag comes early.
+pub fn today(now: Moment) -> Date { time.date(now - latest_zone) }
 
 // Whether both visits count, and are for one defect from one day.
 pub fn Visit.is_same_stay(self, other: Visit) -> Bool {
