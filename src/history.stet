@@ -90,6 +90,26 @@ spec fn History.would_repeat(self, id: Int, visit: Visit) -> Bool {
     and any other: Int { @has_stay(other, visit.defect, visit.date_in) }
 }
 
+// Whether the first visit is still open, though the vehicle came back later with the same defect.
+spec fn is_forgotten(first: Visit, second: Visit) -> Bool {
+  first.outcome == :in_shop
+    and not first.is_void
+    and not second.is_void
+    and first.defect == second.defect
+    and first.date_in.day_number() < second.date_in.day_number()
+}
+
+spec fn History.has_forgotten(self, a: Int, b: Int) -> Bool {
+  @visits.get(a) is some(first) and @visits.get(b) is some(second) and is_forgotten(first, second)
+}
+
+// Whether giving this id these details would make it one of such a pair.
+spec fn History.would_forget(self, id: Int, visit: Visit) -> Bool {
+  any other_id, other in @visits {
+    other_id != id and (is_forgotten(visit, other) or is_forgotten(other, visit))
+  }
+}
+
 // The limits are written out, so that lowering `max_entries` makes a proof fail.
 spec fn History.allows(self, change: Change, terms: Terms, now: Moment) -> Bool {
   match change {
@@ -98,8 +118,11 @@ spec fn History.allows(self, change: Change, terms: Terms, now: Moment) -> Bool 
       and @visits.size < 1000
       and @claims.has(visit.claim_id)
       and not @would_repeat(id, visit)
-    :correct_visit(id, visit) =>
-      @visits.has(id) and @claims.has(visit.claim_id) and not @would_repeat(id, visit)
+      and not @would_forget(id, visit)
+    :correct_visit(id, visit) => @visits.has(id)
+      and @claims.has(visit.claim_id)
+      and not @would_repeat(id, visit)
+      and not @would_forget(id, visit)
     :void_visit(id) => @visits.has(id)
     :reverse_flag(id, _) => @flags.get(id) is some(flag)
       and flag.reversal is none
@@ -121,6 +144,11 @@ pub fn History.apply(edit self, change: Change, terms: Terms, now: Moment) -> Vi
   // Whatever the change, no stay comes to be counted twice. An earlier build may have saved one so.
   claim every a: Int, b: Int {
     if @counts_twice(a, b) { (old self).counts_twice(a, b) }
+  }
+
+  // Whatever the change, no visit comes to be open with a later one for its defect.
+  claim every a: Int, b: Int {
+    if @has_forgotten(a, b) { (old self).has_forgotten(a, b) }
   }
 
   // A flag is never removed, and all that can happen to it is that it's reversed, once.
@@ -228,12 +256,14 @@ fn History.make(edit self, change: Change, terms: Terms, now: Moment) {
       if @visits.size >= max_entries { fail too_many() }
       @require_claim(visit.claim_id)
       @require_no_repeat(id, visit)
+      @require_none_left_open(id, visit)
       maps.insert(edit @visits, id, visit)
     }
     :correct_visit(id, visit) => {
       if not @visits.has(id) { fail error.not_found() }
       @require_claim(visit.claim_id)
       @require_no_repeat(id, visit)
+      @require_none_left_open(id, visit)
       @visits[id] = visit
     }
     :void_visit(id) => {
@@ -278,6 +308,27 @@ fn History.require_no_repeat(self, id: Int, visit: Visit) {
       fail error.conflict(
         "Visit {other_id} already has that defect and day in. If the stay has changed, correct that visit.",
         code: "repeated_visit",
+      )
+    }
+  }
+}
+
+fn History.require_none_left_open(self, id: Int, visit: Visit) {
+  claim fails == @would_forget(id, visit)
+
+  for other_id, other in @visits {
+    if other_id == id { continue }
+    if other.is_left_open_by(visit) {
+      fail error.conflict(
+        "Visit {other_id} is for that defect, and is still open. Give it a day out first.",
+        code: "visit_still_open",
+      )
+    }
+
+    if visit.is_left_open_by(other) {
+      fail error.conflict(
+        "Visit {other_id} is a later one for that defect, so this one needs a day out.",
+        code: "visit_still_open",
       )
     }
   }

@@ -1106,6 +1106,83 @@ test "an open visit stops counting when the window closes, and counts on if new 
   })
 }
 
+fn expect_still_open(other_id: Int, reply: Reply) {
+  expect reply.status() == 409 and reply.text_at("code") == "visit_still_open"
+  expect reply.text_at("error").starts_with("Visit {other_id} ")
+}
+
+test "an open visit can't have a later one for its defect, from either side" {
+  in_march((a, _) => {
+    expect a.log("stalling", "03-01").int_at("id") == 1
+    expect_still_open(1, a.log("stalling", "03-05", "03-06"))
+    expect_still_open(1, a.log("stalling", "02-20"))
+    expect_repeat_of(1, a.log("stalling", "03-01", "03-02"))
+
+    earlier = a.log("stalling", "02-01", "02-02").int_at("id")
+    expect_still_open(1, a.correct(earlier, "stalling", "02-01"))
+    expect_still_open(1, a.correct(earlier, "stalling", "03-02", "03-02"))
+    expect_still_open(earlier, a.correct(1, "stalling", "01-31"))
+    expect a.actions(1) == ["logged"] and a.actions(earlier) == ["logged"]
+
+    expect a.correct(1, "stalling", "03-01", "03-03").status() == 200
+    expect a.log("stalling", "03-05", "03-06").status() == 201
+    expect a.page().int_at("attempts.stalling") == 3 and a.days() == 7
+  })
+}
+
+test "an open visit doesn't clash with itself, a void visit or another defect's" {
+  in_march((a, olga) => {
+    expect a.log("stalling", "03-01").int_at("id") == 1
+    expect a.correct(1, "stalling", "03-02").status() == 200
+    expect a.log("brakes", "03-05").int_at("id") == 2
+    expect_still_open(1, a.correct(2, "stalling", "03-05"))
+
+    expect olga.delete("{a.path}/visits/1").status() == 200
+    expect a.correct(2, "stalling", "03-05").status() == 200
+    expect_still_open(2, a.correct(1, "stalling", "03-02"))
+    expect olga.delete("{a.path}/visits/2").status() == 200
+    expect a.correct(1, "stalling", "03-02").status() == 200
+  })
+}
+
+test "every other refusal comes before the one for an open visit" {
+  in_march((a, _) => {
+    for on in ["02-01", "02-08"] { expect a.log("stalling", on, on).status() == 201 }
+    expect a.log("stalling", "03-01").int_at("id") == 3
+    expect_repeat_of(2, a.log("stalling", "02-08"))
+    expect_repeat_of(2, a.correct(1, "stalling", "02-08"))
+    expect a.correct(9, "stalling", "03-05").status() == 404
+    expect a.log("stalling", "03-12").text_at("field") == "date_in"
+    expect Car { ..a, claim_id: 9 }.log("stalling", "03-05").text_at("field") == "claim_id"
+  })
+}
+
+test "of eight callers who each open a visit for one defect at once, one does" {
+  in_march((a, _) => {
+    replies = tasks.map_index(8, i => a.log("stalling", "03-0{i + 1}"))
+    shown = a.page()
+    expect shown.int_at("visits.size") == 1 and replies.count(reply => reply.status() == 201) == 1
+    for refused in replies.filter(reply => reply.status() != 201) {
+      expect_still_open(shown.int_at("visits.0.id"), refused)
+    }
+  })
+}
+
+test "a visit that's opened again as a later one is logged leaves no such pair" {
+  in_march((a, _) => {
+    expect a.log("stalling", "03-01", "03-02").status() == 201
+    statuses = simulate(only: [], () => tasks.map_index(2, i => {
+      if i == 0 {
+        a.correct(1, "stalling", "03-01").status()
+      } else {
+        a.log("stalling", "03-05", "03-06").status()
+      }
+    }))
+
+    expect statuses == [200, 409] or statuses == [409, 201]
+  })
+}
+
 // How many migrations the last build without open visits had.
 const steps_before_open_visits = 22
 

@@ -34,6 +34,15 @@ pub fn Visit.is_same_stay(self, other: Visit) -> Bool {
   @date_in == other.date_in and @defect == other.defect and not @is_void and not other.is_void
 }
 
+// Whether both visits count, and this one is open although the other is a later one for its defect.
+pub fn Visit.is_left_open_by(self, other: Visit) -> Bool {
+  @date_out is none
+    and @date_in < other.date_in
+    and @defect == other.defect
+    and not @is_void
+    and not other.is_void
+}
+
 // Bringing back a void visit is `corrected`.
 pub type Action = logged | corrected | voided
 pub Action is Json
