@@ -237,7 +237,10 @@ pub Migrations is db.Schema {
     ),
     db_rules.drop("flag_is_only_reversed_once"),
 
-    // A rule can't read the clock, so this counts an open visit for its day in alone.
+    db.step("add_vehicle_flag_due_on", "alter table vehicle add column flag_due_on date"),
+
+    // A rule can't read the clock. So this counts an open visit through the eve of `flag_due_on`,
+    // or for good if there's none, and a vehicle with no flag has to stay under its thresholds.
     db_rules.always(
       "vehicle_is_flagged_when_due",
       "vehicle",
@@ -256,7 +259,8 @@ pub Migrations is db.Schema {
               select max(stay.attempts) as attempts, range_agg(stay.days) as days_out
               from (
                 select count(*) filter (where covered.days @> date_in) over (partition by defect) as attempts,
-                  daterange(date_in, coalesce(date_out, date_in), '[]') * covered.days as days
+                  daterange(date_in, coalesce(date_out, greatest(
+                    date_in, coalesce(vehicle.flag_due_on, upper(covered.days)) - 1)), '[]') * covered.days as days
                 from visit where visit.vin = vehicle.vin and not is_void) stay) counted
           where program.id = vehicle.program_id and (
             counted.attempts >= program.attempt_threshold

@@ -76,7 +76,7 @@ fn expect_proved_totals(delivered: Day, months: Months, logged: [Visit]) {
     numbered(logged),
     coverage.window(delivered, months),
     samples.three_tries_or_twenty_days,
-    delivered,
+    Date { year: 9999, month: 1, day: 1 },  // With no `flag_due_on`, an open visit counts for good.
   )
   (attempts, days) = (counted.attempts.values().max() else 0, counted.days_out)
 
@@ -104,6 +104,23 @@ test "the database closes a window on the day that the proved code does" {
   }
 
   expect_proved_totals(delivered, months, [for_good])
+}
+
+test "a vehicle in the shop has to be due by the day that the proved code gives" {
+  logged = [
+    open_visit("leak", each(-3, 8, 20)),
+    visit("brakes", 2, 9),
+    open_visit("noise", each(12, 30, 31)),
+  ]
+  add_car(delivered_on, 1, logged)
+  terms = Terms { ..samples.three_tries_or_twenty_days, attempt_threshold: 100 }
+  if totals.due_on(numbered(logged), samples.january, terms, delivered_on) is some(due) {
+    expect broken_by([set_thresholds(100, 20)]) == unflagged
+    expect broken_by([set_thresholds(100, 20), "update vehicle set flag_due_on = {due}"]) is none
+    expect broken_by(["update vehicle set flag_due_on = flag_due_on + 1"]) == unflagged
+  } else {
+    expect broken_by([set_thresholds(100, 20)]) is none
+  }
 }
 
 test "no write to any table leaves a vehicle at a threshold without a flag" {

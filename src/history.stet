@@ -16,6 +16,10 @@ fn is_vin(text: Str) -> Bool {
 }
 
 pub data Vehicle is Json, Row { program_id: Int, delivered_on: Day }
+
+// `flag_due_on` is worked out at each change, and saved so that vehicles can be found by it.
+pub data VehicleRow is Row { details: Vehicle, flag_due_on: Date? = none }
+
 pub data Claim is Row { complaint: Text }
 pub data Reversal { reversed_by: Int, reversed_at: Moment, reason: Text }
 pub Reversal is Json { is_saved = true }
@@ -25,7 +29,7 @@ pub data Flag is Row { crossing: Crossing, raised_at: Moment, reversal: AsText<R
 
 // Each Map's keys are its rows' ids.
 pub data History {
-  vehicle: Vehicle,
+  vehicle: VehicleRow,
   claims: Map<Int, Claim> = Map(),
   visits: Map<Int, Visit> = Map(),
   flags: Map<Int, Flag> = Map(),
@@ -33,7 +37,9 @@ pub data History {
 
 // What a history is loaded into.
 pub const blank = History {
-  vehicle: Vehicle { program_id: 0, delivered_on: Date { year: 1970, month: 1, day: 1 } },
+  vehicle: VehicleRow {
+    details: Vehicle { program_id: 0, delivered_on: Date { year: 1970, month: 1, day: 1 } },
+  },
 }
 
 // A whole history is loaded for each change, so it has a limit on its claims and on its visits.
@@ -55,9 +61,9 @@ pub fn History.is_flagged(self) -> Bool {
 }
 
 fn History.window(self, terms: Terms) -> Window {
-  claim result.covers(@vehicle.delivered_on, terms.coverage_months)
+  claim result.covers(@vehicle.details.delivered_on, terms.coverage_months)
 
-  coverage.window(@vehicle.delivered_on, terms.coverage_months)
+  coverage.window(@vehicle.details.delivered_on, terms.coverage_months)
 }
 
 fn History.crossing(self, terms: Terms, now: Moment) -> Crossing? {
@@ -131,8 +137,9 @@ spec fn History.allows(self, change: Change, terms: Terms, now: Moment) -> Bool 
   }
 }
 
-// Makes the change, recounts, and raises a flag if one is due. `terms` are those of the program
-// that the vehicle is in after the change. If a visit has changed, returns that for the record.
+// Makes the change, recounts, and raises a flag or works out when one will be due. `terms` are
+// those of the program that the vehicle is in after the change. If a visit has changed, returns
+// that for the record.
 pub fn History.apply(edit self, change: Change, terms: Terms, now: Moment) -> VisitChange? {
   claim if succeeds and change is not :reverse_flag(_, _) {
     @is_flagged() == (@reaches_threshold(terms, today(now)) or (old self).is_flagged())
@@ -140,6 +147,15 @@ pub fn History.apply(edit self, change: Change, terms: Terms, now: Moment) -> Vi
 
   // Whatever the change, no buyer who has reached a threshold is left without a flag.
   claim if succeeds and @reaches_threshold(terms, today(now)) { @is_flagged() }
+
+  // If it's left alone, a vehicle with no flag is due on just the days when it reaches a threshold.
+  claim if succeeds and @is_flagged() { @vehicle.flag_due_on is none }
+  claim every day: Date {
+    if succeeds and not @is_flagged() {
+      @reaches_threshold(terms, day)
+        == (@vehicle.flag_due_on is some(due) and due.day_number() <= day.day_number())
+    }
+  }
 
   // Whatever the change, no stay comes to be counted twice. An earlier build may have saved one so.
   claim every a: Int, b: Int {
@@ -187,7 +203,8 @@ pub fn History.apply(edit self, change: Change, terms: Terms, now: Moment) -> Vi
   // A change does what it says to the vehicle, the visit or the claim that it names, and adds,
   // alters or removes no other.
   claim if succeeds {
-    @vehicle == if change is :correct_vehicle(vehicle) { vehicle } else { old @vehicle }
+    @vehicle.details
+      == if change is :correct_vehicle(vehicle) { vehicle } else { (old @vehicle).details }
   }
 
   claim every id: Int {
@@ -230,6 +247,12 @@ pub fn History.apply(edit self, change: Change, terms: Terms, now: Moment) -> Vi
     maps.add(edit @flags, Flag { crossing, raised_at: now })
   }
 
+  @vehicle.flag_due_on = if @is_flagged() {
+    none
+  } else {
+    totals.due_on(@visits, @window(terms), terms, today(now))
+  }
+
   to_record
 }
 
@@ -270,7 +293,7 @@ fn History.make(edit self, change: Change, terms: Terms, now: Moment) {
       edit visit = @visits.get(id) else fail error.not_found()
       visit.is_void = true
     }
-    :correct_vehicle(vehicle) => @vehicle = vehicle
+    :correct_vehicle(vehicle) => @vehicle.details = vehicle
     :reverse_flag(id, reversal) => {
       is_still_due = @crossing(terms, now) is not none
       edit flag = @flags.get(id) else fail error.not_found()

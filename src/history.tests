@@ -8,7 +8,7 @@ const reversal = Reversal { reversed_by: 1, reversed_at: Moment.epoch(), reason:
 
 fn new_history() -> History {
   History {
-    vehicle: Vehicle { program_id: 1, delivered_on: samples.delivered_on },
+    vehicle: VehicleRow { details: Vehicle { program_id: 1, delivered_on: samples.delivered_on } },
     claims: Map.of_pairs([(1, Claim { complaint: "It leaks." })]),
   }
 }

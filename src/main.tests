@@ -1016,6 +1016,10 @@ fn Car.correct(self, id: Int, defect: Str, day_in: Str, day_out: Str? = none) ->
 fn Car.page(self) -> Reply { @client.get(@path) }
 fn Car.days(self) -> Int { @page().int_at("days_out_of_service") }
 
+fn Car.due(self) -> Text? {
+  json.parse(@page().body).at("flag_due_on").opt_text().map(due => copy due.trim_prefix("2026-"))
+}
+
 fn Car.actions(self, visit_id: Int) -> List<Text> {
   page = @client.get("{@path}/visits/{visit_id}/changes")
   List.filled_by(page.int_at("items.size"), at => page.text_at("items.{at}.action"))
@@ -1062,7 +1066,7 @@ test "a visit has no day out just when it's open, and its day in has begun somew
     expect refused.status() == 400 and refused.text_at("field") == "date_in"
     set_clock("03-10T11:00")
     expect a.log("leak", "03-11").status() == 201
-    expect a.page().int_at("attempts.leak") == 1 and a.days() == 1
+    expect a.page().int_at("attempts.leak") == 1 and a.days() == 1 and a.due() == "04-09"
 
     expect olga.put("{a.path}/visits/1", with_null).text_at("field") == "date_out"
     expect olga.put("{a.path}/visits/1", with_null.replace("repaired", "in_shop")).status() == 200
@@ -1093,6 +1097,7 @@ test "an open visit stops counting when the window closes, and counts on if new 
   in_march((a, olga) => {
     expect olga.put("/programs/1", terms(2, 4, 30)).status() == 200
     expect a.log("gearbox", "03-01").status() == 201 and a.days() == 10
+    expect a.due() is none
 
     set_clock("05-01T13:00")
     b = new_car(a.client, 2)
@@ -1103,6 +1108,31 @@ test "an open visit stops counting when the window closes, and counts on if new 
     expect olga.put("/programs/1", terms(18, 4, 30)).int_at("newly_flagged") == 2
     expect a.page().int_at("flags.0.crossing.total") == 62
     expect b.page().int_at("flags.0.crossing.total") == 48
+  })
+}
+
+test "the day that a flag is due follows every change at once" {
+  in_march((a, olga) => {
+    expect a.due() is none
+    expect a.log("gearbox", "03-01").status() == 201 and a.due() == "03-30"
+    expect olga.get("/vehicles").text_at("items.0.flag_due_on") == "2026-03-30"
+    expect a.log("brakes", "02-01", "02-10").status() == 201 and a.due() == "03-20"
+    expect olga.delete("{a.path}/visits/2").status() == 200 and a.due() == "03-30"
+    expect a.correct(1, "gearbox", "03-01", "03-10").status() == 200 and a.due() is none
+    expect a.correct(1, "gearbox", "03-02").status() == 200 and a.due() == "03-31"
+
+    expect olga.put("/programs/1", terms(2, 4, 30)).status() == 200 and a.due() is none
+    expect olga.put("/programs/1", terms(18, 4, 40)).status() == 200 and a.due() == "04-10"
+
+    expect olga.post("/programs", terms(18, 4, 15)).int_at("id") == 2
+    expect olga.put(a.path, `{"program_id":2,"delivered_on":"2026-03-05"}`).status() == 200
+    expect a.due() == "03-19"
+
+    // A flagged vehicle has none, until its flag is reversed.
+    expect olga.put("/programs/2", terms(18, 4, 6)).int_at("newly_flagged") == 1
+    expect olga.put("/programs/2", terms(18, 4, 7)).status() == 200 and a.due() is none
+    expect olga.post("{a.path}/flags/1/reversal", `{"reason":"A mistake."}`).status() == 204
+    expect a.due() == "03-11"
   })
 }
 
@@ -1534,7 +1564,7 @@ fn set_up_dealer(name: Str) -> Customer {
   details = visit("leak", "2026-05-01", "2026-05-30", log_claim(adviser, vehicle).int_at("id"))
   visit_id = adviser.post("{vehicle}/visits", details).int_at("id")
   open = details.replace(`"2026-05-30"`, "null").replace("not_repaired", "in_shop")
-  for sent in [open, details] { _ = adviser.put("{vehicle}/visits/{visit_id}", sent) }
+  for sent in [details, open] { _ = adviser.put("{vehicle}/visits/{visit_id}", sent) }
   _ = adviser.delete("{vehicle}/visits/{visit_id}")
   open_id = adviser.post("{vehicle}/visits", open).int_at("id")
   _ = adviser.delete("{vehicle}/visits/{open_id}")

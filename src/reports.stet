@@ -13,11 +13,17 @@ import ./totals { Crossing }
 import ./visits { Action, Visit, VisitChange }
 
 // A vehicle, with what its program says.
-pub data Enrolled is Row { vin: Text, vehicle: Vehicle, terms: Terms, is_flagged: Bool }
+pub data Enrolled is Row {
+  vin: Text,
+  vehicle: Vehicle,
+  terms: Terms,
+  is_flagged: Bool,
+  flag_due_on: Date?,
+}
 
 pub fn enrolled() -> sql.Rows<Enrolled> {
   """
-    select vin, program_id, delivered_on, coverage_months, attempt_threshold, day_threshold,
+    select vin, program_id, delivered_on, coverage_months, attempt_threshold, day_threshold, flag_due_on,
       exists (select 1 from {access.flags()} where flag.vin = vehicle.vin and reversal is null) as is_flagged
     from {access.vehicles()} join {access.programs()} on program.id = vehicle.program_id
     """
@@ -32,6 +38,7 @@ pub data Summary is Json {
   days_out_of_service: Int,
   day_threshold: Int,
   is_flagged: Bool,
+  flag_due_on: Date?,
 }
 
 // The page, the list and the export all get their totals here. The claims use the same definitions
@@ -60,6 +67,7 @@ fn summarize(found: Enrolled, logged: [VisitRow], today: Date) -> Summary {
     days_out_of_service: counted.days_out,
     day_threshold: found.terms.day_threshold,
     is_flagged: found.is_flagged,
+    flag_due_on: found.flag_due_on,
   }
 }
 

@@ -234,6 +234,32 @@ fn day_out(entry: Entry, today: Date) -> Int {
   max(day_in(entry), (entry.value.date_out else today).day_number())
 }
 
+// Returns the first day on which the days out of service would reach their threshold, if nothing
+// but today changed. It's none if that day never comes.
+pub fn due_on(visits: Map<Int, Visit>, window: Window, terms: Terms, today: Date) -> Date? {
+  proved require days_out_of_service(visits.entry_list(), window, today) < terms.day_threshold
+  claim every day: Date {
+    (days_out_of_service(visits.entry_list(), window, day) >= terms.day_threshold)
+      == (result is some(due) and due.day_number() <= day.day_number())
+  }
+
+  if visits.all((_, visit) => visit.is_void or visit.date_out is not none) { return none }
+  if count(visits, window, terms, window.last_day).days_out < terms.day_threshold { return none }
+
+  // The days never fall as time passes, so this halves the time between the two.
+  var too_soon = today, due = window.last_day
+  while due.day_number() - too_soon.day_number() > 1 {
+    middle = Date.from_day_number((too_soon.day_number() + due.day_number()).floor_div(2))
+    if count(visits, window, terms, middle).days_out < terms.day_threshold {
+      too_soon = middle
+    } else {
+      due = middle
+    }
+  }
+
+  due
+}
+
 // ## For the proofs
 
 // Adding a visit that starts after the window closes changes neither total.

@@ -38,6 +38,23 @@ test "an open visit runs through today, or its day in if that's later, and stops
   expect in_january([open_visit("leak", 31)], 40) == Totals {}
 }
 
+fn due_day(logged: [Visit], today: Int = 0) -> Int? {
+  due_on(numbered(logged), january, three_tries_or_twenty_days, samples.date(today))
+    .map(due => time.days_between(samples.delivered_on, due))
+}
+
+test "a flag is due on the day that takes the days to their threshold, if the window has it" {
+  expect due_day([open_visit("leak", 0)], each(-400, 0, 18)) == 19
+  expect due_day([open_visit("leak", -5)]) == 19
+  expect due_day([open_visit("leak", 11)]) == 30
+  expect due_day([open_visit("leak", 12)], each(12, 400)) is none
+  expect due_day([visit("leak", 0, 18), Visit { ..open_visit("brakes", 5), is_void: true }]) is none
+
+  // Days that are already counted bring it no nearer, even if they're after today.
+  expect due_day([open_visit("leak", 2), visit("brakes", 2, 20)], 18) == 21
+  expect due_day([open_visit("leak", 2), open_visit("brakes", 20)], 18) == 21
+}
+
 test "the totals match ticking off a calendar" (stays: List<Stay>) {
   totals = in_january(stays.map(stay => stay.to_visit()))
   real = stays.filter(stay => not stay.is_void)
