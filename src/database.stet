@@ -280,5 +280,13 @@ pub Migrations is db.Schema {
     ).block_rollback(),
     db.step("allow_open_entry", "alter table visit_change alter column date_out drop not null"),
     db.step("allow_open_flag", "alter table flag alter column date_out drop not null"),
+    db.step(
+      "index_open_visit",
+      "create index concurrently if not exists open_visit on visit (vin) where date_out is null and not is_void",
+    ),
+    db.step(
+      "index_vehicle_by_due",
+      "create index concurrently if not exists vehicle_by_due on vehicle (flag_due_on) where flag_due_on is not null",
+    ),
   ]
 }

@@ -1016,6 +1016,8 @@ fn Car.correct(self, id: Int, defect: Str, day_in: Str, day_out: Str? = none) ->
 fn Car.page(self) -> Reply { @client.get(@path) }
 fn Car.days(self) -> Int { @page().int_at("days_out_of_service") }
 
+fn Car.is_in_shop(self) -> Bool { @page().json_at("is_in_shop") == "true" }
+
 fn Car.due(self) -> Text? {
   json.parse(@page().body).at("flag_due_on").opt_text().map(due => copy due.trim_prefix("2026-"))
 }
@@ -1102,7 +1104,7 @@ test "an open visit stops counting when the window closes, and counts on if new 
     set_clock("05-01T13:00")
     b = new_car(a.client, 2)
     expect b.log("gearbox", "03-15").status() == 201
-    expect a.days() == 14 and not is_flagged(a.page())
+    expect a.days() == 14 and not is_flagged(a.page()) and a.is_in_shop()
     expect b.days() == 0 and b.page().json_at("attempts") == `{}`
 
     expect olga.put("/programs/1", terms(18, 4, 30)).int_at("newly_flagged") == 2
@@ -1133,6 +1135,50 @@ test "the day that a flag is due follows every change at once" {
     expect olga.put("/programs/2", terms(18, 4, 7)).status() == 200 and a.due() is none
     expect olga.post("{a.path}/flags/1/reversal", `{"reason":"A mistake."}`).status() == 204
     expect a.due() == "03-11"
+  })
+}
+
+fn listed(client: TestClient, query: Str) -> List<Text> {
+  page = client.get("/vehicles?{query}")
+  List.filled_by(page.int_at("items.size"), at => page.text_at("items.{at}.vin"))
+}
+
+// The first two have visits open from 03-01 and 03-06, and the third only a closed one.
+fn with_three_cars(scene: fn(Car, Car, Car, TestClient)) {
+  in_march((a, olga) => {
+    (b, c) = (new_car(a.client, 2), new_car(a.client, 3))
+    expect a.log("gearbox", "03-01").status() == 201 and a.due() == "03-30"
+    expect b.log("gearbox", "03-06").status() == 201 and b.due() == "04-04"
+    expect c.log("gearbox", "03-01", "03-02").status() == 201
+    scene(a, b, c, olga)
+  })
+}
+
+test "the list can keep the vehicles that are in the shop, or due by a day" {
+  with_three_cars((a, b, c, olga) => {
+    expect listed(olga, "program_id=1&is_in_shop=true") == [a.vin, b.vin]
+    expect listed(olga, "program_id=1&is_in_shop=false") == [c.vin]
+    expect listed(olga, "program_id=1&due_by=2026-03-30") == [a.vin]
+    expect listed(olga, "due_by=9999-12-31") == [a.vin, b.vin]
+    for query in [
+      "due_by=2026-03-29", "due_by=0000-01-01", "due_by=2026-04-04&is_in_shop=false",
+      "is_in_shop=true&program_id=2",
+    ] {
+      expect listed(olga, query).is_empty()
+    }
+
+    both = "is_in_shop=true&due_by=2026-04-04&is_flagged=false&limit=1"
+    expect listed(olga, both) == [a.vin]
+    expect listed(olga, "{both}&after={olga.get("/vehicles?{both}").text_at("next")}") == [b.vin]
+
+    for (filter, bad) in [("due_by", "soon"), ("due_by", "2026-02-30"), ("is_in_shop", "maybe")] {
+      refused = olga.get("/vehicles?{filter}={bad}")
+      expect refused.status() == 400 and refused.text_at("field") == filter
+    }
+
+    expect olga.delete("{a.path}/visits/1").status() == 200
+    expect not a.is_in_shop() and listed(olga, "is_in_shop=true") == [b.vin]
+    expect olga.get("/vehicles").json_at("items.1.is_in_shop") == "true"
   })
 }
 

@@ -18,13 +18,15 @@ pub data Enrolled is Row {
   vehicle: Vehicle,
   terms: Terms,
   is_flagged: Bool,
+  is_in_shop: Bool,
   flag_due_on: Date?,
 }
 
 pub fn enrolled() -> sql.Rows<Enrolled> {
   """
     select vin, program_id, delivered_on, coverage_months, attempt_threshold, day_threshold, flag_due_on,
-      exists (select 1 from {access.flags()} where flag.vin = vehicle.vin and reversal is null) as is_flagged
+      exists (select 1 from {access.flags()} where flag.vin = vehicle.vin and reversal is null) as is_flagged,
+      exists (select 1 from {access.visits()} where visit.vin = vehicle.vin and date_out is null and not is_void) as is_in_shop
     from {access.vehicles()} join {access.programs()} on program.id = vehicle.program_id
     """
 }
@@ -38,6 +40,7 @@ pub data Summary is Json {
   days_out_of_service: Int,
   day_threshold: Int,
   is_flagged: Bool,
+  is_in_shop: Bool,
   flag_due_on: Date?,
 }
 
@@ -67,6 +70,7 @@ fn summarize(found: Enrolled, logged: [VisitRow], today: Date) -> Summary {
     days_out_of_service: counted.days_out,
     day_threshold: found.terms.day_threshold,
     is_flagged: found.is_flagged,
+    is_in_shop: found.is_in_shop,
     flag_due_on: found.flag_due_on,
   }
 }

@@ -1,6 +1,7 @@
 // The routes that register vehicles, correct them and show them.
 import error
 import json { Json }
+import time { Date }
 import server/db { Page, Tx }
 import server/http { Created }
 import server/owned
@@ -50,12 +51,22 @@ fn correct(officer: Officer, edit tx: Tx, vin: Vin, vehicle: Vehicle) -> Correct
   Corrected { is_flagged: saved.is_flagged() }
 }
 
-data Filter is http.Query { program_id: Int? = none, is_flagged: Bool? = none }
+data Filter is http.Query {
+  program_id: Int? = none,
+  is_flagged: Bool? = none,
+  is_in_shop: Bool? = none,
+  due_by: Date? = none,
+}
 
 fn list(_: Adviser, edit tx: Tx, filter: Filter, paging: owned.Wanted<100>) -> Page<Summary> {
   var rows = reports.enrolled()
   if filter.program_id is some(program_id) { rows = rows.where("program_id = {program_id}") }
   if filter.is_flagged is some(is_flagged) { rows = rows.where("is_flagged = {is_flagged}") }
+  if filter.is_in_shop is some(is_in_shop) { rows = rows.where("is_in_shop = {is_in_shop}") }
+  if filter.due_by is some(due_by) {
+    // A Date may be in the year 0, which Postgres can't read as text.
+    rows = rows.where("flag_due_on <= date '1970-01-01' + {due_by.day_number()}::int")
+  }
 
   page = tx.page<Enrolled>(rows, "vin", paging.page())
   Page { items: reports.summaries(edit tx, page.items, visits.today(Clock.now())), next: page.next }
