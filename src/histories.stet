@@ -2,7 +2,8 @@
 //
 // Transactions are read committed, so that a long recount can't keep losing to short changes. These
 // locks keep a vehicle from being counted under terms that are no longer its own:
-// - A change to one vehicle shares the terms lock, and then locks the vehicle's row.
+// - A change to one vehicle shares the terms lock, and then locks the vehicle's row. So does a
+//   batch of flags that a new day raises.
 // - A change to a program's terms has the terms lock to itself.
 import error
 import sql { Row }
@@ -102,25 +103,55 @@ pub fn set_terms(edit tx: Tx, officer: Officer, program_id: Int, terms: Terms) -
   now = Clock.now()
   var newly_flagged = 0
   for batch in vins.chunks(vehicles_per_batch) {
-    flagged = db_group.update_each(
-      edit tx,
-      batch,
-      history.blank,
-      (found, groups, vin) => groups.add(
-        db_group.key([vin]),
-        edit found,
-        tables_to_recount,
-        any_history,
-      ),
-      (found, _) => {
-        _ = found.apply(:new_terms, terms, now)  // This changes no visit.
-        found.is_flagged()
-      },
-    )
-    newly_flagged += flagged.count(is_flagged => is_flagged)
+    newly_flagged += recount(edit tx, batch.map(vin => UnderTerms { vin, terms }), :new_terms, now)
   }
 
   newly_flagged
+}
+
+// Recounts a batch of the vehicles whose flags are due, and returns its size. It passes over any
+// that are being changed, and all of them while terms are, so call it again later. If it waited for
+// those, it would hold a connection that reads need.
+pub fn recount_some_due(edit tx: Tx) -> Int {
+  if tx.execute_one<Bool>("select pg_try_advisory_xact_lock_shared({terms_lock})") != some(true) {
+    return 0
+  }
+
+  now = Clock.now()
+  vins = tx.all<Text>("""
+    select vin from {access.vehicles_to_edit()} where flag_due_on <= {visits.today(now)}
+    order by flag_due_on limit {vehicles_per_batch} for no key update skip locked
+    """)
+  if vins.is_empty() { return 0 }
+
+  batch = tx.all<UnderTerms>("""
+    select * from {access.vehicles()} join {access.programs()} on program.id = vehicle.program_id
+    where vin = any({vins})
+    """)
+  _ = recount(edit tx, batch, :new_day, now)
+  batch.size
+}
+
+data UnderTerms is Row { vin: Text, terms: Terms }
+
+// Returns how many of the vehicles are then flagged. The change has to be one that alters no visit.
+fn recount(edit tx: Tx, batch: [UnderTerms], change: Change, now: Moment) -> Int {
+  flagged = db_group.update_each(
+    edit tx,
+    batch,
+    history.blank,
+    (found, groups, vehicle) => groups.add(
+      db_group.key([vehicle.vin]),
+      edit found,
+      tables_to_recount,
+      any_history,
+    ),
+    (found, vehicle) => {
+      _ = found.apply(change, vehicle.terms, now)
+      found.is_flagged()
+    },
+  )
+  flagged.count(is_flagged => is_flagged)
 }
 
 // Returns the program's unflagged vehicles that need a recount: those in the shop, and those whose

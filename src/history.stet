@@ -53,6 +53,7 @@ pub type Change =
   | correct_vehicle(Vehicle)
   | reverse_flag(Int, Reversal)
   | new_terms
+  | new_day
 
 pub fn History.is_flagged(self) -> Bool {
   claim result == not every _, flag in @flags { flag.reversal is not none }
@@ -133,7 +134,7 @@ spec fn History.allows(self, change: Change, terms: Terms, now: Moment) -> Bool 
     :reverse_flag(id, _) => @flags.get(id) is some(flag)
       and flag.reversal is none
       and not @reaches_threshold(terms, today(now))
-    :correct_vehicle(_) | :new_terms => true
+    :correct_vehicle(_) | :new_terms | :new_day => true
   }
 }
 
@@ -262,7 +263,8 @@ fn History.entry_for(self, change: Change) -> VisitChange? {
     :log_visit(id, new) => (id, Action.logged, new)
     :correct_visit(id, new) => (id, Action.corrected, new)
     :void_visit(id) => (id, Action.voided, Visit { ..try @visits.get(id), is_void: true })
-    :log_claim(_, _) | :correct_vehicle(_) | :reverse_flag(_, _) | :new_terms => return none
+    :log_claim(_, _) | :correct_vehicle(_) | :reverse_flag(_, _) | :new_terms | :new_day =>
+      return none
   }
 
   if @visits.get(visit_id) == some(visit) { return none }
@@ -310,7 +312,7 @@ fn History.make(edit self, change: Change, terms: Terms, now: Moment) {
 
       flag.reversal = AsText(reversal)
     }
-    :new_terms => {}
+    :new_terms | :new_day => {}
   }
 }
 

@@ -14,6 +14,7 @@ import ./accounts
 import ./buybacks
 import ./database
 import ./notices
+import ./passing_days
 import ./programs
 import ./repairs
 import ./vehicles
@@ -65,6 +66,7 @@ fn main() {
           http.json_errors,
           router => {
             add_routes(edit router)
+            router.background(passing_days.raise_flags)
             router.background(() => notices.send_all(relay, addresses))
           },
           order: write_slots.for_pool(connections, http_config.max_body),
