@@ -117,9 +117,9 @@ def is_marked_sent(vin):
     return "notified_at" in call("GET", f"/vehicles/{vin}")["flags"][0]
 
 
-def is_listening():
+def is_listening(port):
     with socket.socket() as probe:
-        return probe.connect_ex(("127.0.0.1", PORT)) == 0
+        return probe.connect_ex(("127.0.0.1", port)) == 0
 
 
 def wait_until(condition, seconds=45):
@@ -130,15 +130,15 @@ def wait_until(condition, seconds=45):
 
 
 @contextlib.contextmanager
-def serving(password=None):
+def serving(password=None, port=PORT):
     """Runs the server. Given a password, it logs in with that, and the relay needs a login."""
     relay.needs_login = password is not None
     accepted.clear()
     login = {"SMTP_LOGIN": f"{USER}:{password}@localhost"} if relay.needs_login else {}
-    with open("server.log", "w") as log:
-        server = subprocess.Popen([os.environ["PROGRAM"]], env={**os.environ, **SETTINGS, **login}, stderr=log)
+    with open("server.log", "a") as log:
+        server = subprocess.Popen([os.environ["PROGRAM"]], env={**os.environ, **SETTINGS, **login, "PORT": str(port)}, stderr=log)
     try:
-        wait_until(is_listening)
+        wait_until(lambda: is_listening(port))
         yield
     finally:
         server.terminate()

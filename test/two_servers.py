@@ -93,6 +93,27 @@ def test_one_visit_from_eight_callers(pool):
     assert call("GET", vehicle[0])["attempts"] == {"leak": 20}
 
 
+def open_visit(vehicle, day_in, defect="leak"):
+    return {**visit(vehicle, day_in, day_in, defect), "date_out": None, "outcome": "in_shop"}
+
+
+def test_open_visits_from_eight_callers(pool):
+    vehicle = add_vehicle(1001, call("POST", "/programs", terms(100, 100_000), 201)["id"])
+    for turn in range(20):
+        bodies = [open_visit(vehicle, n, f"leak {turn}") for n in range(8)]
+        replies = list(pool.map(lambda n: send("POST", f"{vehicle[0]}/visits", bodies[n], n), range(8)))
+        assert sorted(status for status, _ in replies) == [201] + [409] * 7, replies
+    assert len(call("GET", vehicle[0])["visits"]) == 20
+
+
+def test_the_largest_history_in_the_shop(pool):
+    """The last visit is open, so the longest window is searched for the day that a flag is due."""
+    vehicle = add_vehicle(1002, call("POST", "/programs", terms(1000, 36_500), 201)["id"])
+    list(pool.map(lambda n: log_visit(vehicle, n, n, f"{n:é>100}", turn=n), range(999)))
+    call("POST", f"{vehicle[0]}/visits", open_visit(vehicle, 999), 201)
+    assert call("GET", vehicle[0])["flag_due_on"] == str(DELIVERED_ON + datetime.timedelta(36_499))
+
+
 def test_new_terms_race_with_visits(pool):
     """There are enough vehicles for the recount and the export to take several batches."""
     program_id = call("POST", "/programs", terms(3, 30), 201)["id"]
@@ -113,6 +134,8 @@ try:
     with ThreadPoolExecutor(8) as pool:
         test_the_largest_history(pool)
         test_one_visit_from_eight_callers(pool)
+        test_open_visits_from_eight_callers(pool)
+        test_the_largest_history_in_the_shop(pool)
         test_new_terms_race_with_visits(pool)
 finally:
     for server in servers:
