@@ -1,7 +1,7 @@
 import ./samples { Stay, three_tries_or_twenty_days }
 
 type Nth = Int where 1 <= it <= 6
-type Step = log(Stay) | correct(Nth, Stay) | void(Nth) | reverse_standing_flag
+type Step = log(Stay) | correct(Nth, Stay) | void(Nth) | reverse_standing_flag | days_pass(Nth)
 
 const terms = three_tries_or_twenty_days
 const reversal = Reversal { reversed_by: 1, reversed_at: Moment.epoch(), reason: "A mistake." }
@@ -16,7 +16,7 @@ fn new_history() -> History {
 test "a vehicle is flagged from the time that it crosses a line until a reversal" (
   steps: List<Step>,
 ) {
-  var found = new_history(), should_be_flagged = false
+  var found = new_history(), should_be_flagged = false, now = samples.delivered_on.start_of_day()
   for step in steps {
     standing = found.flags.filter_map((id, flag) => if flag.reversal is none { id } else { none })
     change: Change = match step {
@@ -28,23 +28,31 @@ test "a vehicle is flagged from the time that it crosses a line until a reversal
       }
       :void(id) => if found.visits.has(id) { :void_visit(id) } else { continue }
       :reverse_standing_flag => :reverse_flag(standing.first() else continue, reversal)
+      :days_pass(days) => {
+        now += 24h * days
+        :new_day
+      }
     }
 
     is_refused = match change {
-      :log_visit(id, visit) | :correct_visit(id, visit) =>
-        found.visits.any((other_id, other) => other_id != id and other.is_same_stay(visit))
-      :reverse_flag(_, _) => found.crossing(terms, Moment.epoch()) is not none
+      :log_visit(id, visit) | :correct_visit(id, visit) => found.visits.any(
+        (other_id, other) => other_id != id
+          and (other.is_same_stay(visit)
+            or other.is_left_open_by(visit)
+            or visit.is_left_open_by(other))
+      )
+      :reverse_flag(_, _) => found.crossing(terms, now) is not none
       else => false
     }
 
     if is_refused {
-      expect found.apply(change, terms, Moment.epoch()) fails error.Error { status: 409, .. }
+      expect found.apply(change, terms, now) fails error.Error { status: 409, .. }
     } else {
-      _ = found.apply(change, terms, Moment.epoch())
+      _ = found.apply(change, terms, now)
       if step is :reverse_standing_flag { should_be_flagged = false }
     }
 
-    if found.crossing(terms, Moment.epoch()) is not none { should_be_flagged = true }
+    if found.crossing(terms, now) is not none { should_be_flagged = true }
     expect maps.count(found.flags, flag => flag.reversal is none)
       == if should_be_flagged { 1 } else { 0 }
   }

@@ -1457,19 +1457,29 @@ type Step =
   | move(CarAt, ProgramId, Delivery)
   | reverse_last_flag(CarAt)
   | set_terms(ProgramId, model.Months, FewAttempts, FewDays)
+  | days_pass(FewDays)
   | terms_out_of_reach
   // Sets both thresholds of the car's program just above its totals.
   | terms_above(CarAt, model.Months)
   // Sets one at its total, and the other out of reach, so that the recount can only go by that one.
   | terms_at(CarAt, model.Months, totals.Rule)
 
+// By 13:00 UTC on this day, the last that a generated visit can have has begun somewhere.
+const first_today = 44
+
 // Takes each step on the server and in the model, and then compares all that a caller is shown.
 // Entries never change, so they're only compared at the end.
 fn play(steps: [Step]) {
   with_server(() => {
+    set_today(first_today)
     olga = add_account("olga", :officer)
     program = model.Program { months: 1, attempts: 3, days: 20 }
-    var fleet = Fleet { programs: [program, program], cars: [model.Car {}, model.Car {}] }
+    var fleet = Fleet {
+      programs: [program, program],
+      cars: [model.Car {}, model.Car {}],
+      today: first_today,
+    }
+
     for _ in fleet.programs {
       expect olga.post("/programs", terms(1, 3, 20)).status() == 201
     }
@@ -1489,21 +1499,34 @@ fn play(steps: [Step]) {
   })
 }
 
+fn set_today(today: Int) { set_clock("{"{date(today)}".trim_prefix("2026-")}T13:00") }
+
+// If the model refuses a stay, checks that the reply does too, for the same reason.
+fn is_refused(reply: Reply, own_car: model.Car, stay: Stay, own_id: Int? = none) -> Bool {
+  if own_car.repeated_by(stay, own_id) is some(other) {
+    expect_repeat_of(other, reply)
+    return true
+  }
+
+  others = own_car.still_open_with(stay, own_id)
+  if others.is_empty() { return false }
+  expect reply.status() == 409 and reply.text_at("code") == "visit_still_open"
+  expect others.any(other => reply.text_at("error").starts_with("Visit {other} "))
+  true
+}
+
 fn take_step(client: TestClient, edit fleet: Fleet, step: Step) {
   match step {
     :log(at, stay) => {
       reply = client.post("/vehicles/{vins[at]}/visits", details_of(at, stay))
-      if fleet.cars[at].repeated_by(stay) is some(other) { return expect_repeat_of(other, reply) }
+      if is_refused(reply, fleet.cars[at], stay) { return }
       id = reply.int_at("id")
       fleet.cars[at].save(model.Logged { id, stay: Stay { ..stay, is_void: false } }, "logged")
     }
     :correct(at, nth, stay) => {
       id = fleet.cars[at].visits.get(nth)?.id else return
       reply = client.put("/vehicles/{vins[at]}/visits/{id}", details_of(at, stay))
-      if fleet.cars[at].repeated_by(stay, id) is some(other) {
-        return expect_repeat_of(other, reply)
-      }
-
+      if is_refused(reply, fleet.cars[at], stay, id) { return }
       expect reply.status() == 200
       fleet.cars[at].save(model.Logged { id, stay: Stay { ..stay, is_void: false } }, "corrected")
     }
@@ -1529,7 +1552,8 @@ fn take_step(client: TestClient, edit fleet: Fleet, step: Step) {
       fleet.cars[at].delivery = delivery
     }
     :reverse_last_flag(at) => {
-      is_due = fleet.cars[at].tally(fleet.program_of(fleet.cars[at])).first_to_cross is not none
+      is_due = fleet.cars[at].tally(fleet.program_of(fleet.cars[at]), fleet.today).first_to_cross
+        is not none
       last = fleet.cars[at].flags.size - 1
       edit flag = fleet.cars[at].flags.get(last) else return
       id = client.get("/vehicles/{vins[at]}").int_at("flags.{last}.id")
@@ -1539,6 +1563,11 @@ fn take_step(client: TestClient, edit fleet: Fleet, step: Step) {
     }
     :set_terms(id, months, attempts, days) =>
       set_terms(client, edit fleet, id, model.Program { months, attempts, days })
+    :days_pass(days) => {
+      fleet.today += days
+      set_today(fleet.today)
+      wait(6s)  // The server looks for what's due every five.
+    }
     :terms_out_of_reach => for id in 1..=2 {
       set_terms(client, edit fleet, id, model.Program {
         months: 1,
@@ -1546,10 +1575,14 @@ fn take_step(client: TestClient, edit fleet: Fleet, step: Step) {
         days: out_of_reach,
       })
     }
-    :terms_above(at, months) =>
-      set_terms(client, edit fleet, fleet.cars[at].program_id, just_above(fleet.cars[at], months))
+    :terms_above(at, months) => set_terms(
+      client,
+      edit fleet,
+      fleet.cars[at].program_id,
+      just_above(fleet.cars[at], months, fleet.today),
+    )
     :terms_at(at, months, rule) => {
-      above = just_above(fleet.cars[at], months)
+      above = just_above(fleet.cars[at], months, fleet.today)
       program = match rule {
         :attempts => model.Program {
           months,
@@ -1570,11 +1603,12 @@ fn take_step(client: TestClient, edit fleet: Fleet, step: Step) {
 
 // Each car has one claim. A visit can't be sent as void.
 fn details_of(at: CarAt, stay: Stay) -> Text {
-  visit(stay.defect.name, "{date(stay.day_in)}", "{date(stay.day_in + stay.nights)}", at + 1)
+  json.encode(visits.Visit { ..stay.to_visit(), claim_id: at + 1, is_void: false })
+    .replace(`,"is_void":false`, "")
 }
 
-fn just_above(own_car: model.Car, months: model.Months) -> model.Program {
-  tally = own_car.tally(model.Program { months, attempts: 1, days: 1 })
+fn just_above(own_car: model.Car, months: model.Months, today: Int) -> model.Program {
+  tally = own_car.tally(model.Program { months, attempts: 1, days: 1 }, today)
   model.Program { months, attempts: tally.most_attempts() + 1, days: tally.days_out.size + 1 }
 }
 
@@ -1589,23 +1623,25 @@ fn expect_shown(client: TestClient, fleet: Fleet) {
   var lines = exported(client)
   for at, own_car in fleet.cars {
     (program, page) = (fleet.program_of(own_car), client.get("/vehicles/{vins[at]}"))
-    expect_totals(page, "", own_car, program)
-    expect_totals(listed, "items.{at}.", own_car, program)
+    expect_totals(page, "", own_car, program, fleet.today)
+    expect_totals(listed, "items.{at}.", own_car, program, fleet.today)
 
     expect page.int_at("visits.size") == own_car.visits.size
     expect page.int_at("flags.size") == own_car.flags.size
     for nth, flag in own_car.flags {
       shown = json.parse(page.json_at("flags.{nth}"))
       crossing = shown.at("crossing").decode<totals.Crossing>()
-      Stay { defect, day_in, nights, .. } = flag.visit.stay
-      expect (crossing.visit_id, crossing.defect) == (flag.visit.id, defect.name)
-      expect (crossing.date_in, crossing.date_out) == (date(day_in), some(date(day_in + nights)))
+      visits.Visit { defect, date_in, date_out, .. } = flag.visit.stay.to_visit()
+      expect (crossing.visit_id, crossing.defect) == (flag.visit.id, defect)
+      expect (crossing.date_in, crossing.date_out) == (date_in, date_out)
       expect (crossing.rule.name, crossing.total, crossing.threshold)
         == (flag.rule, flag.total, flag.threshold)
       expect page.json_at("flags.{nth}").contains("reversed_by") == flag.is_reversed
     }
 
-    if own_car.is_flagged() { expect_line(lines.remove(0), page, own_car.tally(program)) }
+    if own_car.is_flagged() {
+      expect_line(lines.remove(0), page, own_car.tally(program, fleet.today))
+    }
   }
 
   expect lines.is_empty()
@@ -1624,8 +1660,8 @@ fn expect_entries(client: TestClient, own_vin: Str, own_car: model.Car) {
   }
 }
 
-fn expect_totals(reply: Reply, at: Str, own_car: model.Car, program: model.Program) {
-  tally = own_car.tally(program)
+fn expect_totals(reply: Reply, at: Str, own_car: model.Car, program: model.Program, today: Int) {
+  tally = own_car.tally(program, today)
   expect reply.int_at("{at}program_id") == own_car.program_id
   expect reply.text_at("{at}window.first_day") == "{date(model.first_day(own_car.delivery))}"
   expect reply.text_at("{at}window.last_day")
@@ -1636,6 +1672,13 @@ fn expect_totals(reply: Reply, at: Str, own_car: model.Car, program: model.Progr
   expect reply.int_at("{at}attempt_threshold") == program.attempts
   expect reply.int_at("{at}day_threshold") == program.days
   expect reply.json_at("{at}is_flagged") == "{own_car.is_flagged()}"
+  expect reply.json_at("{at}is_in_shop") == "{own_car.is_in_shop()}"
+  if own_car.flag_due_on(program) is some(due) {
+    expect reply.text_at("{at}flag_due_on") == "{date(due)}"
+  } else {
+    shown = if at.is_empty() { reply.body } else { reply.json_at(at.trim_suffix(".")) }
+    expect not shown.contains("flag_due_on")
+  }
 }
 
 // A line of the export says what the vehicle's page does. Of defects that tie, it may name any.
@@ -1659,20 +1702,26 @@ fn expect_line(line: Str, page: Reply, tally: model.Tally) {
     "{flag}.crossing.visit_id",
     "{flag}.crossing.defect",
     "{flag}.crossing.date_in",
-    "{flag}.crossing.date_out",
   ]
+  date_out = json.parse(page.json_at("{flag}.crossing")).at("date_out").opt_text() else ""
   expect (cells[..6] + cells[8..]).join(",")
-    == paths.map(path => page.json_at(path).replace("\"", "")).join(",")
+    == (paths.map(path => page.json_at(path).replace("\"", "")) + [date_out]).join(",")
 }
 
 type Steps = List<Step> where it.size <= 12
 type Stays = List<Stay> where it.size <= 5
 
-// Logs the stays, and then voids those that are void. A repeat is refused, so it takes no place.
+// Logs the stays, and then voids those that are void. One that's refused takes no place.
 fn logging(at: CarAt, stays: Stays) -> List<Step> {
   var steps = stays.map(stay => Step.log(at, stay))
-  accepted = stays.group_by(stay => (stay.defect, stay.day_in)).map((_, alike) => alike[0])
-  for nth, stay in accepted {
+  var accepted = model.Car {}
+  for stay in stays {
+    if accepted.repeated_by(stay) is not none or not accepted.still_open_with(stay).is_empty() {
+      continue
+    }
+
+    nth = accepted.visits.size
+    accepted.save(model.Logged { id: nth, stay: Stay { ..stay, is_void: false } }, "logged")
     if stay.is_void { steps.push(:void(at, nth)) }
   }
 
@@ -1715,6 +1764,18 @@ test "new terms flag a vehicle that only just reaches them" (
   was_reversed: Bool,
 ) {
   play(closing_in(stays, months, rule, was_reversed))
+}
+
+test "a vehicle that's left in the shop is flagged when the model's is" (
+  stays: Stays,
+  open: Stay,
+  delivery: Delivery,
+  days: FewDays,
+) {
+  var steps: List<Step> = [:terms_out_of_reach, :move(0, 1, delivery)]
+  steps.append([:log(0, Stay { ..open, outcome: :in_shop })])
+  steps.append(stays.map(stay => Step.log(0, stay)))
+  play(steps + [:terms_above(0, 2), :days_pass(1), :days_pass(days)])
 }
 
 fn kept_stay(defect: Defect, day_in: samples.NearJanuary, nights: samples.Nights) -> Stay {

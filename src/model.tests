@@ -48,14 +48,14 @@ pub fn Tally.most_attempts(self) -> Int {
 }
 
 // Ticks the days off a calendar, a visit at a time.
-pub fn Car.tally(self, program: Program) -> Tally {
+pub fn Car.tally(self, program: Program, today: Int) -> Tally {
   (first, last) = (first_day(@delivery), last_day(@delivery, program.months))
   var tally = Tally {}
   for visit in @visits.sorted_by(logged => logged.stay.day_in) {
-    Stay { defect, day_in, nights, is_void } = visit.stay
+    Stay { defect, day_in, is_void, .. } = visit.stay
     if is_void { continue }
     if first <= day_in <= last { tally.attempts.push(defect) }
-    for day in day_in..=day_in + nights {
+    for day in day_in..=visit.stay.last_day(today) {
       if first <= day <= last { _ = tally.days_out.add(day) }
     }
 
@@ -91,9 +91,26 @@ pub fn Car.repeated_by(self, stay: Stay, own_id: Int? = none) -> Int? {
   none
 }
 
+// Returns the ids of the visits that would be a pair with this stay: one open, and the other later.
+pub fn Car.still_open_with(self, stay: Stay, own_id: Int? = none) -> List<Int> {
+  @visits
+    .filter(other => {
+      earlier = if other.stay.day_in < stay.day_in { other.stay } else { stay }
+      other.id != own_id
+        and not other.stay.is_void
+        and other.stay.defect == stay.defect
+        and other.stay.day_in != stay.day_in
+        and earlier.is_open()
+    })
+    .map(other => other.id)
+}
+
 // Adds or replaces a visit, on the record, unless it's already just so.
 pub fn Car.save(edit self, visit: Logged, action: Str) {
-  if @visits.has(visit) { return }
+  if @visits.any(saved => saved.id == visit.id and saved.stay.to_visit() == visit.stay.to_visit()) {
+    return
+  }
+
   if @visits.find_where(saved => saved.id == visit.id) is some(at) {
     @visits[at] = visit
   } else {
@@ -105,8 +122,22 @@ pub fn Car.save(edit self, visit: Logged, action: Str) {
 
 pub fn Car.is_flagged(self) -> Bool { @flags.any(flag => not flag.is_reversed) }
 
+pub fn Car.is_in_shop(self) -> Bool {
+  @visits.any(visit => visit.stay.is_open() and not visit.stay.is_void)
+}
+
+// Tries each day in turn, until after any window has closed.
+pub fn Car.flag_due_on(self, program: Program) -> Int? {
+  if @is_flagged() { return none }
+  for day in 0..100 {
+    if @tally(program, day).days_out.size >= program.days { return day }
+  }
+
+  none
+}
+
 // A program's id is its position, counting from 1.
-pub data Fleet { programs: List<Program>, cars: List<Car> }
+pub data Fleet { programs: List<Program>, cars: List<Car>, today: Int }
 
 pub fn Fleet.program_of(self, car: Car) -> Program { @programs[car.program_id - 1] }
 
@@ -115,7 +146,7 @@ pub fn Fleet.raise_flags(edit self) -> Int {
   var raised = 0
   for edit car in @cars {
     if not car.is_flagged()
-        and car.tally(@programs[car.program_id - 1]).first_to_cross is some(flag) {
+        and car.tally(@programs[car.program_id - 1], @today).first_to_cross is some(flag) {
       car.flags.push(flag)
       raised += 1
     }

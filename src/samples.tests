@@ -3,7 +3,7 @@
 import time { Date }
 import unicode
 import ./coverage { Terms }
-import ./visits { Visit }
+import ./visits { Outcome, Visit }
 
 pub const delivered_on = Date { year: 2026, month: 1, day: 1 }
 
@@ -43,11 +43,29 @@ pub type Defect = brakes | stalling | leak
 pub type NearJanuary = Int where -6 <= it <= 36
 pub type Nights = Int where 0 <= it <= 9
 
-// A generated visit. These often overlap each other, and both ends of the window.
-pub data Stay { defect: Defect, day_in: NearJanuary, nights: Nights, is_void: Bool }
+// A generated visit. These often overlap each other, and both ends of the window. An open one's
+// `nights` mean nothing.
+pub data Stay {
+  defect: Defect,
+  day_in: NearJanuary,
+  nights: Nights,
+  is_void: Bool,
+  outcome: Outcome = :not_repaired,
+}
+
+pub fn Stay.is_open(self) -> Bool { @outcome == :in_shop }
+
+// The last day that it's out of service, as things stand today.
+pub fn Stay.last_day(self, today: Int) -> Int {
+  if @is_open() { max(today, @day_in) } else { @day_in + @nights }
+}
 
 pub fn Stay.to_visit(self) -> Visit {
-  Visit { ..visit(@defect.name, @day_in, @day_in + @nights), is_void: @is_void }
+  if @is_open() {
+    return Visit { ..open_visit(@defect.name, @day_in), is_void: @is_void }
+  }
+
+  Visit { ..visit(@defect.name, @day_in, @day_in + @nights), outcome: @outcome, is_void: @is_void }
 }
 
 // Every character that shows nothing and isn't whitespace: Unicode's ignorable ones, the control

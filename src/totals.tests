@@ -1,4 +1,6 @@
-import ./samples { Defect, Stay, january, numbered, open_visit, three_tries_or_twenty_days, visit }
+import ./samples {
+  Defect, NearJanuary, Stay, january, numbered, open_visit, three_tries_or_twenty_days, visit,
+}
 
 fn in_january(logged: [Visit], today: Int = 0) -> Totals {
   count(numbered(logged), january, three_tries_or_twenty_days, samples.date(today))
@@ -55,13 +57,13 @@ test "a flag is due on the day that takes the days to their threshold, if the wi
   expect due_day([open_visit("leak", 2), open_visit("brakes", 20)], 18) == 21
 }
 
-test "the totals match ticking off a calendar" (stays: List<Stay>) {
-  totals = in_january(stays.map(stay => stay.to_visit()))
+test "the totals match ticking off a calendar" (stays: List<Stay>, today: NearJanuary) {
+  totals = in_january(stays.map(stay => stay.to_visit()), today)
   real = stays.filter(stay => not stay.is_void)
 
   var calendar = List.filled(31, false)
   for stay in real {
-    for day in stay.day_in..=stay.day_in + stay.nights {
+    for day in stay.day_in..=stay.last_day(today) {
       if 0 <= day <= 30 { calendar[day] = true }
     }
   }
@@ -75,8 +77,8 @@ test "the totals match ticking off a calendar" (stays: List<Stay>) {
 
 // ## The visit that crosses the line
 
-fn crossed(logged: [Visit]) -> (Int, Rule, Int)? {
-  in_january(logged).crossing.map(found => (found.visit_id, found.rule, found.total))
+fn crossed(logged: [Visit], today: Int = 0) -> (Int, Rule, Int)? {
+  in_january(logged, today).crossing.map(found => (found.visit_id, found.rule, found.total))
 }
 
 test "a threshold is crossed when it's reached, and not before" {
@@ -93,14 +95,17 @@ test "visits cross the line in the order of their days, and then of their ids" {
   expect crossed(List.filled(4, visit("leak", 1, 1))) == (3, :attempts, 3)
 }
 
-test "the crossing is the first visit to reach a threshold on a calendar" (stays: List<Stay>) {
+test "the crossing is the first visit to reach a threshold on a calendar" (
+  stays: List<Stay>,
+  today: NearJanuary,
+) {
   var calendar = Set<Int>(), tried = List<Defect>()
   var expected: (Int, Rule, Int)? = none
-  for today in -6..=30 {
+  for day_in in -6..=30 {
     for at, stay in stays {
-      if stay.is_void or stay.day_in != today or expected is not none { continue }
-      if today >= 0 { tried.push(stay.defect) }
-      for day in max(today, 0)..=min(today + stay.nights, 30) { _ = calendar.add(day) }
+      if stay.is_void or stay.day_in != day_in or expected is not none { continue }
+      if day_in >= 0 { tried.push(stay.defect) }
+      for day in max(day_in, 0)..=min(stay.last_day(today), 30) { _ = calendar.add(day) }
 
       if tried.count(defect => defect == stay.defect) == 3 {
         expected = (at + 1, :attempts, 3)
@@ -110,5 +115,5 @@ test "the crossing is the first visit to reach a threshold on a calendar" (stays
     }
   }
 
-  expect crossed(stays.map(stay => stay.to_visit())) == expected
+  expect crossed(stays.map(stay => stay.to_visit()), today) == expected
 }
