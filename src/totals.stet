@@ -243,12 +243,26 @@ pub fn due_on(visits: Map<Int, Visit>, window: Window, terms: Terms, today: Date
       == (result is some(due) and due.day_number() <= day.day_number())
   }
 
+  prove every a: Date, b: Date {
+    if a.day_number() <= b.day_number()
+        or b == window.last_day
+        or not has_open(visits.entry_list()) {
+      days_out_of_service(visits.entry_list(), window, a)
+        <= days_out_of_service(visits.entry_list(), window, b)
+    }
+  } by {
+    days_never_fall(visits.entry_list(), window, a, b)
+  }
+
   if visits.all((_, visit) => visit.is_void or visit.date_out is not none) { return none }
   if count(visits, window, terms, window.last_day).days_out < terms.day_threshold { return none }
 
   // The days never fall as time passes, so this halves the time between the two.
   var too_soon = today, due = window.last_day
   while due.day_number() - too_soon.day_number() > 1 {
+    invariant days_out_of_service(visits.entry_list(), window, too_soon) < terms.day_threshold
+    invariant days_out_of_service(visits.entry_list(), window, due) >= terms.day_threshold
+
     middle = Date.from_day_number((too_soon.day_number() + due.day_number()).floor_div(2))
     if count(visits, window, terms, middle).days_out < terms.day_threshold {
       too_soon = middle
@@ -271,6 +285,53 @@ pub proof fn late_visit_never_counts(visits: [Entry], late: Entry, window: Windo
 
   claim days_out_of_service(visits + [late], window, today)
     == days_out_of_service(visits, window, today)
+}
+
+// Closing a visit on today's date changes neither total.
+pub proof fn closing_today_changes_no_total(
+  visits: [Entry],
+  at: Int,
+  closed: Entry,
+  window: Window,
+  today: Date,
+) {
+  require 0 <= at < visits.size, visits[at].value.date_out is none
+  require closed.value.date_out == some(today)
+  require closed.value.date_in == visits[at].value.date_in
+    and closed.value.defect == visits[at].value.defect
+    and closed.value.is_void == visits[at].value.is_void
+
+  spec after = visits.with_item_at(at, closed)
+  claim every defect: Text {
+    attempts_at(defect, after, window) == attempts_at(defect, visits, window)
+  }
+
+  claim days_out_of_service(after, window, today) == days_out_of_service(visits, window, today)
+
+  count_same(
+    range_list(window.first_day.day_number(), window.last_day.day_number() + 1),
+    day => covers(after, day, today),
+    day => covers(visits, day, today),
+  )
+}
+
+spec fn has_open(visits: [Entry]) -> Bool {
+  any entry in visits { not entry.value.is_void and entry.value.date_out is none }
+}
+
+// Time only adds days, and adds none once the window has closed, or if no visit is open.
+proof fn days_never_fall(visits: [Entry], window: Window, a: Date, b: Date) {
+  claim if a.day_number() <= b.day_number() or b == window.last_day or not has_open(visits) {
+    days_out_of_service(visits, window, a) <= days_out_of_service(visits, window, b)
+  }
+
+  if a.day_number() <= b.day_number() or b == window.last_day or not has_open(visits) {
+    count_at_most(
+      range_list(window.first_day.day_number(), window.last_day.day_number() + 1),
+      day => covers(visits, day, a),
+      day => covers(visits, day, b),
+    )
+  }
 }
 
 // The totals don't depend on the order of the visits.
@@ -322,6 +383,11 @@ proof fn filter_is_prefix<T: Exact>(items: [T], size: Int, test: fn(T) -> Bool) 
   if items.size > 0 {
     filter_is_prefix(items[..items.size - 1], min(size, items.size - 1), test)
   }
+}
+
+proof fn count_at_most(days: [Int], before: fn(Int) -> Bool, now: fn(Int) -> Bool) {
+  require every day in days { not before(day) or now(day) }
+  claim days.count(before) <= days.count(now)
 }
 
 // If `now` passes the same days as `before`, and also the run `from..to`, it counts that many more.

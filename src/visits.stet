@@ -27,7 +27,14 @@ pub Visit is Row
 const latest_zone = 12h
 
 // Returns the latest day that has begun in every time zone, so that no flag comes early.
-pub fn today(now: Moment) -> Date { time.date(now - latest_zone) }
+pub fn today(now: Moment) -> Date {
+  // It's the day that began in UTC between 12 and 36 hours ago.
+  claim if 0 <= now.ms() < 200_000_000_000_000 {
+    12 * 3_600_000 <= now.ms() - result.day_number() * 86_400_000 < 36 * 3_600_000
+  }
+
+  time.date(now - latest_zone)
+}
 
 // Whether both visits count, and are for one defect from one day.
 pub fn Visit.is_same_stay(self, other: Visit) -> Bool {
