@@ -53,6 +53,7 @@ pub fn window(delivered_on: Day, months: Months) -> Window {
 
   proof time.date_round_trip_from_day(anniversary.day_number() - 1)
 
+  // The window's last day is the last on which the vehicle is young enough.
   prove every day: Date {
     (day.day_number() <= last_day.day_number()) == (age_in_months(delivered_on, day) < months)
   }
