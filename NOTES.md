@@ -1,7 +1,12 @@
 # Notes
 
 ## Open questions
-None.
+- **May a long recount make a new day's flags late?** While any program is being changed, they wait
+  for it, as changes to vehicles do. One that flags some 50,000 vehicles at 12:00 UTC would take them
+  past their minute.
+- **Does the minute cover the mails too, with 5,000 due?** It's taken to cover raising the flags. Mails
+  start at once, but a copy sends eight at a time, so a relay that takes over about 80 ms for each
+  needs longer.
 
 ## Rules that must always hold
 1. A vehicle is flagged whenever one defect's attempts inside the coverage window reach the attempt
@@ -45,6 +50,8 @@ None.
   counts apart until its visit is corrected.
 - A repeat's claim, day out and outcome make no difference. Any other refusal comes first, except
   `visit_still_open`, which comes last.
+- A flag's mail says that the vehicle is still in the shop if its crossing visit was open when it was
+  raised, even if that has been closed since.
 - Repeats that an earlier build saved still count, and block no other change. One can be voided, or
   corrected without leaving its defect and day in. Once it's void or has left them, it can't return
   while another visit has them.
@@ -63,8 +70,9 @@ None.
 - A program's new terms apply at once to the vehicles that are already in it.
 - While a program is being changed, changes to vehicles wait for its recount. That takes about two
   seconds for each 100,000 vehicles in the program, and up to one more for each 1,000 that it flags,
-  or would flag if overlaps and visits outside the window counted. A change that has waited 30
-  seconds gets 503. Once several are waiting, other writes queue behind them, but reads go on.
+  or would flag if overlaps and visits outside the window counted. Each 1,000 that are in the shop
+  with no flag add up to two. A change that has waited 30 seconds gets 503. Once several are waiting,
+  other writes queue behind them, but reads go on.
 - The case desk's mail is tried until the relay accepts it, even if the flag has been reversed by
   then, and may arrive again after a crash, or if the relay doesn't confirm it. A mail that the
   relay keeps refusing holds up no other, once it has had its first try. A reversal sends no mail.

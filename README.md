@@ -44,10 +44,10 @@ Each takes a bearer token. The roles are `adviser`, `officer` and `admin`, and e
 | `GET /programs`, `GET /programs/:id` | adviser | |
 | `POST /vehicles` | adviser | `vin`, `program_id`, `delivered_on` |
 | `PUT /vehicles/:vin` | officer | `program_id`, `delivered_on` |
-| `GET /vehicles` | adviser | Each vehicle's totals. Filter by `program_id` or `is_flagged` |
-| `GET /vehicles/:vin` | adviser | Its totals, claims, visits and flags |
+| `GET /vehicles` | adviser | Each vehicle's totals, `is_in_shop` and `flag_due_on`. Filter by any of `program_id`, `is_flagged`, `is_in_shop` and `due_by`, a date that `flag_due_on` is on or before |
+| `GET /vehicles/:vin` | adviser | The same, with its claims, visits and flags |
 | `POST /vehicles/:vin/claims` | adviser | `complaint` |
-| `POST /vehicles/:vin/visits`, `PUT /vehicles/:vin/visits/:id` | adviser | `claim_id`, `defect`, `date_in`, `date_out`, and an `outcome` of `repaired`, `not_repaired`, `no_fault_found` or `awaiting_parts` |
+| `POST /vehicles/:vin/visits`, `PUT /vehicles/:vin/visits/:id` | adviser | `claim_id`, `defect`, `date_in`, `date_out`, and an `outcome` of `repaired`, `not_repaired`, `no_fault_found`, `awaiting_parts` or `in_shop`. The last has no `date_out`, and the others need one |
 | `DELETE /vehicles/:vin/visits/:id` | adviser | Voids a visit that was logged by mistake |
 | `GET /vehicles/:vin/visits/:id/changes` | adviser | The visit's entries, oldest first. Each has an `id`, an `action` of `logged`, `corrected` or `voided`, `changed_by` (an account's id), `changed_at`, and the `visit` as that change left it. Bringing back a void visit is `corrected` |
 | `POST /vehicles/:vin/flags/:id/reversal` | officer | `reason` |
@@ -55,7 +55,13 @@ Each takes a bearer token. The roles are `adviser`, `officer` and `admin`, and e
 
 A defect is free text, so two wordings count apart, as "air bag" and "airbag" or "stalls" and "stalling" do. That can hide a due flag until an adviser corrects a visit, so use the name that the vehicle's page shows.
 
-Two trips for one defect that begin on the same day are one visit. Logging a second, making one by a correction or bringing a void one back gets 409, with the code `repeated_visit` and the other visit's id in the message. If the stay went on, correct that visit's day out. Any other overlap is accepted.
+Two trips for one defect that begin on the same day are one visit. Logging a second, making one by a correction or bringing a void one back gets 409, with the code `repeated_visit` and the other visit's id in the message. If the stay went on, correct that visit's day out. Any other overlap of closed visits is accepted.
+
+A visit whose outcome is `in_shop` is open, until a correction gives it a day out. It counts as if its day out were today, or its day in if that's later. So that no flag comes early, **today is the latest day that has begun in every time zone, and it turns at 12:00 UTC.**
+
+`is_in_shop` says whether a vehicle has an open visit that isn't void. `flag_due_on` is the day that its days will reach the threshold if it's left alone, and is left out if it's flagged or that day never comes. Within a minute of that day's turn, or of the service's start, it's flagged and its mail is queued. If the visit that crossed the line is open, the flag and the export have no day out, and the mail says that the vehicle is still in the shop.
+
+A forgotten open visit would flag a sound car, so it can't have a later one for the same defect, unless either is void. Logging or correcting either one into such a pair gets 409, with the code `visit_still_open` and the other visit's id in the message.
 
 A list has up to 100 `items`, and its `next` is the `after` for the following page. Send an `Idempotency-Key` header with a write, so that a retry gets the first reply. `GET /healthz` needs no token.
 
@@ -63,15 +69,18 @@ A list has up to 100 `items`, and its `next` is the `after` for the following pa
 
 ### Proved
 
-These hold for any history and terms that the code is given (src/coverage.stet, src/totals.stet and src/history.stet):
+These hold for any history and terms that the code is given (src/coverage.stet, src/visits.stet, src/totals.stet and src/history.stet):
 
 - The window has exactly the days from delivery on which the vehicle is less than the program's months old.
 - A defect's attempts are exactly its visits that start inside the window. The days out of service are exactly the window's days that some visit covers, so an overlap counts once. A void visit, or one that starts after the window closes, adds nothing.
+- An open visit covers the days through today, or its day in if that's later, and today turns at 12:00 UTC. Closing one on today's date changes neither total.
+- After any change that's accepted, a vehicle with no flag would reach a threshold on its `flag_due_on` and every day after, and on no day before. If it has none, it never would. A flagged vehicle has none. Finding the vehicle on that day is only tested.
+- No change gives an open visit a later one for the same defect, neither of them void.
 - After any change that's accepted, a vehicle that reaches a threshold is flagged. No flag is raised on one that doesn't, or that's already flagged.
 - A new flag holds a true copy of the visit that crossed the line. The visits before it reach no threshold, and the flag has the rule, the total and the threshold that they reach with it.
 - No change leaves two visits, neither of them void, with the same defect and day in, unless they were already a pair.
 - No change removes or alters a flag, except to reverse it, once. A standing flag can be reversed exactly when the totals are under both thresholds.
-- A claim, a visit, a correction or a void is only refused if it names a visit or a claim that the vehicle doesn't have, reuses an id, would be the 1,001st, or would make a repeat. A correction of the vehicle, or new terms, is never refused. A refusal changes nothing. The routes' own checks on input come before this.
+- A claim, a visit, a correction or a void is only refused if it names a visit or a claim that the vehicle doesn't have, reuses an id, would be the 1,001st, or would make a repeat or such a pair. A correction of the vehicle, new terms or a new day is never refused. A refusal changes nothing. The routes' own checks on input come before this.
 - A change does what it says to the vehicle, visit or claim that it names, and adds, alters or removes no other.
 - An accepted change gives an entry to record exactly when it leaves a visit different. The entry names that visit, and has its new details and the action that was asked for.
 
@@ -83,20 +92,25 @@ The proofs stop at values in memory. They don't say that the right rows or terms
 
 Postgres refuses a commit that would break one of these, whichever code made it (src/database.stet). The caller gets 500, and the log names the rule.
 
-- Every vehicle that reaches a threshold has a standing flag. This counts for itself, in SQL, so new terms whose recount missed a vehicle aren't saved. That it counts as the proved code does is only tested.
+- Every vehicle that reaches a threshold has a standing flag, unless it's an open visit that takes it there, and not before its `flag_due_on`. This counts for itself, in SQL, so new terms whose recount missed a flag, or left a `flag_due_on` too late, aren't saved. It can't read the clock, so it doesn't check that a flag was raised on that day. That it counts as the proved code does is only tested.
 - A vehicle has at most one standing flag. A flag is never removed, what it records never changes, and nor does its reversal.
 - An update that reverses a flag names an officer's or an admin's account, and has a reason that isn't just spaces.
 - A visit that's added or changed matches its last entry. A new entry matches its visit, and differs from the entry before it. An entry is never altered or removed.
+- A visit has no day out exactly when its outcome is `in_shop`.
 
 The first has a cost. With 100,000 vehicles in a program, it added up to 2 ms to a visit and about 2 s to a change of terms, and it has writes take turns to commit. The migration that adds it took about 4 s there. That's rolled back if it keeps others waiting for 5 s, so on a larger database, stop the old build first.
 
 The entries and their rules add under 2 ms to a visit. Giving 400,000 saved visits their first entries took about 30 s. From the start of that upgrade, a build from before the record gets 500 for any change to a visit, and won't start again, so stop it first.
 
+The upgrade for open visits took about 8 s with 100,000 vehicles. A build from before it can't read an open visit, and won't start again, so stop that first too.
+
 ### Only tested
 
 - Loading and saving, finding the vehicles that new terms affect, that no saved flag was raised too soon, and the replies. Generated changes are made on both the server and a plain model (src/model.tests), and the page, the list and the export are compared with it after each.
+- That a new day raises its flags on time, and once: after a restart or an outage of the database, and with no request failing meanwhile. test/many_due.py starts two built servers with 5,000 vehicles due. They were flagged in about 4 s, and a relay on the same machine had every mail in about 30 s. The script holds the flags to a minute, but only checks that the mails all arrive.
+- `is_in_shop`, the list's filters, and that `flag_due_on` is saved and shown as it was worked out.
 - That the case desk is told of every flag: through crashes and outages, after a reversal, while other mails keep failing, and through a relay that needs a login. test/picky_relay.py and test/relay_login.py do those last two with real TLS. A wrong password leaves the mail waiting, and slow/login_restart.py, which is run by hand, sees it go after a restart with the right one.
-- The locks between callers, which keep two who send the same visit from both logging it, in simulated races and with two built servers (test/two_servers.py).
+- The locks between callers, which keep two who send the same visit from both logging it, or from leaving an open visit with a later one, in simulated races and with two built servers (test/two_servers.py).
 - That reads go on during a recount (test/long_recount.py), and how long one takes (slow/large_recount.py, which is run by hand).
-- Who and when an entry names, the list of a visit's entries, and the first entries of visits that an earlier build saved. Which visit a repeat's refusal names, and that other refusals come first.
+- Who and when an entry names, the list of a visit's entries, and the first entries of visits that an earlier build saved. Which visit a refusal names, and the order of refusals.
 - Roles, the checks on input, and which names are the same defect.
