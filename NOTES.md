@@ -1,18 +1,17 @@
 # Notes
 
 ## Open questions
-- **May a long recount make a new day's flags late?** While any program is being changed, they wait
-  for it, as changes to vehicles do. One that flags some 50,000 vehicles at 12:00 UTC would take them
-  past their minute.
-- **Does the minute cover the mails too, with 5,000 due?** It's taken to cover raising the flags. Mails
-  start at once, but a copy sends eight at a time, so a relay that takes over about 80 ms for each
-  needs longer.
+- **Should a rename be refused if it would make a repeat, or leave an open visit with a later one?**
+  The ticket says that `to` may be a name that the vehicle already has, and doesn't mention rules 7
+  and 11. They're kept, so such a rename gets 409 and changes nothing, until an adviser has voided or
+  corrected one of the pair. Accepting it could count one stay twice, and flag a sound car.
 
 ## Rules that must always hold
 1. A vehicle is flagged whenever one defect's attempts inside the coverage window reach the attempt
    threshold, or its days out of service inside the window reach the day threshold. A flag is never
    raised at any other time. A change raises it at once, and a new day within a minute, or within a
-   minute of the service's start, even with 5,000 vehicles due.
+   minute of the service's start, even with 5,000 vehicles due. A change of terms may hold up a new
+   day's flags, and their minute then runs from its end. The minute doesn't cover their mails.
 2. A day on which two visits overlap counts once.
 3. A visit that starts after the window closes never counts toward either total.
 4. A flag records the visit that crossed the line, and no later edit changes or removes it.
@@ -28,6 +27,8 @@
     void, even when callers race.
 12. Closing a visit on today's date changes neither total.
 13. No request fails because a flag is waiting to be raised.
+14. A rename changes all of that defect's visits or none, even when callers race.
+15. A rename changes nothing about a visit but its defect, so the days out of service stay the same.
 
 ## Other rules
 - The window opens on the day of delivery, and closes the day before the same day of the month, the
@@ -47,18 +48,21 @@
 - A defect is free text. Visits are for the same one if its names have the same words, even under
   different claims. Case, extra whitespace and invisible characters make no difference. The name is
   kept without those, in lower case. One that an earlier build saved with an invisible character
-  counts apart until its visit is corrected.
+  counts apart until its visit is corrected, and no rename's `from` matches it.
 - A repeat's claim, day out and outcome make no difference. Any other refusal comes first, except
   `visit_still_open`, which comes last.
 - A flag's mail says that the vehicle is still in the shop if its crossing visit was open when it was
   raised, even if that has been closed since.
 - Repeats that an earlier build saved still count, and block no other change. One can be voided, or
   corrected without leaving its defect and day in. Once it's void or has left them, it can't return
-  while another visit has them.
+  while another visit has them. A rename takes them along together, unless a visit for the new name
+  has their day in.
 - A name, a complaint or a reason has to have a character that shows.
 - A vehicle can have up to 1,000 claims and 1,000 visits.
 - Any adviser may correct or void any visit. A void visit is still listed, and counts again if it's
-  corrected. Only an officer may correct a vehicle's program or day of delivery.
+  corrected, but not if its defect is renamed. Only an officer may correct a vehicle's program or day
+  of delivery.
+- A flag keeps the name that its defect had when it was raised, even after a rename.
 - A request that's refused, is a retry or leaves a visit just as it was adds no entry. No number of
   entries stops a correction.
 - A visit that an earlier build saved begins with one `logged` entry, even if it's void. That has its
