@@ -56,7 +56,7 @@ pub fn update(edit tx: Tx, caller: Adviser, vin: Vin, change: Change) -> ignorab
     any_history,
     found => found.apply(change, terms, now),
   )
-  if to_record is some(changed) { record(edit tx, changed, caller, now) }
+  for changed in to_record { record(edit tx, changed, caller, now) }
   saved
 }
 

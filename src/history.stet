@@ -139,9 +139,9 @@ spec fn History.allows(self, change: Change, terms: Terms, now: Moment) -> Bool 
 }
 
 // Makes the change, recounts, and raises a flag or works out when one will be due. `terms` are
-// those of the program that the vehicle is in after the change. If a visit has changed, returns
-// that for the record.
-pub fn History.apply(edit self, change: Change, terms: Terms, now: Moment) -> VisitChange? {
+// those of the program that the vehicle is in after the change. Returns an entry for the
+// record for each visit that has changed.
+pub fn History.apply(edit self, change: Change, terms: Terms, now: Moment) -> List<VisitChange> {
   claim if succeeds and change is not :reverse_flag(_, _) {
     @is_flagged() == (@reaches_threshold(terms, today(now)) or (old self).is_flagged())
   }
@@ -230,19 +230,22 @@ pub fn History.apply(edit self, change: Change, terms: Terms, now: Moment) -> Vi
   // No visit changes off the record, and nothing goes on the record that didn't happen.
   claim every id: Int {
     if succeeds {
-      (@visits.get(id) != (old @visits).get(id)) == (result is some(entry) and entry.visit_id == id)
+      (@visits.get(id) != (old @visits).get(id)) == any entry in result { entry.visit_id == id }
     }
   }
 
-  claim if succeeds and result is some(entry) {
-    @visits.get(entry.visit_id) == some(entry.visit) and match entry.action {
-      :logged => change is :log_visit(_, _)
-      :corrected => change is :correct_visit(_, _)
-      :voided => change is :void_visit(_)
+  claim if succeeds { result.all_distinct(entry => entry.visit_id) }
+  claim if succeeds {
+    every entry in result {
+      @visits.get(entry.visit_id) == some(entry.visit) and match entry.action {
+        :logged => change is :log_visit(_, _)
+        :corrected => change is :correct_visit(_, _)
+        :voided => change is :void_visit(_)
+      }
     }
   }
 
-  to_record = @entry_for(change)
+  to_record = @entries_for(change)
   @make(change, terms, now)
   if not @is_flagged() and @crossing(terms, now) is some(crossing) {
     maps.add(edit @flags, Flag { crossing, raised_at: now })
@@ -257,18 +260,21 @@ pub fn History.apply(edit self, change: Change, terms: Terms, now: Moment) -> Vi
   to_record
 }
 
-// Returns what a change would do to a visit, if it's accepted.
-fn History.entry_for(self, change: Change) -> VisitChange? {
+// Returns what a change would do to the visits, if it's accepted.
+fn History.entries_for(self, change: Change) -> List<VisitChange> {
   (visit_id, action, visit) = match change {
     :log_visit(id, new) => (id, Action.logged, new)
     :correct_visit(id, new) => (id, Action.corrected, new)
-    :void_visit(id) => (id, Action.voided, Visit { ..try @visits.get(id), is_void: true })
+    :void_visit(id) => {
+      saved = @visits.get(id) else return []
+      (id, Action.voided, Visit { ..saved, is_void: true })
+    }
     :log_claim(_, _) | :correct_vehicle(_) | :reverse_flag(_, _) | :new_terms | :new_day =>
-      return none
+      return []
   }
 
-  if @visits.get(visit_id) == some(visit) { return none }
-  VisitChange { visit_id, action, visit }
+  if @visits.get(visit_id) == some(visit) { return [] }
+  [VisitChange { visit_id, action, visit }]
 }
 
 fn History.make(edit self, change: Change, terms: Terms, now: Moment) {
