@@ -43,8 +43,10 @@ fn any_history(_: History) -> Bool { true }
 pub fn new_claim_id(edit tx: Tx) -> Int { db_group.next_id(edit tx, "claim (id)") }
 pub fn new_visit_id(edit tx: Tx) -> Int { db_group.next_id(edit tx, "visit (id)") }
 
-// Returns the history as it's saved. Fails with 404 if there's no such vehicle.
-pub fn update(edit tx: Tx, caller: Adviser, vin: Vin, change: Change) -> ignorable History {
+pub data Updated { is_flagged: Bool, visits_changed: Int }
+
+// Fails with 404 if there's no such vehicle.
+pub fn update(edit tx: Tx, caller: Adviser, vin: Vin, change: Change) -> ignorable Updated {
   tx.execute("select pg_advisory_xact_lock_shared({terms_lock})")
   terms = terms_after(edit tx, vin, change)
   now = Clock.now()
@@ -57,7 +59,7 @@ pub fn update(edit tx: Tx, caller: Adviser, vin: Vin, change: Change) -> ignorab
     found => found.apply(change, terms, now),
   )
   for changed in to_record { record(edit tx, changed, caller, now) }
-  saved
+  Updated { is_flagged: saved.is_flagged(), visits_changed: to_record.size }
 }
 
 data NewEntry is Row { change: VisitChange, changed_by: Int, changed_at: Moment }

@@ -50,6 +50,7 @@ pub type Change =
   | log_visit(Int, Visit)
   | correct_visit(Int, Visit)
   | void_visit(Int)
+  | rename_defect(from: Text, to: Text)
   | correct_vehicle(Vehicle)
   | reverse_flag(Int, Reversal)
   | new_terms
@@ -117,6 +118,16 @@ spec fn History.would_forget(self, id: Int, visit: Visit) -> Bool {
   }
 }
 
+spec fn History.allows_rename(self, from: Text, to: Text) -> Bool {
+  (any _, visit in @visits { visit.defect == from })
+    and (from == to or every id, visit in @visits {
+      if visit.defect == from {
+        not @would_repeat(id, Visit { ..visit, defect: to })
+          and not @would_forget(id, Visit { ..visit, defect: to })
+      }
+    })
+}
+
 // The limits are written out, so that lowering `max_entries` makes a proof fail.
 spec fn History.allows(self, change: Change, terms: Terms, now: Moment) -> Bool {
   match change {
@@ -131,6 +142,7 @@ spec fn History.allows(self, change: Change, terms: Terms, now: Moment) -> Bool 
       and not @would_repeat(id, visit)
       and not @would_forget(id, visit)
     :void_visit(id) => @visits.has(id)
+    :rename_defect(from, to) => @allows_rename(from, to)
     :reverse_flag(id, _) => @flags.get(id) is some(flag)
       and flag.reversal is none
       and not @reaches_threshold(terms, today(now))
@@ -201,7 +213,7 @@ pub fn History.apply(edit self, change: Change, terms: Terms, now: Moment) -> Li
   claim succeeds == (old self).allows(change, terms, now)
   claim if fails { identical(self, old self) }
 
-  // A change does what it says to the vehicle, the visit or the claim that it names, and adds,
+  // A change does what it says to the vehicle, the visits or the claim that it names, and adds,
   // alters or removes no other.
   claim if succeeds {
     @vehicle.details
@@ -213,6 +225,8 @@ pub fn History.apply(edit self, change: Change, terms: Terms, now: Moment) -> Li
       @visits.get(id) == match change {
         :log_visit(named, visit) | :correct_visit(named, visit) if named == id => some(visit)
         :void_visit(named) if named == id => some(Visit { ..(old @visits)[id], is_void: true })
+        :rename_defect(from, to) if (old @visits).get(id) is some(visit) and visit.defect == from =>
+          some(Visit { ..visit, defect: to })
         else => (old @visits).get(id)
       }
     }
@@ -239,7 +253,7 @@ pub fn History.apply(edit self, change: Change, terms: Terms, now: Moment) -> Li
     every entry in result {
       @visits.get(entry.visit_id) == some(entry.visit) and match entry.action {
         :logged => change is :log_visit(_, _)
-        :corrected => change is :correct_visit(_, _)
+        :corrected => change is :correct_visit(_, _) | :rename_defect(_, _)
         :voided => change is :void_visit(_)
       }
     }
@@ -269,12 +283,24 @@ fn History.entries_for(self, change: Change) -> List<VisitChange> {
       saved = @visits.get(id) else return []
       (id, Action.voided, Visit { ..saved, is_void: true })
     }
+    :rename_defect(from, to) => return @renamed(from, to)
     :log_claim(_, _) | :correct_vehicle(_) | :reverse_flag(_, _) | :new_terms | :new_day =>
       return []
   }
 
   if @visits.get(visit_id) == some(visit) { return [] }
   [VisitChange { visit_id, action, visit }]
+}
+
+// Returns each visit that a rename would change, as it would leave it.
+fn History.renamed(self, from: Text, to: Text) -> List<VisitChange> {
+  @visits.entry_list()
+    .filter(entry => entry.value.defect == from and from != to)
+    .map(entry => VisitChange {
+      visit_id: entry.key,
+      action: :corrected,
+      visit: Visit { ..entry.value, defect: to },
+    })
 }
 
 fn History.make(edit self, change: Change, terms: Terms, now: Moment) {
@@ -301,6 +327,7 @@ fn History.make(edit self, change: Change, terms: Terms, now: Moment) {
       edit visit = @visits.get(id) else fail error.not_found()
       visit.is_void = true
     }
+    :rename_defect(from, to) => @rename(from, to)
     :correct_vehicle(vehicle) => @vehicle.details = vehicle
     :reverse_flag(id, reversal) => {
       is_still_due = @crossing(terms, now) is not none
@@ -319,6 +346,21 @@ fn History.make(edit self, change: Change, terms: Terms, now: Moment) {
       flag.reversal = AsText(reversal)
     }
     :new_terms | :new_day => {}
+  }
+}
+
+fn History.rename(edit self, from: Text, to: Text) {
+  if not @visits.any((_, visit) => visit.defect == from) {
+    fail inputs.invalid("from", "must be the defect of one of this vehicle's visits")
+  }
+
+  // Each is checked before any is renamed, so it can only clash with a visit that already has the
+  // new name. Repeats that an earlier build saved are renamed together.
+  renamed = @renamed(from, to)
+  for entry in renamed { @require_no_repeat(entry.visit_id, entry.visit) }
+  for entry in renamed { @require_none_left_open(entry.visit_id, entry.visit) }
+  for _, edit visit in @visits {
+    if visit.defect == from { visit.defect = to }
   }
 }
 

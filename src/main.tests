@@ -1434,6 +1434,176 @@ test "whatever fails as a day turns, a vehicle that's due gets one flag and its 
   })
 }
 
+// ## Renaming a defect
+
+fn rename(client: TestClient, vehicle: Str, from: Str, to: Str) -> Reply {
+  client.post("{vehicle}/defects/rename", json.object().text("from", from).text("to", to).finish())
+}
+
+fn Car.rename(self, from: Str, to: Str) -> Reply { rename(@client, @path, from, to) }
+
+// Logs a one-day visit on each of the days.
+fn Car.log_each(self, defect: Str, days: [Str]) {
+  for on in days { expect @log(defect, on, on).status() == 201 }
+}
+
+fn expect_renamed(visits_changed: Int, reply: Reply, flagged: Bool = false) {
+  expect reply.status() == 200 and reply.int_at("renamed") == visits_changed
+  expect is_flagged(reply) == flagged
+}
+
+test "a rename adds one wording's attempts to another's, on the record, for one vehicle" {
+  in_march((a, _) => {
+    (b, bob) = (new_car(a.client, 2), add_account("bob", :adviser))
+    a.log_each("stalls", ["02-01", "02-08"])
+    a.log_each("stalling", ["02-15"])
+    b.log_each("stalls", ["02-01"])
+
+    expect_renamed(2, rename(bob, a.path, " STALLS ", "Stalling"))
+    expect a.page().json_at("attempts") == `{"stalling":3}` and a.days() == 3
+    for id in 1..=2 {
+      expect a.actions(id) == ["logged", "corrected"]
+      page = bob.get("{a.path}/visits/{id}/changes")
+      expect page.int_at("items.0.changed_by") == 2 and page.int_at("items.1.changed_by") == 4
+      expect page.json_at("items.1.visit") == a.page().json_at("visits.{id - 1}")
+    }
+
+    expect a.actions(3) == ["logged"]
+    expect b.page().text_at("visits.0.defect") == "stalls" and b.actions(4) == ["logged"]
+  })
+}
+
+test "a rename is counted once, and the flag that it raises outlasts the next rename" {
+  in_march((a, _) => {
+    since = checkpoint()
+    a.log_each("stalls", ["02-01", "02-22"])
+    a.log_each("stalling", ["02-08", "02-15", "03-01"])
+
+    expect_renamed(2, a.rename("stalls", "stalling"), flagged: true)
+    expect a.page().json_at("attempts") == `{"stalling":5}` and a.page().int_at("flags.size") == 1
+    crossing = a.crossing()
+    expect crossing.rule == :attempts and crossing.total == 4 and crossing.defect == "stalling"
+    expect crossing.visit_id == 2 and "{crossing.date_in}" == "2026-02-22"
+    expect becomes_true(5s, () => mailed_flags(since) == [1])
+
+    expect_renamed(5, a.rename("stalling", "engine stalls"), flagged: true)
+    expect a.crossing() == crossing and a.page().int_at("flags.size") == 1
+  })
+}
+
+test "a rename takes in visits that are void or outside the window, and they still don't count" {
+  in_march((a, _) => {
+    expect a.log("noise", "02-01", "02-03").status() == 201
+    expect a.client.delete("{a.path}/visits/1").status() == 200
+    a.log_each("noise", ["01-10"])
+    expect a.log("noise", "02-10", "02-11").status() == 201
+    before = a.page().json_at("visits")
+
+    expect_renamed(3, a.rename("noise", "rattle"))
+    expect a.page().json_at("visits") == before.replace("noise", "rattle")
+    expect a.actions(1) == ["logged", "voided", "corrected"]
+    expect a.page().json_at("attempts") == `{"rattle":1}` and a.days() == 2
+  })
+}
+
+test "an open visit that's renamed stays open, with the same day due" {
+  in_march((a, _) => {
+    expect a.log("gear box", "03-01").status() == 201
+    expect_renamed(1, a.rename("gear box", "gearbox"))
+    expect a.page().text_at("visits.0.outcome") == "in_shop" and a.is_in_shop()
+    expect a.days() == 10 and a.due() == "03-30"
+
+    // Its flag is now waiting to be raised.
+    set_clock("03-30T12:00")
+    expect_renamed(1, a.rename("gearbox", "transmission"), flagged: true)
+  })
+}
+
+test "a rename needs two good names and a visit with the first, and the same name changes nothing" {
+  in_march((a, _) => {
+    a.log_each("stalling", ["02-01"])
+    for (from, to, field) in [
+      ("wipers", "stalling", "from"),
+      ("wipers", "wipers", "from"),
+      ("\u{200b}", "stalling", "from"),
+      ("stalling", " ", "to"),
+      ("stalling", "x".repeat(101), "to"),
+    ] {
+      refused = a.rename(from, to)
+      expect refused.status() == 400 and refused.text_at("field") == field
+    }
+
+    expect_renamed(0, a.rename("Stalling", "stalling"))
+    expect_renamed(0, a.rename("stalling", "stal\u{ad}ling"))
+    expect a.actions(1) == ["logged"]
+    expect rename(a.client, "/vehicles/1HGCM82633A000000", "Stalling", "stalling").status() == 404
+    expect rename(anonymous(), a.path, "Stalling", "stalling").status() == 401
+  })
+}
+
+test "a retry of a rename gets the first reply" {
+  in_march((a, _) => {
+    a.log_each("leak", ["02-01"])
+    retrying = a.client.with_header("idempotency-key", "k")
+    for _ in 0..2 {
+      expect_renamed(1, rename(retrying, a.path, "leak", "oil leak"))
+    }
+
+    expect a.actions(1) == ["logged", "corrected"]
+  })
+}
+
+test "a rename that would make a repeat changes no visit, until one of the pair is void" {
+  in_march((a, _) => {
+    a.log_each("stalls", ["02-01", "02-08"])
+    a.log_each("stalling", ["02-08", "02-15"])
+    before = a.page().body
+    expect_repeat_of(3, a.rename("stalls", "stalling"))
+    expect a.page().body == before and a.actions(1) == ["logged"]
+
+    expect a.client.delete("{a.path}/visits/{each(2, 3)}").status() == 200
+    expect_renamed(2, a.rename("stalls", "stalling"))
+    expect a.page().json_at("attempts") == `{"stalling":3}`
+  })
+}
+
+test "a rename can't leave an open visit with a later one, from either side, and a repeat comes first" {
+  in_march((a, _) => {
+    expect a.log("stalls", "03-01").int_at("id") == 1
+    a.log_each("stalling", ["03-05", "02-01"])
+    before = a.page().body
+    expect_still_open(2, a.rename("stalls", "stalling"))
+    expect_still_open(1, a.rename("stalling", "stalls"))
+    expect a.page().body == before and a.actions(3) == ["logged"]
+
+    expect a.log("stalls", "02-01", "02-01").int_at("id") == 4
+    expect_repeat_of(3, a.rename("stalls", "stalling"))
+
+    expect a.client.delete("{a.path}/visits/4").status() == 200
+    expect a.correct(1, "stalls", "03-01", "03-02").status() == 200
+    expect_renamed(2, a.rename("stalls", "stalling"))
+  })
+}
+
+test "saved repeats are renamed together, but no other visit can join them" {
+  with_saved_repeats((ann, _) => {
+    expect log_visit(ann, "brakes", "2026-03-02", "2026-03-02").int_at("id") == 5
+    expect_repeat_of(5, rename(ann, car, "stalling", "brakes"))
+    expect_repeat_of(1, rename(ann, car, "brakes", "stalling"))
+    expect_renamed(0, rename(ann, car, "stalling", "stalling"), flagged: true)
+    expect_renamed(4, rename(ann, car, "stalling", "stalls"), flagged: true)
+    expect ann.get(car).int_at("attempts.stalls") == 4
+  })
+}
+
+test "a name that an earlier build saved with an invisible character stays apart from a rename" {
+  later: List<Sql> = ["update visit set defect = 'stal' || chr(173) || 'ling' where id = 1"]
+  with_saved_repeats(later, (ann, _) => {
+    expect_renamed(3, rename(ann, car, "stalling", "stalls"), flagged: true)
+    expect ann.get(car).text_at("visits.0.defect") == "stal\u{ad}ling"
+  })
+}
+
 // ## The server against a plain model
 
 const vins: List<Text> = ["1HGCM82633A000001", "1HGCM82633A000002"]
@@ -1818,6 +1988,7 @@ fn set_up_dealer(name: Str) -> Customer {
   details = visit("leak", "2026-05-01", "2026-05-30", log_claim(adviser, vehicle).int_at("id"))
   visit_id = adviser.post("{vehicle}/visits", details).int_at("id")
   open = details.replace(`"2026-05-30"`, "null").replace("not_repaired", "in_shop")
+  _ = rename(adviser, vehicle, "leak", "leak")
   for sent in [details, open] { _ = adviser.put("{vehicle}/visits/{visit_id}", sent) }
   _ = adviser.delete("{vehicle}/visits/{visit_id}")
   open_id = adviser.post("{vehicle}/visits", open).int_at("id")

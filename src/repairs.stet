@@ -1,4 +1,5 @@
-// The routes by which advisers log warranty claims and repair visits, and see a visit's changes.
+// The routes by which advisers log warranty claims and repair visits, correct them, and see a
+// visit's changes.
 import json { Json }
 import unicode
 import server/db { Page, Tx }
@@ -18,6 +19,7 @@ pub fn add_routes(edit router: http.Router<Text>) {
   router.change("POST /vehicles/:vin/visits", log_visit)
   router.change("PUT /vehicles/:vin/visits/:id", correct_visit)
   router.change("DELETE /vehicles/:vin/visits/:id", void_visit)
+  router.change("POST /vehicles/:vin/defects/rename", rename_defect)
   router.query("GET /vehicles/:vin/visits/:id/changes", list_changes)
 }
 
@@ -76,7 +78,7 @@ fn log_visit(caller: Adviser, edit tx: Tx, vin: Vin, details: VisitDetails) -> C
   visit = details.to_visit()
   id = histories.new_visit_id(edit tx)
   saved = histories.update(edit tx, caller, vin, :log_visit(id, visit))
-  Created(Recounted { id, is_flagged: saved.is_flagged() })
+  Created(Recounted { id, is_flagged: saved.is_flagged })
 }
 
 fn correct_visit(
@@ -87,12 +89,21 @@ fn correct_visit(
   details: VisitDetails,
 ) -> Recounted {
   saved = histories.update(edit tx, caller, vin, :correct_visit(id, details.to_visit()))
-  Recounted { id, is_flagged: saved.is_flagged() }
+  Recounted { id, is_flagged: saved.is_flagged }
 }
 
 fn void_visit(caller: Adviser, edit tx: Tx, vin: Vin, id: Int) -> Recounted {
   saved = histories.update(edit tx, caller, vin, :void_visit(id))
-  Recounted { id, is_flagged: saved.is_flagged() }
+  Recounted { id, is_flagged: saved.is_flagged }
+}
+
+data Rename is Json { from: Name, to: Name }
+data Renamed is Json { renamed: Int, is_flagged: Bool }
+
+fn rename_defect(caller: Adviser, edit tx: Tx, vin: Vin, names: Rename) -> Renamed {
+  (from, to) = (defect_key(names.from), defect_key(names.to))
+  saved = histories.update(edit tx, caller, vin, :rename_defect(from, to))
+  Renamed { renamed: saved.visits_changed, is_flagged: saved.is_flagged }
 }
 
 fn list_changes(

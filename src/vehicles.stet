@@ -48,7 +48,7 @@ fn correct(officer: Officer, edit tx: Tx, vin: Vin, vehicle: Vehicle) -> Correct
   inputs.require_not_future("delivered_on", vehicle.delivered_on)
   programs.require_exists(edit tx, vehicle.program_id)
   saved = histories.update(edit tx, officer.caller, vin, :correct_vehicle(vehicle))
-  Corrected { is_flagged: saved.is_flagged() }
+  Corrected { is_flagged: saved.is_flagged }
 }
 
 data Filter is http.Query {
