@@ -114,6 +114,45 @@ def test_the_largest_history_in_the_shop(pool):
     assert call("GET", vehicle[0])["flag_due_on"] == str(DELIVERED_ON + datetime.timedelta(36_499))
 
 
+def rename(vehicle, old, new, turn=0):
+    return send("POST", f"{vehicle[0]}/defects/rename", {"from": old, "to": new}, turn)
+
+
+def rename_in_time(vehicle, old, new):
+    began = time.monotonic()
+    status, text = rename(vehicle, old, new)
+    seconds = time.monotonic() - began
+    assert status == 200 and seconds < 10, (status, text, seconds)
+    return json.loads(text)
+
+
+def test_renaming_a_thousand_visits(pool):
+    """The visits are all before a window of 18 months from 2026-01-15."""
+    program_id = call("POST", "/programs", {**terms(4, 30), "coverage_months": 18}, 201)["id"]
+    vehicle = add_vehicle(1003, program_id)
+    call("PUT", vehicle[0], {"program_id": program_id, "delivered_on": "2026-01-15"})
+    first = (datetime.date(2023, 1, 1) - DELIVERED_ON).days
+    logged = list(pool.map(lambda day: log_visit(vehicle, day, day, turn=day), range(first, first + 1000)))
+
+    assert rename_in_time(vehicle, "leak", "oil leak") == {"renamed": 1000, "is_flagged": False}
+    for page in pool.map(lambda reply: call("GET", f"{vehicle[0]}/visits/{reply['id']}/changes"), logged):
+        entries = [(entry["action"], entry["visit"]["defect"]) for entry in page["items"]]
+        assert entries == [("logged", "leak"), ("corrected", "oil leak")]
+
+
+def test_the_largest_renames(pool):
+    """Every visit is inside the window, the names are the longest, and the last visit is open."""
+    vehicle = add_vehicle(1004, call("POST", "/programs", terms(1000, 36_500), 201)["id"])
+    names = [f"{n:é>100}" for n in range(3)]
+    list(pool.map(lambda n: log_visit(vehicle, n, n, names[n % 2], turn=n), range(998)))
+    call("POST", f"{vehicle[0]}/visits", open_visit(vehicle, 999, names[0]), 201)
+
+    assert rename_in_time(vehicle, names[0], names[1]) == {"renamed": 500, "is_flagged": False}
+    assert rename_in_time(vehicle, names[1], names[2]) == {"renamed": 999, "is_flagged": False}
+    log_visit(vehicle, 998, 998, names[0])
+    assert rename_in_time(vehicle, names[2], names[0]) == {"renamed": 999, "is_flagged": True}
+
+
 def test_new_terms_race_with_visits(pool):
     """There are enough vehicles for the recount and the export to take several batches."""
     program_id = call("POST", "/programs", terms(3, 30), 201)["id"]
@@ -136,6 +175,8 @@ try:
         test_one_visit_from_eight_callers(pool)
         test_open_visits_from_eight_callers(pool)
         test_the_largest_history_in_the_shop(pool)
+        test_renaming_a_thousand_visits(pool)
+        test_the_largest_renames(pool)
         test_new_terms_race_with_visits(pool)
 finally:
     for server in servers:
