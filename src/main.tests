@@ -1604,6 +1604,56 @@ test "a name that an earlier build saved with an invisible character stays apart
   })
 }
 
+fn Car.defects(self) -> List<Text> {
+  page = @page()
+  List.filled_by(page.int_at("visits.size"), at => page.text_at("visits.{at}.defect"))
+}
+
+test "of two callers who rename one defect at once, one renames every visit" {
+  in_march((a, olga) => {
+    a.log_each("stalls", ["02-01", "02-08"])
+    (clients, names) = ([a.client, olga], ["stalling", "dies"])
+    statuses = simulate(
+      only: [],
+      () => tasks.map_index(2, i => rename(clients[i], a.path, "stalls", names[i]).status()),
+    )
+
+    expect statuses == [200, 400] or statuses == [400, 200]
+    name = if statuses[0] == 200 { names[0] } else { names[1] }
+    expect a.defects() == [name, name]
+    for id in 1..=2 { expect a.actions(id) == ["logged", "corrected"] }
+  })
+}
+
+test "a rename that races with a new visit makes no repeat, and leaves no open visit behind" {
+  in_march((a, olga) => {
+    a.log_each("stalls", ["02-01", "02-08"])
+    details = each(a.details("stalling", "02-08", "02-08"), a.details("stalling", "02-05"))
+    statuses = simulate(only: [], () => tasks.map_index(2, i => {
+      if i == 0 {
+        a.rename("stalls", "stalling").status()
+      } else {
+        olga.post("{a.path}/visits", details).status()
+      }
+    }))
+
+    expect statuses == [200, 409] or statuses == [409, 201]
+    expect a.defects().count(name => name == "stalls") == if statuses[0] == 200 { 0 } else { 2 }
+  })
+}
+
+test "whatever fails, a rename changes every visit or none, and its retry adds no entry" {
+  in_march((a, _) => {
+    a.log_each("stalls", ["02-01", "02-08"])
+    retrying = a.client.with_header("idempotency-key", "k")
+    _ = simulate(() => rename(retrying, a.path, "stalls", "stalling"))
+    expect test_db.rows("select distinct defect from visit").size == 1
+
+    expect_renamed(2, rename(retrying, a.path, "stalls", "stalling"))
+    for id in 1..=2 { expect a.actions(id) == ["logged", "corrected"] }
+  })
+}
+
 // ## The server against a plain model
 
 const vins: List<Text> = ["1HGCM82633A000001", "1HGCM82633A000002"]

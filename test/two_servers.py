@@ -153,6 +153,18 @@ def test_the_largest_renames(pool):
     assert rename_in_time(vehicle, names[2], names[0]) == {"renamed": 999, "is_flagged": True}
 
 
+def test_one_defect_renamed_by_eight_callers(pool):
+    vehicle = add_vehicle(1005, call("POST", "/programs", terms(100, 100), 201)["id"])
+    list(pool.map(lambda day: log_visit(vehicle, day, day), range(20)))
+    name = "leak"
+    for turn in range(20):
+        replies = list(pool.map(lambda n: rename(vehicle, name, f"leak {turn} {n}", n), range(8)))
+        statuses = [status for status, _ in replies]
+        assert sorted(statuses) == [200] + [400] * 7, replies
+        name = f"leak {turn} {statuses.index(200)}"
+        assert call("GET", vehicle[0])["attempts"] == {name: 20}
+
+
 def test_new_terms_race_with_visits(pool):
     """There are enough vehicles for the recount and the export to take several batches."""
     program_id = call("POST", "/programs", terms(3, 30), 201)["id"]
@@ -177,6 +189,7 @@ try:
         test_the_largest_history_in_the_shop(pool)
         test_renaming_a_thousand_visits(pool)
         test_the_largest_renames(pool)
+        test_one_defect_renamed_by_eight_callers(pool)
         test_new_terms_race_with_visits(pool)
 finally:
     for server in servers:
