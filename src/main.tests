@@ -1674,6 +1674,7 @@ type Step =
   | log_again(CarAt, like: Nth, samples.Nights)
   | correct_to_match(CarAt, Nth, like: Nth, samples.Nights)
   | void(CarAt, Nth)
+  | rename(CarAt, from: Defect, to: Defect)
   | move(CarAt, ProgramId, Delivery)
   | reverse_last_flag(CarAt)
   | set_terms(ProgramId, model.Months, FewAttempts, FewDays)
@@ -1762,6 +1763,20 @@ fn take_step(client: TestClient, edit fleet: Fleet, step: Step) {
       model.Logged { id, stay } = fleet.cars[at].visits.get(nth) else return
       expect client.delete("/vehicles/{vins[at]}/visits/{id}").status() == 200
       fleet.cars[at].save(model.Logged { id, stay: Stay { ..stay, is_void: true } }, "voided")
+    }
+    :rename(at, from, to) => {
+      reply = rename(client, "/vehicles/{vins[at]}", from.name, to.name)
+      var after = fleet.cars[at]
+      renamed = after.rename(from, to)
+      if not fleet.cars[at].visits.any(logged => logged.stay.defect == from) {
+        expect reply.status() == 400 and reply.text_at("field") == "from"
+      } else if after.clash() is some(code) {
+        expect reply.status() == 409 and reply.text_at("code") == code
+      } else {
+        fleet.cars[at] = after
+        _ = fleet.raise_flags()
+        expect_renamed(renamed, reply, fleet.cars[at].is_flagged())
+      }
     }
     :move(at, program_id, delivery) => {
       body = json.object()
@@ -1996,6 +2011,19 @@ test "a vehicle that's left in the shop is flagged when the model's is" (
   steps.append([:log(0, Stay { ..open, outcome: :in_shop })])
   steps.append(stays.map(stay => Step.log(0, stay)))
   play(steps + [:terms_above(0, 2), :days_pass(1), :days_pass(days)])
+}
+
+// `twin` begins on the same day as one of the stays, so that some renames would make a repeat.
+test "defects that are merged are counted, flagged or refused as the model's are" (
+  stays: Stays,
+  twin: Stay,
+  to: Defect,
+) {
+  day_in = stays.first()?.day_in else twin.day_in
+  var steps: List<Step> = [:terms_out_of_reach]
+  steps.append(logging(0, stays))
+  steps.append([:log(0, Stay { ..twin, day_in }), :terms_above(0, 2)])
+  play(steps + Defect.all.map(from => Step.rename(0, from, to)))
 }
 
 fn kept_stay(defect: Defect, day_in: samples.NearJanuary, nights: samples.Nights) -> Stay {

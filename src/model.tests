@@ -120,6 +120,30 @@ pub fn Car.save(edit self, visit: Logged, action: Str) {
   @entries.push(Entry { visit, action })
 }
 
+// Renames the visits whether or not that's allowed, and returns how many have changed.
+pub fn Car.rename(edit self, from: Defect, to: Defect) -> Int {
+  before = @entries.size
+  for visit in @visits.filter(logged => logged.stay.defect == from) {
+    @save(Logged { id: visit.id, stay: Stay { ..visit.stay, defect: to } }, "corrected")
+  }
+
+  @entries.size - before
+}
+
+// Returns the code for the first rule that two of its visits break.
+pub fn Car.clash(self) -> Text? {
+  counted = @visits.filter(visit => not visit.stay.is_void)
+  if counted.any(visit => @repeated_by(visit.stay, visit.id) is not none) {
+    return "repeated_visit"
+  }
+
+  if counted.any(visit => not @still_open_with(visit.stay, visit.id).is_empty()) {
+    return "visit_still_open"
+  }
+
+  none
+}
+
 pub fn Car.is_flagged(self) -> Bool { @flags.any(flag => not flag.is_reversed) }
 
 pub fn Car.is_in_shop(self) -> Bool {
