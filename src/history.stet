@@ -294,6 +294,21 @@ fn History.entries_for(self, change: Change) -> List<VisitChange> {
 
 // Returns each visit that a rename would change, as it would leave it.
 fn History.renamed(self, from: Text, to: Text) -> List<VisitChange> {
+  claim result.all_distinct(entry => entry.visit_id)
+  claim every entry in result {
+    from != to
+      and entry.action == :corrected
+      and @visits.get(entry.visit_id) is some(visit)
+      and visit.defect == from
+      and entry.visit == Visit { ..visit, defect: to }
+  }
+
+  claim every id, visit in @visits {
+    if visit.defect == from and from != to {
+      any entry in result { entry.visit_id == id }
+    }
+  }
+
   @visits.entry_list()
     .filter(entry => entry.value.defect == from and from != to)
     .map(entry => VisitChange {
@@ -350,6 +365,42 @@ fn History.make(edit self, change: Change, terms: Terms, now: Moment) {
 }
 
 fn History.rename(edit self, from: Text, to: Text) {
+  claim succeeds == (old self).allows_rename(from, to)
+  claim if fails { identical(self, old self) }
+  claim every id: Int {
+    if succeeds {
+      @visits.get(id)
+        == if (old @visits).get(id) is some(visit) and visit.defect == from {
+          some(Visit { ..visit, defect: to })
+        } else {
+          (old @visits).get(id)
+        }
+    }
+  }
+
+  claim every a: Int, b: Int {
+    if @counts_twice(a, b) { (old self).counts_twice(a, b) }
+  }
+
+  claim every a: Int, b: Int {
+    if @has_forgotten(a, b) { (old self).has_forgotten(a, b) }
+  }
+
+  // It neither costs a buyer a day or an attempt, nor adds one.
+  spec before = (old @visits).entry_list()
+  claim every window: Window, day: Date {
+    totals.days_out_of_service(@visits.entry_list(), window, day)
+      == totals.days_out_of_service(before, window, day)
+  }
+
+  claim every window: Window {
+    if succeeds and from != to {
+      totals.attempts_at(from, @visits.entry_list(), window) == 0
+        and totals.attempts_at(to, @visits.entry_list(), window)
+          == totals.attempts_at(from, before, window) + totals.attempts_at(to, before, window)
+    }
+  }
+
   if not @visits.any((_, visit) => visit.defect == from) {
     fail inputs.invalid("from", "must be the defect of one of this vehicle's visits")
   }
@@ -362,6 +413,8 @@ fn History.rename(edit self, from: Text, to: Text) {
   for _, edit visit in @visits {
     if visit.defect == from { visit.defect = to }
   }
+
+  proof totals.renaming_moves_only_attempts(before, @visits.entry_list(), from, to)
 }
 
 fn History.require_claim(self, id: Int) {

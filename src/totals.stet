@@ -315,6 +315,37 @@ pub proof fn closing_today_changes_no_total(
   )
 }
 
+// Renaming a defect changes no day, and gives all of its attempts to the new name.
+pub proof fn renaming_moves_only_attempts(before: [Entry], after: [Entry], from: Text, to: Text) {
+  require after.size == before.size,
+    every at, entry in before {
+      after[at].value
+        == if entry.value.defect == from {
+          Visit { ..entry.value, defect: to }
+        } else {
+          entry.value
+        }
+    }
+
+  claim every window: Window, today: Date {
+    days_out_of_service(after, window, today) == days_out_of_service(before, window, today)
+  } by {
+    count_same(
+      range_list(window.first_day.day_number(), window.last_day.day_number() + 1),
+      day => covers(after, day, today),
+      day => covers(before, day, today),
+    )
+  }
+
+  claim every window: Window {
+    if from != to {
+      attempts_at(from, after, window) == 0
+        and attempts_at(to, after, window)
+          == attempts_at(from, before, window) + attempts_at(to, before, window)
+    }
+  }
+}
+
 spec fn has_open(visits: [Entry]) -> Bool {
   any entry in visits { not entry.value.is_void and entry.value.date_out is none }
 }
