@@ -49,17 +49,20 @@ Each takes a bearer token. The roles are `adviser`, `officer` and `admin`, and e
 | `POST /vehicles/:vin/claims` | adviser | `complaint` |
 | `POST /vehicles/:vin/visits`, `PUT /vehicles/:vin/visits/:id` | adviser | `claim_id`, `defect`, `date_in`, `date_out`, and an `outcome` of `repaired`, `not_repaired`, `no_fault_found`, `awaiting_parts` or `in_shop`. The last has no `date_out`, and the others need one |
 | `DELETE /vehicles/:vin/visits/:id` | adviser | Voids a visit that was logged by mistake |
+| `POST /vehicles/:vin/defects/rename` | adviser | `from`, `to`. The reply has `renamed`, the number of visits that changed, and `is_flagged` |
 | `GET /vehicles/:vin/visits/:id/changes` | adviser | The visit's entries, oldest first. Each has an `id`, an `action` of `logged`, `corrected` or `voided`, `changed_by` (an account's id), `changed_at`, and the `visit` as that change left it. Bringing back a void visit is `corrected` |
 | `POST /vehicles/:vin/flags/:id/reversal` | officer | `reason` |
 | `GET /flagged-vehicles.csv` | officer | Each flagged vehicle's current totals, and the visit that crossed the line |
 
-A defect is free text, so two wordings count apart, as "air bag" and "airbag" or "stalls" and "stalling" do. That can hide a due flag until an adviser corrects a visit, so use the name that the vehicle's page shows.
+A defect is free text, so two wordings count apart, as "air bag" and "airbag" or "stalls" and "stalling" do. That can hide a due flag, so use the name that the vehicle's page shows, and merge two wordings with `POST /vehicles/:vin/defects/rename`.
+
+A rename gives the name `to` to all of that vehicle's visits for `from`, even those that are void or outside the window, and each gets a `corrected` entry. Both names are read as a visit's defect is. If the vehicle already has `to`, their attempts add up, which may raise a flag. If no visit has `from`, it gets 400, and otherwise, if the names are the same, `renamed` is 0. One that would make a repeat, or give an open visit a later one, gets the 409 described below, and renames nothing. That names the visit for `to` that's in the way. Void or correct one of the pair, and send it again.
 
 Two trips for one defect that begin on the same day are one visit. Logging a second, making one by a correction or bringing a void one back gets 409, with the code `repeated_visit` and the other visit's id in the message. If the stay went on, correct that visit's day out. Any other overlap of closed visits is accepted.
 
 A visit whose outcome is `in_shop` is open, until a correction gives it a day out. It counts as if its day out were today, or its day in if that's later. So that no flag comes early, **today is the latest day that has begun in every time zone, and it turns at 12:00 UTC.**
 
-`is_in_shop` says whether a vehicle has an open visit that isn't void. `flag_due_on` is the day that its days will reach the threshold if it's left alone, and is left out if it's flagged or that day never comes. Within a minute of that day's turn, or of the service's start, it's flagged and its mail is queued. If the visit that crossed the line is open, the flag and the export have no day out, and the mail says that the vehicle is still in the shop.
+`is_in_shop` says whether a vehicle has an open visit that isn't void. `flag_due_on` is the day that its days will reach the threshold if it's left alone, and is left out if it's flagged or that day never comes. Within a minute of that day's turn, or of the service's start, it's flagged and its mail is queued. That has two limits. A change of any program's terms may hold up a new day's flags, and their minute then runs from its end. And the minute only covers raising the flags: their mails go as fast as the relay allows, eight at a time from each copy. If the visit that crossed the line is open, the flag and the export have no day out, and the mail says that the vehicle is still in the shop.
 
 A forgotten open visit would flag a sound car, so it can't have a later one for the same defect, unless either is void. Logging or correcting either one into such a pair gets 409, with the code `visit_still_open` and the other visit's id in the message.
 
@@ -80,9 +83,10 @@ These hold for any history and terms that the code is given (src/coverage.stet, 
 - A new flag holds a true copy of the visit that crossed the line. The visits before it reach no threshold, and the flag has the rule, the total and the threshold that they reach with it.
 - No change leaves two visits, neither of them void, with the same defect and day in, unless they were already a pair.
 - No change removes or alters a flag, except to reverse it, once. A standing flag can be reversed exactly when the totals are under both thresholds.
-- A claim, a visit, a correction or a void is only refused if it names a visit or a claim that the vehicle doesn't have, reuses an id, would be the 1,001st, or would make a repeat or such a pair. A correction of the vehicle, new terms or a new day is never refused. A refusal changes nothing. The routes' own checks on input come before this.
-- A change does what it says to the vehicle, visit or claim that it names, and adds, alters or removes no other.
-- An accepted change gives an entry to record exactly when it leaves a visit different. The entry names that visit, and has its new details and the action that was asked for.
+- A claim, a visit, a correction, a void or a rename is only refused if it names a visit, a claim or a defect that the vehicle doesn't have, reuses an id, would be the 1,001st, or would make a repeat or such a pair. A correction of the vehicle, new terms or a new day is never refused. A refusal changes nothing. The routes' own checks on input come before this.
+- A change does what it says to the vehicle, visits or claim that it names, and adds, alters or removes no other.
+- A rename changes all of that defect's visits or none, and nothing about them but the defect. The days out of service stay the same, and the new name gets the attempts of both.
+- An accepted change gives one entry to record for each visit that it leaves different, and no other. The entry names that visit, and has its new details and the action that was asked for, which for a rename is `corrected`.
 
 The window, totals and thresholds that are worked out for the page, the list and the export meet the same definitions, for the visits that were loaded (src/reports.stet). A line of the export has those days, and a defect with the most attempts (src/buybacks.stet).
 
@@ -111,6 +115,7 @@ The upgrade for open visits took about 8 s with 100,000 vehicles. A build from b
 - `is_in_shop`, the list's filters, and that `flag_due_on` is saved and shown as it was worked out.
 - That the case desk is told of every flag: through crashes and outages, after a reversal, while other mails keep failing, and through a relay that needs a login. test/picky_relay.py and test/relay_login.py do those last two with real TLS. A wrong password leaves the mail waiting, and slow/login_restart.py, which is run by hand, sees it go after a restart with the right one.
 - The locks between callers, which keep two who send the same visit from both logging it, or from leaving an open visit with a later one, in simulated races and with two built servers (test/two_servers.py).
+- That a rename is saved whole or not at all, through races and faults, and how long one takes. test/two_servers.py holds a rename of 1,000 visits to 10 s, and it took about half a second.
 - That reads go on during a recount (test/long_recount.py), and how long one takes (slow/large_recount.py, which is run by hand).
 - Who and when an entry names, the list of a visit's entries, and the first entries of visits that an earlier build saved. Which visit a refusal names, and the order of refusals.
 - Roles, the checks on input, and which names are the same defect.
