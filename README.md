@@ -72,25 +72,34 @@ A list has up to 100 `items`, and its `next` is the `after` for the following pa
 
 ### Proved
 
-These hold for any history and terms that the code is given (src/coverage.stet, src/visits.stet, src/totals.stet and src/history.stet):
+The proofs are about one vehicle's values in memory (src/coverage.stet, src/visits.stet, src/totals.stet and src/history.stet). They hold for any history and terms, but leave out three things, which the later sections cover:
+
+- **The database, the replies and the mail.** They don't say that the right rows were loaded, that a change was saved whole while others raced with it, or what was sent.
+- **Which vehicles are recounted** when a program's terms change or a day passes. The rules below hold for a vehicle once it's been found.
+- **Reading a request.** A route may refuse one before these rules apply. And here two visits are for one defect only if their saved names are exactly alike. Ignoring case, extra spaces and invisible characters is only tested.
+
+Counting:
 
 - The window has exactly the days from delivery on which the vehicle is less than the program's months old.
 - A defect's attempts are exactly its visits that start inside the window. The days out of service are exactly the window's days that some visit covers, so an overlap counts once. A void visit, or one that starts after the window closes, adds nothing.
 - An open visit covers the days through today, or its day in if that's later, and today turns at 12:00 UTC. Closing one on today's date changes neither total.
-- After any change that's accepted, a vehicle with no flag would reach a threshold on its `flag_due_on` and every day after, and on no day before. If it has none, it never would. A flagged vehicle has none. Finding the vehicle on that day is only tested.
-- No change gives an open visit a later one for the same defect, neither of them void.
-- After any change that's accepted, a vehicle that reaches a threshold is flagged. No flag is raised on one that doesn't, or that's already flagged.
-- A new flag holds a true copy of the visit that crossed the line. The visits before it reach no threshold, and the flag has the rule, the total and the threshold that they reach with it.
-- No change leaves two visits, neither of them void, with the same defect and day in, unless they were already a pair.
-- No change removes or alters a flag, except to reverse it, once. A standing flag can be reversed exactly when the totals are under both thresholds.
-- A claim, a visit, a correction, a void or a rename is only refused if it names a visit, a claim or a defect that the vehicle doesn't have, reuses an id, would be the 1,001st, or would make a repeat or such a pair. A correction of the vehicle, new terms or a new day is never refused. A refusal changes nothing. The routes' own checks on input come before this.
+- The page and the list work out their window and totals by these rules, and have the program's thresholds (src/reports.stet). A line of the export has those days out of service, and a defect with the most attempts (src/buybacks.stet). The export's other columns are only tested.
+
+Flags, where a vehicle is *flagged* if it has one that hasn't been reversed:
+
+- After an accepted change, a vehicle that reaches a threshold is flagged. No flag is raised on one that doesn't, or that's already flagged.
+- After an accepted change, `flag_due_on` is the first day on which the vehicle would reach a threshold if it were left alone. It has none if it's flagged, or if that day never comes.
+- A new flag has the defect and dates of the visit that crossed the line. That's the first with which a total reaches its threshold, going by day in and then by the order logged. The flag also has the rule, the threshold, and the total as of that visit.
+- No change removes or alters a flag, except to reverse it, once. It can be reversed exactly when both totals are under their thresholds. Who may do that, and the need for a reason, aren't proved.
+
+Changes:
+
+- No change makes a repeat: two visits, neither of them void, with the same defect and day in. A pair that an earlier build saved may stay.
+- No change gives an open visit a later one for the same defect, unless either is void.
+- A change to a claim or to visits is only refused if it would break one of those two rules, would add a 1,001st claim or visit, reuses an id, or names a visit, claim or defect that the vehicle doesn't have. Correcting the vehicle, or recounting it for new terms or a new day, is never refused. A refusal changes nothing.
 - A change does what it says to the vehicle, visits or claim that it names, and adds, alters or removes no other.
 - A rename changes all of that defect's visits or none, and nothing about them but the defect. The days out of service stay the same, and the new name gets the attempts of both.
-- An accepted change gives one entry to record for each visit that it leaves different, and no other. The entry names that visit, and has its new details and the action that was asked for, which for a rename is `corrected`.
-
-The window, totals and thresholds that are worked out for the page, the list and the export meet the same definitions, for the visits that were loaded (src/reports.stet). A line of the export has those days, and a defect with the most attempts (src/buybacks.stet).
-
-The proofs stop at values in memory. They don't say that the right rows or terms were loaded, that the result was saved, or what was sent.
+- An accepted change makes one entry for each visit that it adds or alters, and no other. The entry has that visit's new details, and says whether it was logged, corrected or voided. A rename's say `corrected`.
 
 ### Checked at each commit
 
