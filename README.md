@@ -125,6 +125,6 @@ The upgrade for open visits took about 8 s with 100,000 vehicles. A build from b
 - That the case desk is told of every flag: through crashes and outages, after a reversal, while other mails keep failing, and through a relay that needs a login. test/picky_relay.py and test/relay_login.py do those last two with real TLS. A wrong password leaves the mail waiting, and slow/login_restart.py, which is run by hand, sees it go after a restart with the right one.
 - The locks between callers, which keep two who send the same visit from both logging it, or from leaving an open visit with a later one, in simulated races and with two built servers (test/two_servers.py).
 - That a rename is saved whole or not at all, through races and faults, and how long one takes. test/two_servers.py holds a rename of 1,000 visits to 10 s, and it took about half a second.
-- That reads go on during a recount (test/long_recount.py), and how long one takes (slow/large_recount.py, which is run by hand).
+- That reads go on during a recount (test/long_recount.py), and how long one takes (slow/large_recount.py, which is run by hand). slow/resent_terms.py times one that's sent again after a restart, during a vacuum, and 100,000 flags took about 20 s. test/stale_statistics.py limits the rows that Postgres reads to flag a fleet when it believes that there are next to no flags.
 - Who and when an entry names, the list of a visit's entries, and the first entries of visits that an earlier build saved. Which visit a refusal names, and the order of refusals.
 - Roles, the checks on input, and which names are the same defect.

@@ -288,5 +288,36 @@ pub Migrations is db.Schema {
       "index_vehicle_by_due",
       "create index concurrently if not exists vehicle_by_due on vehicle (flag_due_on) where flag_due_on is not null",
     ),
+
+    // This is the same rule, but it has to look up the vehicle's own flag. Given `exists` beside
+    // `or`, Postgres may read every flag for each vehicle, if it believes that there are few.
+    db_rules.always(
+      "vehicle_has_flag_when_due",
+      "vehicle",
+      """
+        (select id from flag where flag.vin = vehicle.vin and reversal is null) is not null
+        or not exists (
+          select 1 from program,
+            lateral (
+              select date_trunc('month', vehicle.delivered_on::timestamp)
+                + make_interval(months => program.coverage_months) as begins) last_month,
+            lateral (
+              select daterange(vehicle.delivered_on, least(
+                last_month.begins::date + (extract(day from vehicle.delivered_on)::int - 1),
+                (last_month.begins + interval '1 month')::date)) as days) covered,
+            lateral (
+              select max(stay.attempts) as attempts, range_agg(stay.days) as days_out
+              from (
+                select count(*) filter (where covered.days @> date_in) over (partition by defect) as attempts,
+                  daterange(date_in, coalesce(date_out, greatest(
+                    date_in, coalesce(vehicle.flag_due_on, upper(covered.days)) - 1)), '[]') * covered.days as days
+                from visit where visit.vin = vehicle.vin and not is_void) stay) counted
+          where program.id = vehicle.program_id and (
+            counted.attempts >= program.attempt_threshold
+            or program.day_threshold <= (
+              select sum(upper(run.days) - lower(run.days)) from unnest(counted.days_out) run (days))))
+        """,
+    ),
+    db_rules.drop("vehicle_is_flagged_when_due"),
   ]
 }

@@ -66,7 +66,7 @@ fn reverse_flag(account_id: Int = 1, reason: Str = "A mistake.") -> Statement {
 
 // ## A vehicle that's due is flagged
 
-const unflagged: Str = "vehicle_is_flagged_when_due"
+const unflagged: Str = "vehicle_has_flag_when_due"
 
 // A rule that counted too few would miss a flag, and one that counted too many would refuse a fair
 // request. So this finds its totals by moving the thresholds.

@@ -98,8 +98,9 @@ pub fn set_terms(edit tx: Tx, officer: Officer, program_id: Int, terms: Terms) -
 
   vins = might_reach(edit tx, program_id, terms)
 
-  // Postgres has no statistics for the flags that this adds. As they pile up, it would start
-  // parallel workers for each batch, which takes far longer than the batch does.
+  // Postgres has no statistics for the flags that this adds. As they pile up, it would read them
+  // all or start parallel workers for each batch, which takes far longer than the batch does.
+  tx.execute("set local enable_seqscan = off")
   tx.execute("set local max_parallel_workers_per_gather = 0")
 
   now = Clock.now()
