@@ -6,6 +6,7 @@ import http.client
 import itertools
 import json
 import os
+import re
 import shutil
 import socket
 import subprocess
@@ -120,6 +121,13 @@ def test_no_kind_of_write_holds_up_any_read(pool):
         assert [write.result() for write in writes] == [status] * 30, (method, path)
 
 
+def test_a_pool_that_is_too_small_is_refused():
+    for size in ["1", "2", "3"]:
+        settings = {**os.environ, **SETTINGS, "SQL_POOL": size}
+        ended = subprocess.run([os.environ["PROGRAM"]], env=settings, capture_output=True, text=True, timeout=20)
+        assert ended.returncode == 2 and re.search(r"SQL_POOL.*\b4\b", ended.stderr), ended
+
+
 def test_slow_senders_hold_up_no_write():
     with contextlib.ExitStack() as senders:
         for _ in range(30):
@@ -135,6 +143,7 @@ if not shutil.which("psql"):
         reason.write("It needs psql, to hold a lock.")
     sys.exit()
 
+test_a_pool_that_is_too_small_is_refused()
 with ThreadPoolExecutor(32) as pool:
     with serving():
         add_car()
