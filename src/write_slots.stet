@@ -11,6 +11,9 @@ pub data Limited { at_once: Int, max_body: Size }
 
 // Writes get half of the connections that a transaction can use.
 pub fn for_pool(connections: Int, max_body: Size) -> Limited {
+  // One write can always run, and however many are waiting, a read can get a connection.
+  claim 1 <= result.at_once < connections - reserved_connections
+
   Limited { at_once: max((connections - reserved_connections) / 2, 1), max_body }
 }
 
