@@ -14,7 +14,7 @@ It needs Postgres 14 or later to be installed. This builds it, and serves it at 
 | Setting | |
 |-|-|
 | `DATABASE_URL` | The Postgres database, which a release needs |
-| `SQL_POOL` | How many connections to the database a copy may have, 16 by default. Writes use under half of them |
+| `SQL_POOL` | How many connections to the database a copy may have, 16 by default. Writes use under half of them. With fewer than 4, which would leave none for reads, it refuses to start |
 | `ADMIN_TOKEN` | The first admin's token, of at least 16 bytes |
 | `SMTP` | The mail relay's HOST:PORT, which has to offer TLS. In development, `log` prints each mail |
 | `SMTP_LOGIN` | user:password@HOST, if the relay needs a login |

@@ -40,7 +40,7 @@ fn main() {
   }
 
   http_config = http.Config { max_body: 65_536, staff_role: Int(Role.admin) }
-  connections = settings.int("SQL_POOL", 1, 1024) else 16
+  connections = settings.int("SQL_POOL", write_slots.least_connections, 1024) else 16
   addresses = notices.addresses_from_settings()
   _ = notices.relay_from_settings()  // Each core makes its own, below.
 

@@ -7,14 +7,19 @@ import server/slots
 // The library keeps this many connections for statements that aren't in a transaction.
 const reserved_connections = 2
 
+// Besides those, a pool needs one for a write and one for a read.
+pub const least_connections = reserved_connections + 2
+
 pub data Limited { at_once: Int, max_body: Size }
 
 // Writes get half of the connections that a transaction can use.
 pub fn for_pool(connections: Int, max_body: Size) -> Limited {
+  proved require connections >= least_connections
+
   // One write can always run, and however many are waiting, a read can get a connection.
   claim 1 <= result.at_once < connections - reserved_connections
 
-  Limited { at_once: max((connections - reserved_connections) / 2, 1), max_body }
+  Limited { at_once: (connections - reserved_connections) / 2, max_body }
 }
 
 pub Limited is http.Order<Text> {
