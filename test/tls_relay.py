@@ -31,6 +31,7 @@ SETTINGS = {
 # How the relay answers a mail about each of these defects. None hangs up.
 FAILURES = {"refused": "550 5.7.1 no", "deferred": "451 4.7.1 later", "dropped": None}
 tried, accepted = set(), {}
+message_ids = []  # of every try, in order
 
 USER, PASSWORD = "tracker", "the-relays-password"
 refused_logins = []
@@ -81,8 +82,9 @@ class Relay(socketserver.BaseRequestHandler):
         raw = b""
         while (line := self.lines.readline()) not in (b".\r\n", b""):
             raw += line
-        text = email.message_from_bytes(raw, policy=email.policy.default).get_content()
-        vin, defect = re.search(r"Vehicle (\w+).*Defect: ([^\r\n]*)", text, re.S).groups()
+        mail = email.message_from_bytes(raw, policy=email.policy.default)
+        vin, defect = re.search(r"Vehicle (\w+).*Defect: ([^\r\n]*)", mail.get_content(), re.S).groups()
+        message_ids.append(mail["Message-ID"])
         tried.add(vin)
         if defect not in FAILURES:
             accepted[vin] = defect
