@@ -921,6 +921,36 @@ test "whatever fails, a flag is only marked as sent once the case desk has its m
   })
 }
 
+fn message_ids(since: scenarios.Checkpoint) -> List<Text> {
+  since.outgoing_calls(to_desk).map(call => call.header("message-id"))
+}
+
+test "a mail that the relay doesn't confirm has the same id at its next try, even after a restart" {
+  with_car((ann, _) => {
+    since = checkpoint()
+    set_peer("smtp", :slow(5s))
+    flag_car(ann)
+    expect becomes_true(1m, () => message_ids(since).size == 1)
+    kill()
+    set_peer("smtp", :ok)
+    start([])
+    expect becomes_true(30m, () => waiting_flags() == 0)
+
+    ids = message_ids(since)
+    expect ids == [ids[0], ids[0]]
+  })
+}
+
+// That build may have tried it already. It made the id from the flag's and the database's.
+test "a mail that an earlier build left waiting has the id that it gave it" {
+  later: List<Sql> = ["update st_database set id = 'a known database'"]
+  with_saved_repeats(later, (_, _) => {
+    expect becomes_true(5s, () => waiting_flags() == 0)
+    expect message_ids(scenarios.Checkpoint {})
+      == ["<a0ba9f5b7756af536f6a0e79252f7bff@example.com>"]
+  })
+}
+
 // ## Lists and the export
 
 test "vehicles are listed a page at a time with their totals, and can be filtered" {

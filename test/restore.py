@@ -6,9 +6,11 @@ import shutil
 import subprocess
 import sys
 
-from tls_relay import add_program, flag_vehicle, is_marked_sent, message_ids, serving, wait_until
+from tls_relay import add_program, call, flag_vehicle, is_marked_sent, message_ids, serving, wait_until
 
 DATABASE = os.environ["DATABASE_URL"]
+VIN = "1HGCM82633A004352"
+CAR = f"/vehicles/{VIN}"
 
 
 def back_up():
@@ -33,6 +35,49 @@ def test_a_flag_after_a_restore_has_a_new_id(backup):
     assert len(set(ids)) == 3, ids
 
 
+def stay(defect, day_in, day_out):
+    return {"claim_id": 1, "defect": defect, "date_in": f"2026-{day_in}", "date_out": f"2026-{day_out}", "outcome": "repaired"}
+
+
+def add_car_near_the_line():
+    """It has three attempts at one defect, and a fourth under another name or before its delivery."""
+    call("POST", "/vehicles", {"vin": VIN, "program_id": 1, "delivered_on": "2026-01-15"})
+    call("POST", f"{CAR}/claims", {"complaint": "It leaks."})
+    for defect, day in [("drip", "02-22"), ("leak", "01-10"), ("leak", "02-01"), ("leak", "02-08"), ("leak", "02-15")]:
+        assert not call("POST", f"{CAR}/visits", stay(defect, day, day))["is_flagged"]
+
+
+WAYS_TO_FLAG = [
+    ("POST", f"{CAR}/visits", stay("leak", "03-01", "03-01")),
+    ("PUT", f"{CAR}/visits/1", stay("leak", "02-22", "02-22")),
+    ("POST", f"{CAR}/defects/rename", {"from": "drip", "to": "leak"}),
+    ("PUT", CAR, {"program_id": 1, "delivered_on": "2026-01-01"}),
+    ("PUT", "/programs/1", {"name": "Standard", "coverage_months": 18, "attempt_threshold": 3, "day_threshold": 30}),
+]
+
+
+def test_no_two_flags_share_an_id_however_they_are_raised(backup):
+    """Each way is taken twice from one backup, so that the two flags are as alike as can be."""
+    for request in WAYS_TO_FLAG * 2:
+        restore(backup)
+        with serving():
+            earlier = set(message_ids)
+            call(*request)
+            assert id_of_mail(VIN) not in earlier, request
+
+
+def test_a_mail_that_is_waiting_in_a_backup_keeps_its_id():
+    message_ids.clear()
+    with serving():
+        flag_vehicle(3, "deferred")
+        wait_until(lambda: message_ids)
+    restore(back_up())
+    tries = len(message_ids)
+    with serving():
+        wait_until(lambda: len(message_ids) > tries, 120)
+    assert len(set(message_ids)) == 1, message_ids
+
+
 if not (shutil.which("psql") and shutil.which("pg_dump")):
     with open(os.environ["SKIP_FILE"], "w") as reason:
         reason.write("It needs psql and pg_dump, to take and restore a backup.")
@@ -40,4 +85,8 @@ if not (shutil.which("psql") and shutil.which("pg_dump")):
 
 with serving():
     add_program()
-test_a_flag_after_a_restore_has_a_new_id(back_up())
+    add_car_near_the_line()
+backup = back_up()
+test_no_two_flags_share_an_id_however_they_are_raised(backup)
+test_a_flag_after_a_restore_has_a_new_id(backup)
+test_a_mail_that_is_waiting_in_a_backup_keeps_its_id()
