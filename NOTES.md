@@ -29,6 +29,8 @@
 13. No request fails because a flag is waiting to be raised.
 14. A rename changes all of that defect's visits or none, even when callers race.
 15. A rename changes nothing about a visit but its defect, so the days out of service stay the same.
+16. With any pool that the service accepts, reads go on during a change of terms.
+17. No two flags' mails share a `Message-ID`, even across a restore. Every try of one has the same.
 
 ## Other rules
 - The window opens on the day of delivery, and closes the day before the same day of the month, the
@@ -80,6 +82,7 @@
 - The case desk's mail is tried until the relay accepts it, even if the flag has been reversed by
   then, and may arrive again after a crash, or if the relay doesn't confirm it. A mail that the
   relay keeps refusing holds up no other, once it has had its first try. A reversal sends no mail.
+- A flag that an earlier build saved keeps the `Message-ID` that it would have had from that build.
 - A relay that stalls may delay other mails. Eight are sent at once, and it has ten minutes to
   confirm each, so if it stalls on eight, the rest wait that long.
 - If the relay refuses the login, the mail's next try is at least a minute later, even after a

@@ -123,6 +123,7 @@ The upgrade for open visits took about 8 s with 100,000 vehicles. A build from b
 - That a new day raises its flags on time, and once: after a restart or an outage of the database, and with no request failing meanwhile. test/many_due.py starts two built servers with 5,000 vehicles due. They were flagged in about 4 s, and a relay on the same machine had every mail in about 30 s. The script holds the flags to a minute, but only checks that the mails all arrive.
 - `is_in_shop`, the list's filters, and that `flag_due_on` is saved and shown as it was worked out.
 - That the case desk is told of every flag: through crashes and outages, after a reversal, while other mails keep failing, and through a relay that needs a login. test/picky_relay.py and test/relay_login.py do those last two with real TLS. A wrong password leaves the mail waiting, and slow/login_restart.py, which is run by hand, sees it go after a restart with the right one.
+- That each flag's mail has a `Message-ID` of its own, and the same one at every try, through a restart, an upgrade or the restore of a backup (test/restore.py).
 - The locks between callers, which keep two who send the same visit from both logging it, or from leaving an open visit with a later one, in simulated races and with two built servers (test/two_servers.py).
 - That a rename is saved whole or not at all, through races and faults, and how long one takes. test/two_servers.py holds a rename of 1,000 visits to 10 s, and it took about half a second.
 - That reads go on during a recount (test/long_recount.py), and how long one takes (slow/large_recount.py, which is run by hand). slow/resent_terms.py times one that's sent again after a restart, during a vacuum, and 100,000 flags took about 20 s. test/stale_statistics.py limits the rows that Postgres reads to flag a fleet when it believes that there are next to no flags.

@@ -94,6 +94,7 @@ Flags is tables.Shared {
   name = "flag"
   fixed = [
     "vin", "visit_id", "defect", "date_in", "date_out", "rule", "total", "threshold", "raised_at",
+    "mail_key",
   ]
 }
 

@@ -319,5 +319,14 @@ pub Migrations is db.Schema {
         """,
     ),
     db_rules.drop("vehicle_is_flagged_when_due"),
+
+    // The default comes second, so that the flags that are already saved get no key.
+    db.step(
+      "add_flag_mail_key",
+      """
+        alter table flag add column mail_key uuid;
+        alter table flag alter column mail_key set default gen_random_uuid()
+        """,
+    ),
   ]
 }

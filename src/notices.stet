@@ -31,7 +31,11 @@ pub fn relay_from_settings() -> mail.Relay {
   }
 }
 
-data Notice is Row { id: Int, vin: Text, crossing: Crossing, raised_at: Moment }
+data Notice is Row { id: Int, vin: Text, crossing: Crossing, raised_at: Moment, mail_key: Text? }
+
+// A mail's Message-ID is made from this. The job's own key comes from the flag's id, which is given
+// out again after a restore. It's only for a flag that an earlier build may have tried with it.
+fn mail_key(job: jobs.Job<Notice>) -> Text { job.value.mail_key else job.idempotency_key }
 
 // Runs until the server stops. A mail is tried until the relay accepts it.
 pub fn send_all(relay: mail.Relay, addresses: Addresses) {
@@ -42,7 +46,7 @@ pub fn send_all(relay: mail.Relay, addresses: Addresses) {
     once_per: "id",
     begin,
     job => jobs.require_sent(
-      mail.try_send_smtp(relay, job.idempotency_key, job.value.to_mail(addresses))
+      mail.try_send_smtp(relay, mail_key(job), job.value.to_mail(addresses))
     ),
     mark_sent,
     jobs.Options { give_up: :not_ever },

@@ -73,8 +73,11 @@ def test_a_mail_that_is_waiting_in_a_backup_keeps_its_id():
         wait_until(lambda: message_ids)
     restore(back_up())
     tries = len(message_ids)
+
+    # A deferred mail would wait five minutes for its next try.
+    subprocess.run(["psql", "-qX", DATABASE, "-c", "update st_call set next = added"], check=True)
     with serving():
-        wait_until(lambda: len(message_ids) > tries, 120)
+        wait_until(lambda: len(message_ids) > tries)
     assert len(set(message_ids)) == 1, message_ids
 
 
