@@ -664,6 +664,15 @@ test "a reason that shows nothing is no reason, and a defect needs a name that s
   })
 }
 
+test "a NUL in a complaint or a program's name is refused, and the reply names the field" {
+  with_car((ann, olga) => {
+    refused = ann.post("{car}/claims", `{"complaint":"a\u0000b"}`)
+    expect refused.status() == 400 and refused.text_at("field") == "complaint"
+    expect olga.post("/programs", terms().replace("Standard", `a\u0000b`)).text_at("field")
+      == "name"
+  })
+}
+
 test "a name or a reason that an earlier build saved can still be read" {
   with_car((ann, _) => {
     flag_car(ann)
