@@ -673,6 +673,49 @@ test "a NUL in a complaint or a program's name is refused, and the reply names t
   })
 }
 
+test "a NUL in any text of any request is left out of a defect's name, or refused by its field" {
+  with_car((ann, _) => {
+    flag_car(ann)
+    expect ann.delete("{car}/visits/1").status() == 200
+    requests: List<(Text, Text, Text)> = [
+      ("POST", "/accounts", `{"name":"bob","role":"adviser"}`),
+      ("POST", "/programs", terms()),
+      ("PUT", "/programs/1", terms()),
+      (
+        "POST",
+        "/vehicles",
+        `{"vin":"1HGCM82633A000001","program_id":1,"delivered_on":"2026-01-01"}`,
+      ),
+      ("PUT", car, `{"program_id":1,"delivered_on":"2026-01-01"}`),
+      ("POST", "{car}/claims", `{"complaint":"It leaks."}`),
+      ("POST", "{car}/flags/1/reversal", `{"reason":"A mistake."}`),
+      ("POST", "{car}/visits", visit("leak", "2026-02-01", "2026-02-01")),
+      ("PUT", "{car}/visits/1", visit("leak", "2026-03-01", "2026-03-01")),
+      ("POST", "{car}/defects/rename", `{"from":"leak","to":"leak"}`),
+    ]
+
+    // A new route has to be listed. The one for a new token has no body.
+    expect scenarios.served_routes().count(((method, _)) => method == "POST" or method == "PUT")
+      == requests.size + 1
+
+    for (method, path, body) in requests {
+      for member in json.parse(body).root().entries() {
+        field = member.name
+        if not body.contains(`"` + field + `":"`) { continue }
+        with_nul = body.replace(`"` + field + `":"`, `"` + field + `":"\u0000`)
+        reply = admin().call(method, path, with_nul)
+        if field == "defect" or field == "from" or field == "to" {
+          expect reply.status() == if path.ends_with("/visits") { 201 } else { 200 }
+        } else {
+          expect reply.status() == 400 and reply.text_at("field") == field
+        }
+      }
+    }
+
+    expect ann.get(car).json_at("attempts") == `{"leak":2}`
+  })
+}
+
 test "a name or a reason that an earlier build saved can still be read" {
   with_car((ann, _) => {
     flag_car(ann)
