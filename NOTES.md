@@ -59,7 +59,8 @@
   corrected without leaving its defect and day in. Once it's void or has left them, it can't return
   while another visit has them. A rename takes them along together, unless a visit for the new name
   has their day in.
-- A name, a complaint or a reason has to have a character that shows.
+- A name, a complaint or a reason has to have a character that shows. A NUL is left out of a
+  defect's name, like any invisible character. In any other field it gets 400, which names the field.
 - A vehicle can have up to 1,000 claims and 1,000 visits.
 - Any adviser may correct or void any visit. A void visit is still listed, and counts again if it's
   corrected, but not if its defect is renamed. Only an officer may correct a vehicle's program or day

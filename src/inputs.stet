@@ -5,8 +5,14 @@ import unicode
 import ./coverage { Day }
 
 // These are only for requests. A saved row may be from a build that asked less, so read it as Text.
-pub type Name = Text where is_words(it, 100), "must have 1 to 100 characters"
-pub type Prose = Text where is_words(it, 2000), "must have 1 to 2000 characters"
+pub type Name = Storable where is_words(it, 100), "must have 1 to 100 characters"
+pub type Prose = Storable where is_words(it, 2000), "must have 1 to 2000 characters"
+
+// This may have a NUL, since it's saved without the characters that don't show.
+pub type DefectName = Text where is_words(it, 100), "must have 1 to 100 characters"
+
+// Postgres would refuse a NUL too, but without naming the field.
+type Storable = Text where not it.has(0), "can't have a NUL"
 
 fn is_words(text: Str, most: Int) -> Bool {
   not unicode.trim(without_unseen(text)).is_empty() and text.char_count() <= most

@@ -6,6 +6,7 @@ test "no name, complaint or reason can be made of nothing that shows" {
   for unseen in samples.unseen_chars() {
     for space in spaces {
       blank = "{unseen}{space}{unseen}"
+      expect DefectName.of(copy blank) is none
       expect Name.of(copy blank) is none and Prose.of(blank) is none
     }
   }
@@ -15,6 +16,8 @@ test "one character that shows is enough, in any script" {
   shown = each("a", "7", ".", "é", "ж", "車", "ب", "🚗")
   for unseen in samples.unseen_chars() {
     text = "{unseen} {shown}{unseen}"
-    expect Name.of(copy text) is not none and Prose.of(text) is not none
+    is_nul = unseen == '\u{0}'
+    expect DefectName.of(copy text) is not none
+    expect (Name.of(copy text) is none) == is_nul and (Prose.of(text) is none) == is_nul
   }
 }

@@ -10,7 +10,7 @@ import ./access { Adviser }
 import ./coverage { Day }
 import ./histories
 import ./history { Claim, Vin }
-import ./inputs { Name, Prose }
+import ./inputs { DefectName, Prose }
 import ./reports { EntryView }
 import ./visits { Outcome, Visit }
 
@@ -34,7 +34,7 @@ fn log_claim(caller: Adviser, edit tx: Tx, vin: Vin, new: NewClaim) -> Created<L
 
 data VisitDetails is Json {
   claim_id: Int,
-  defect: Name,
+  defect: DefectName,
   date_in: Day,
   date_out: Day?,
   outcome: Outcome,
@@ -97,7 +97,7 @@ fn void_visit(caller: Adviser, edit tx: Tx, vin: Vin, id: Int) -> Recounted {
   Recounted { id, is_flagged: saved.is_flagged }
 }
 
-data Rename is Json { from: Name, to: Name }
+data Rename is Json { from: DefectName, to: DefectName }
 data Renamed is Json { renamed: Int, is_flagged: Bool }
 
 fn rename_defect(caller: Adviser, edit tx: Tx, vin: Vin, names: Rename) -> Renamed {
