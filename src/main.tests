@@ -4,7 +4,8 @@ import json
 import keys { FakeKeys }
 import sql
 import tasks
-import time
+import time { Date }
+import unicode
 import server/access_test { Customer }
 import server/db { Schema }
 import server/scenarios {
@@ -1733,6 +1734,54 @@ test "whatever fails, a rename changes every visit or none, and its retry adds n
 
     expect_renamed(2, rename(retrying, a.path, "stalls", "stalling"))
     for id in 1..=2 { expect a.actions(id) == ["logged", "corrected"] }
+  })
+}
+
+// ## Names that the page shows
+
+// Saves one-day visits under just this name, as an earlier build may have.
+fn Car.save_each(self, defect: Str, days: [Str]) {
+  with db.Pool = db.new_pool(), db.Db = test_db.of_scene() {
+    for on in days {
+      date = Date.parse("2026-{on}") else panic("not a date")
+      db.transaction(tx => tx.execute("""
+        with logged as (
+          insert into visit (vin, claim_id, defect, date_in, date_out, outcome, is_void)
+          values ({@vin}, {@claim_id}, {defect}, {date}, {date}, 'repaired', false) returning *)
+        insert into visit_change (visit_id, action, claim_id, defect, date_in, date_out, outcome, is_void)
+          select id, 'logged', claim_id, defect, date_in, date_out, outcome, is_void from logged
+        """))
+    }
+  }
+}
+
+// Returns each defect's attempts, fewest first.
+fn Car.attempts(self) -> List<Int> {
+  json.decode<Map<Text, Int>>(@page().json_at("attempts")).values().sorted()
+}
+
+fn expect_too_long(field: Str, reply: Reply) {
+  expect reply.status() == 400 and reply.text_at("field") == field
+  expect reply.text_at("error") == "{field}: must have 1 to 100 characters"
+}
+
+const mirror: Str = "Außenspiegel schließt nicht, großes Geräusch außen bei Kälte und Nässe, Fußraum wird regelmäßig naß"
+
+test "a name that grew past 100 characters as it was saved can be sent back" {
+  in_march((a, _) => {
+    (typed, shown) = each(
+      (copy mirror, unicode.lower(mirror).replace("ß", "ss")),
+      ("İ".repeat(100), "i\u{307}".repeat(100)),
+    )
+    is_by_earlier_build = each(false, true)
+    if is_by_earlier_build { a.save_each(shown, ["02-01"]) } else { a.log_each(typed, ["02-01"]) }
+
+    expect a.defects() == [shown]
+    expect a.log(shown, "02-08", "02-08").status() == 201 and a.attempts() == [2]
+    expect a.correct(1, shown, "02-01", "02-02").status() == 200
+    expect_renamed(0, a.rename(shown, shown))
+    expect_renamed(2, a.rename(shown, "mirror"))
+    expect_too_long("defect", a.log("x".repeat(101), "02-15", "02-15"))
   })
 }
 
