@@ -1785,6 +1785,46 @@ test "a name that grew past 100 characters as it was saved can be sent back" {
   })
 }
 
+// Each of these is saved as more than one character.
+const growing: Str = "ßẞİŉǰΐﬃﬆᾷ\u{958}\u{344}\u{fb2c}\u{1d160}"
+
+test "every name that a vehicle's page shows is accepted for it, and no other that's too long" (
+  start: Text,
+  pick: Size,
+) {
+  filler = growing.char_list()[pick % growing.char_count()]
+  chars = start.char_list().first_items(50) + List.filled(100, filler)
+  in_march((a, _) => {
+    a.log_each(Text.from_chars(chars[..100]), ["02-01"])
+    shown = a.defects()[0]
+    a.log_each(shown, ["02-08", "02-15", "02-22"])
+    expect a.correct(1, shown, "02-01", "02-02").status() == 200 and a.attempts() == [4]
+    a.log_each("noise", ["02-23"])
+    expect_renamed(1, a.rename("noise", shown), flagged: true)
+
+    // Now only the flag shows it.
+    expect_renamed(5, a.rename(shown, "mirror"), flagged: true)
+    expect_renamed(5, a.rename("mirror", a.crossing().defect), flagged: true)
+
+    for (own_car, name) in [(a, shown + "7"), (a, shown + "\u{0}"), (new_car(a.client, 2), shown)] {
+      if name.char_count() <= 100 { continue }
+      expect_too_long("defect", own_car.log(name, "03-01", "03-01"))
+      expect_too_long("defect", own_car.correct(1, name, "03-01", "03-01"))
+      expect_too_long("from", own_car.rename(name, "mirror"))
+      expect_too_long("to", own_car.rename("mirror", name))
+    }
+  })
+}
+
+test "a long name that was saved with an invisible character can be sent back to correct its visit" {
+  in_march((a, _) => {
+    name = "ss".repeat(99)
+    a.save_each("{name}\u{200b}", ["02-01"])
+    expect a.correct(1, a.defects()[0], "02-01", "02-01").status() == 200
+    expect a.defects() == [name]
+  })
+}
+
 // ## The server against a plain model
 
 const vins: List<Text> = ["1HGCM82633A000001", "1HGCM82633A000002"]
