@@ -56,6 +56,8 @@ Each takes a bearer token. The roles are `adviser`, `officer` and `admin`, and e
 
 A defect is free text, so two wordings count apart, as "air bag" and "airbag" or "stalls" and "stalling" do. That can hide a due flag, so use the name that the vehicle's page shows, and merge two wordings with `POST /vehicles/:vin/defects/rename`.
 
+A defect's name has up to 100 characters. It can grow as it's saved, as "ß" does to "ss", so a longer one is accepted too if it's exactly as that vehicle's page shows it, for a visit or a flag.
+
 A rename gives the name `to` to all of that vehicle's visits for `from`, even those that are void or outside the window, and each gets a `corrected` entry. Both names are read as a visit's defect is. If the vehicle already has `to`, their attempts add up, which may raise a flag. If no visit has `from`, it gets 400, and otherwise, if the names are the same, `renamed` is 0. One that would make a repeat, or give an open visit a later one, gets the 409 described below, and renames nothing. That names the visit for `to` that's in the way. Void or correct one of the pair, and send it again.
 
 Two trips for one defect that begin on the same day are one visit. Logging a second, making one by a correction or bringing a void one back gets 409, with the code `repeated_visit` and the other visit's id in the message. If the stay went on, correct that visit's day out. Any other overlap of closed visits is accepted.

@@ -40,8 +40,9 @@ data VisitDetails is Json {
   outcome: Outcome,
 }
 
-// Fails with 400 if the dates can't be right.
-fn VisitDetails.to_visit(self) -> Visit {
+// Fails with 400 if the defect's name is too long, or the dates can't be right.
+fn VisitDetails.to_visit(self, edit tx: Tx, vin: Vin) -> Visit {
+  defect = read_defect(edit tx, vin, "defect", @defect)
   if (@date_out is none) != (@outcome == :in_shop) {
     fail inputs.invalid("date_out", "must be left out if the outcome is in_shop, and only then")
   }
@@ -55,13 +56,16 @@ fn VisitDetails.to_visit(self) -> Visit {
     inputs.require_not_future("date_in", @date_in)
   }
 
-  Visit {
-    claim_id: @claim_id,
-    defect: defect_key(@defect),
-    date_in: @date_in,
-    date_out: @date_out,
-    outcome: @outcome,
+  Visit { claim_id: @claim_id, defect, date_in: @date_in, date_out: @date_out, outcome: @outcome }
+}
+
+// A name can grow as it's saved, as "ß" does to "ss", so one that the page shows has no limit.
+fn read_defect(edit tx: Tx, vin: Vin, field: Str, typed: DefectName) -> Text {
+  if typed.char_count() > 100 and not reports.defects_shown(edit tx, vin).has(typed) {
+    fail inputs.invalid(field, "must have 1 to 100 characters")
   }
+
+  defect_key(typed)
 }
 
 // Advisers type or paste a defect's name. A stray capital, an extra space between its words or a
@@ -75,7 +79,7 @@ expect defect_key(" Engine \u{a0}STALLS\n") == "engine stalls"
 data Recounted is Json { id: Int, is_flagged: Bool }
 
 fn log_visit(caller: Adviser, edit tx: Tx, vin: Vin, details: VisitDetails) -> Created<Recounted> {
-  visit = details.to_visit()
+  visit = details.to_visit(edit tx, vin)
   id = histories.new_visit_id(edit tx)
   saved = histories.update(edit tx, caller, vin, :log_visit(id, visit))
   Created(Recounted { id, is_flagged: saved.is_flagged })
@@ -88,7 +92,7 @@ fn correct_visit(
   id: Int,
   details: VisitDetails,
 ) -> Recounted {
-  saved = histories.update(edit tx, caller, vin, :correct_visit(id, details.to_visit()))
+  saved = histories.update(edit tx, caller, vin, :correct_visit(id, details.to_visit(edit tx, vin)))
   Recounted { id, is_flagged: saved.is_flagged }
 }
 
@@ -101,7 +105,8 @@ data Rename is Json { from: DefectName, to: DefectName }
 data Renamed is Json { renamed: Int, is_flagged: Bool }
 
 fn rename_defect(caller: Adviser, edit tx: Tx, vin: Vin, names: Rename) -> Renamed {
-  (from, to) = (defect_key(names.from), defect_key(names.to))
+  from = read_defect(edit tx, vin, "from", names.from)
+  to = read_defect(edit tx, vin, "to", names.to)
   saved = histories.update(edit tx, caller, vin, :rename_defect(from, to))
   Renamed { renamed: saved.visits_changed, is_flagged: saved.is_flagged }
 }
