@@ -1825,6 +1825,81 @@ test "a long name that was saved with an invisible character can be sent back to
   })
 }
 
+// ## Names that look alike
+
+fn expect_one_flag(own_car: Car, date_in: Str) {
+  expect own_car.attempts() == [4] and own_car.page().int_at("flags.size") == 1
+  expect own_car.crossing().rule == :attempts and "{own_car.crossing().date_in}" == "2026-{date_in}"
+}
+
+test "two spellings that look alike are one defect, in either order" {
+  pairs: List<(Text, Text)> = [
+    ("won't start", "won’t start"),
+    ("ABS", "ＡＢＳ"),
+    ("ブレーキ", "ﾌﾞﾚｰｷ"),
+    ("IŞIK", "ışık"),
+    ("FREN SESİ", "fren sesi"),
+    ("check-engine light", "check–engine light"),
+    (`"eco" light`, "“eco” light"),
+  ]
+  in_march(
+    (a, _) => for at, (first, second) in pairs + pairs.map(pair => (pair.1, pair.0)) {
+      b = new_car(a.client, 2 + at)
+      b.log_each(first, ["02-01", "02-08"])
+      expect not is_flagged(b.log(second, "02-15", "02-15"))
+      expect is_flagged(b.log(second, "02-22", "02-22"))
+      expect_one_flag(b, "02-22")
+    }
+  )
+}
+
+test "an accent still counts, and a hyphen isn't a space" {
+  in_march((a, _) => {
+    (first, second) = each(("ΘΟΡΥΒΟΣ", "θόρυβος"), ("air bag", "air-bag"))
+    a.log_each(first, ["02-01", "02-08"])
+    a.log_each(second, ["02-15", "02-22"])
+    expect a.attempts() == [2, 2] and a.page().int_at("flags.size") == 0
+  })
+}
+
+test "another spelling is a repeat, and finds the defect to rename" {
+  in_march((a, _) => {
+    a.log_each("won't start", ["02-01"])
+    expect_repeat_of(1, a.log("won’t start", "02-01", "02-01"))
+    expect_renamed(1, a.rename("won’t start", "no start"))
+  })
+}
+
+test "a new visit adds to the attempts that an earlier build saved, in either spelling" {
+  in_march((a, _) => {
+    a.save_each("won’t start", ["02-01", "02-08", "02-15"])
+    a.log_each(each("won’t start", "won't start"), ["02-22"])
+    expect_one_flag(a, "02-22")
+  })
+}
+
+test "a rename merges two spellings that an earlier build saved" {
+  in_march((a, _) => {
+    a.save_each("won't start", ["02-01", "02-08"])
+    a.save_each("won’t start", ["02-15", "02-22"])
+
+    // The third spelling is neither of those.
+    (from, to) = each(
+      ("won’t start", "won't start"),
+      ("won't start", "won’t start"),
+      ("won‘t start", "won't start"),
+      ("won't start", "won‘t start"),
+    )
+    expect_renamed(2, a.rename(from, to), flagged: true)
+    expect_one_flag(a, "02-22")
+    for id in 1..=4 {
+      page = a.client.get("{a.path}/visits/{id}/changes")
+      expect page.json_at("items.{page.int_at("items.size") - 1}.visit")
+        == a.page().json_at("visits.{id - 1}")
+    }
+  })
+}
+
 // ## The server against a plain model
 
 const vins: List<Text> = ["1HGCM82633A000001", "1HGCM82633A000002"]
