@@ -1900,6 +1900,69 @@ test "a rename merges two spellings that an earlier build saved" {
   })
 }
 
+// How the last build saved a name that has no invisible character.
+fn as_saved_before(typed: Str) -> Text { unicode.words(unicode.name_key(typed)).join(" ") }
+
+test "no request starts a second count with a name that looks alike" (
+  pieces: samples.Pieces,
+  is_by_earlier_build: Bool,
+) {
+  [first, second, third] = samples.spellings(pieces) else panic("there are three")
+  in_march((a, _) => {
+    if is_by_earlier_build {
+      a.save_each(as_saved_before(first), ["02-01"])
+    } else {
+      a.log_each(first, ["02-01"])
+    }
+
+    expect a.log(second, "03-01").int_at("id") == 2
+    a.log_each("{second}7", ["02-08", "02-15"])
+    expect a.attempts() == [2, 2]
+
+    expect_repeat_of(1, a.log(third, "02-01", "02-01"))
+    expect_still_open(2, a.log(third, "03-02", "03-02"))
+    expect a.correct(1, third, "02-01", "02-01").status() == 200 and a.actions(1) == ["logged"]
+    expect_renamed(0, a.rename(second, third))
+
+    expect a.correct(3, third, "02-08", "02-08").status() == 200 and a.attempts() == [1, 3]
+    expect_renamed(1, a.rename("{first}7", third), flagged: true)
+    expect_one_flag(a, "03-01")
+    expect_renamed(4, a.rename(second, "noise"), flagged: true)
+  })
+}
+
+type Standing = counts | is_void | is_before_delivery
+
+test "a vehicle that already has two spellings gets no further count, and no repeat" (
+  pieces: samples.Pieces,
+  first_is: Standing,
+  pick: u8,
+) {
+  names = samples.spellings(pieces).map(name => as_saved_before(name))
+  sent = names[Int(pick) % 3]
+  in_march((a, _) => {
+    first_day = if first_is == :is_before_delivery { "01-01" } else { "02-01" }
+    a.save_each(names[0], [first_day])
+    a.save_each(names[1], ["02-08"])
+    if first_is == :is_void {
+      expect a.client.delete("{a.path}/visits/1").status() == 200
+    } else {
+      // A correction that sends back what the page shows leaves the visit as it is.
+      expect a.correct(1, names[0], first_day, first_day).status() == 200
+      expect a.actions(1) == ["logged"]
+      expect_repeat_of(1, a.log(sent, first_day, first_day))
+    }
+
+    expect_repeat_of(2, a.log(sent, "02-08", "02-08"))
+
+    before = a.attempts()
+    a.log_each(sent, ["02-15"])
+    a.log_each("noise", ["02-22"])
+    expect a.rename("noise", sent).int_at("renamed") == 1
+    expect a.attempts().size == before.size and a.attempts().sum() == before.sum() + 2
+  })
+}
+
 // ## The server against a plain model
 
 const vins: List<Text> = ["1HGCM82633A000001", "1HGCM82633A000002"]

@@ -81,3 +81,36 @@ pub fn unseen_chars() -> List<Char> {
 
   found.filter(c => not c.is_space())
 }
+
+// Each group has ways to write one thing.
+pub const look_alikes: List<List<Text>> = [
+  ["'", "‘", "’", "＇"],
+  ["\"", "“", "”", "\u{ff02}"],
+  ["-", "\u{2010}", "\u{2011}", "\u{2012}", "–", "—", "\u{2015}", "−", "－", "﹘", "⁻"],
+  ["i", "ı", "I", "İ", "I\u{307}", "ｉ", "Ⅰ", "𝚤"],
+  ["ị", "Ị", "ı\u{323}", "İ\u{323}"],
+  ["í", "Í", "ı\u{301}", "İ\u{301}"],
+  ["fi", "ﬁ", "Fİ", "fı"],
+  ["a", "A", "ａ", "Ａ", "ª", "𝐀"],
+  ["ss", "ß", "ẞ", "Ｓs"],
+  ["mhz", "㎒", "MHz"],
+  ["2", "²", "２", "②"],
+  ["ブ", "ﾌﾞ", "フ\u{3099}"],
+  ["σ", "ς", "Σ", "𝚺"],
+  ["x y", "x\u{3000}y", "x \u{a0}y"],
+]
+
+// A generated piece of a name, and how each of three people would write it.
+pub data Piece { group: u8, ways: [u8; 3] }
+pub type Pieces = List<Piece> where 1 <= it.size <= 20
+
+pub fn spellings(pieces: Pieces) -> List<Text> {
+  List.filled_by(3, person => {
+    pieces
+      .map(piece => {
+        group = look_alikes[Int(piece.group) % look_alikes.size]
+        group[Int(piece.ways[person]) % group.size]
+      })
+      .join("")
+  })
+}
