@@ -1,10 +1,10 @@
 # Notes
 
 ## Open questions
-- **Should a rename be refused if it would make a repeat, or leave an open visit with a later one?**
-  The ticket says that `to` may be a name that the vehicle already has, and doesn't mention rules 7
-  and 11. They're kept, so such a rename gets 409 and changes nothing, until an adviser has voided or
-  corrected one of the pair. Accepting it could count one stay twice, and flag a sound car.
+- **Should a name that only a flag still shows join its visit's present defect?** After a rename or
+  a correction, a flag keeps its old name. That name is accepted, but it begins a new defect, as any
+  old name does. Following the flag to its visit could add to an unrelated defect, if the visit was
+  corrected because it had the wrong one, and so flag a sound car.
 
 ## Rules that must always hold
 1. A vehicle is flagged whenever one defect's attempts inside the coverage window reach the attempt
@@ -31,6 +31,9 @@
 15. A rename changes nothing about a visit but its defect, so the days out of service stay the same.
 16. With any pool that the service accepts, reads go on during a change of terms.
 17. No two flags' mails share a `Message-ID`, even across a restore. Every try of one has the same.
+18. A name that the page shows, or one that differs from it only as README.md lists, never starts a
+    second count. That leaves out a name that only a flag shows (above), and one that was saved with
+    an invisible character (below).
 
 ## Other rules
 - The window opens on the day of delivery, and closes the day before the same day of the month, the
@@ -51,6 +54,10 @@
   different claims. Case, extra whitespace and invisible characters make no difference. The name is
   kept without those, in lower case. One that an earlier build saved with an invisible character
   counts apart until its visit is corrected, and no rename's `from` matches it.
+- If an earlier build saved several spellings of one defect for a vehicle, a new visit joins the one
+  with the most attempts, and is refused if it clashes with a visit under any of them. A correction
+  moves a visit that isn't void to another only if it's sent exactly that. A rename moves one
+  spelling's visits, so merging three takes two renames.
 - A repeat's claim, day out and outcome make no difference. Any other refusal comes first, except
   `visit_still_open`, which comes last.
 - A flag's mail says that the vehicle is still in the shop if its crossing visit was open when it was

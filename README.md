@@ -56,9 +56,18 @@ Each takes a bearer token. The roles are `adviser`, `officer` and `admin`, and e
 
 A defect is free text, so two wordings count apart, as "air bag" and "airbag" or "stalls" and "stalling" do. That can hide a due flag, so use the name that the vehicle's page shows, and merge two wordings with `POST /vehicles/:vin/defects/rename`.
 
+Names are one defect if they differ only in case, extra spaces, invisible characters, or these ways of writing a character. The page shows the spelling that the vehicle had first.
+
+- ‘ or ’ for ', and “ or ” for ".
+- A dash (U+2010 to U+2015, or U+2212) for a hyphen.
+- Unicode's compatibility forms, such as "ＡＢＳ" for "ABS" or "ﾌﾞﾚｰｷ" for "ブレーキ".
+- Any of i, ı, I and İ for another.
+
+**Accents still count, even where capitals drop them,** so "ΘΟΡΥΒΟΣ" and "θόρυβος" are two defects. Two spellings that an earlier build saved for one vehicle count apart until one is renamed to the other.
+
 A defect's name has up to 100 characters. It can grow as it's saved, as "ß" does to "ss", so a longer one is accepted too if it's exactly as that vehicle's page shows it, for a visit or a flag.
 
-A rename gives the name `to` to all of that vehicle's visits for `from`, even those that are void or outside the window, and each gets a `corrected` entry. Both names are read as a visit's defect is. If the vehicle already has `to`, their attempts add up, which may raise a flag. If no visit has `from`, it gets 400, and otherwise, if the names are the same, `renamed` is 0. One that would make a repeat, or give an open visit a later one, gets the 409 described below, and renames nothing. That names the visit for `to` that's in the way. Void or correct one of the pair, and send it again.
+A rename gives the name `to` to all of that vehicle's visits for `from`, even those that are void or outside the window, and each gets a `corrected` entry. Both names are read as a visit's defect is. If the vehicle already has `to`, their attempts add up, which may raise a flag. If no visit has `from`, it gets 400, and otherwise, if the names are one defect that has one spelling, or are the same, `renamed` is 0. One that would make a repeat, or give an open visit a later one, gets the 409 described below, and renames nothing. That names the visit for `to` that's in the way. Void or correct one of the pair, and send it again.
 
 Two trips for one defect that begin on the same day are one visit. Logging a second, making one by a correction or bringing a void one back gets 409, with the code `repeated_visit` and the other visit's id in the message. If the stay went on, correct that visit's day out. Any other overlap of closed visits is accepted.
 
@@ -78,7 +87,7 @@ The proofs are about one vehicle's values in memory (src/coverage.stet, src/visi
 
 - **The database, the replies and the mail.** They don't say that the right rows were loaded, that a change was saved whole while others raced with it, or what was sent.
 - **Which vehicles are recounted** when a program's terms change or a day passes. The rules below hold for a vehicle once it's been found.
-- **Reading a request.** A route may refuse one before these rules apply. And here two visits are for one defect only if their saved names are exactly alike. Ignoring case, extra spaces and invisible characters is only tested.
+- **Reading a request.** A route may refuse one before these rules apply. And here two visits are for one defect only if their saved names are exactly alike. Ignoring case, extra spaces and invisible characters, and giving a name the spelling that its vehicle already has, are only tested.
 
 Counting:
 
@@ -130,4 +139,4 @@ The upgrade for open visits took about 8 s with 100,000 vehicles. A build from b
 - That a rename is saved whole or not at all, through races and faults, and how long one takes. test/two_servers.py holds a rename of 1,000 visits to 10 s, and it took about half a second.
 - That reads go on during a recount (test/long_recount.py), and how long one takes (slow/large_recount.py, which is run by hand). slow/resent_terms.py times one that's sent again after a restart, during a vacuum, and 100,000 flags took about 20 s. test/stale_statistics.py limits the rows that Postgres reads to flag a fleet when it believes that there are next to no flags.
 - Who and when an entry names, the list of a visit's entries, and the first entries of visits that an earlier build saved. Which visit a refusal names, and the order of refusals.
-- Roles, the checks on input, and which names are the same defect.
+- Roles, the checks on input, which names are the same defect, and that a name which the page shows is accepted.

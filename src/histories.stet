@@ -56,7 +56,7 @@ pub fn update(edit tx: Tx, caller: Adviser, vin: Vin, change: Change) -> ignorab
     history.blank,
     tables,
     any_history,
-    found => found.apply(change, terms, now),
+    found => found.apply(found.respell(change, terms, now), terms, now),
   )
   for changed in to_record { record(edit tx, changed, caller, now) }
   Updated { is_flagged: saved.is_flagged(), visits_changed: to_record.size }

@@ -6,6 +6,7 @@ import sql { Row }
 import time { Date }
 import ./coverage { Day, Terms, Window }
 import ./inputs
+import ./spellings
 import ./totals { Crossing }
 import ./visits { Action, Visit, VisitChange, today }
 
@@ -147,6 +148,29 @@ spec fn History.allows(self, change: Change, terms: Terms, now: Moment) -> Bool 
       and flag.reversal is none
       and not @reaches_threshold(terms, today(now))
     :correct_vehicle(_) | :new_terms | :new_day => true
+  }
+}
+
+// Returns the change with its defects' names spelled as this vehicle's are. `apply` needs that.
+pub fn History.respell(self, change: Change, terms: Terms, now: Moment) -> Change {
+  attempts = totals.count(@visits, @window(terms), terms, today(now)).attempts
+  match change {
+    :log_visit(id, visit) =>
+      :log_visit(id, Visit { ..visit, defect: spellings.for_visit(id, visit, @visits, attempts) })
+    :correct_visit(id, visit) => :correct_visit(id, Visit {
+      ..visit,
+      defect: spellings.for_visit(id, visit, @visits, attempts),
+    })
+    :rename_defect(from, to) => {
+      (old_name, new_name) = spellings.for_rename(from, to, @visits, attempts)
+      :rename_defect(old_name, new_name)
+    }
+    :log_claim(_, _)
+      | :void_visit(_)
+      | :correct_vehicle(_)
+      | :reverse_flag(_, _)
+      | :new_terms
+      | :new_day => change
   }
 }
 

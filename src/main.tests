@@ -1900,6 +1900,17 @@ test "a rename merges two spellings that an earlier build saved" {
   })
 }
 
+test "callers who log two spellings at once start one count" {
+  in_march((a, _) => {
+    (names, days) = (["won't start", "won’t start"], ["02-01", "02-08"])
+    simulate(only: [], () => {
+      _ = tasks.map_index(2, i => a.log(names[i], days[i], days[i]))
+    })
+
+    expect a.attempts() == [2]
+  })
+}
+
 // How the last build saved a name that has no invisible character.
 fn as_saved_before(typed: Str) -> Text { unicode.words(unicode.name_key(typed)).join(" ") }
 

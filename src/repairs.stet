@@ -65,16 +65,16 @@ fn read_defect(edit tx: Tx, vin: Vin, field: Str, typed: DefectName) -> Text {
     fail inputs.invalid(field, "must have 1 to 100 characters")
   }
 
-  defect_key(typed)
+  tidied(typed)
 }
 
 // Advisers type or paste a defect's name. A stray capital, an extra space between its words or a
 // character that they can't see mustn't split its attempts.
-fn defect_key(typed: Str) -> Text {
+fn tidied(typed: Str) -> Text {
   unicode.words(unicode.name_key(inputs.without_unseen(typed))).join(" ")
 }
 
-expect defect_key(" Engine \u{a0}STALLS\n") == "engine stalls"
+expect tidied(" Engine \u{a0}STALLS\n") == "engine stalls"
 
 data Recounted is Json { id: Int, is_flagged: Bool }
 

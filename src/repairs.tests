@@ -11,7 +11,7 @@ test "no character that can't be seen makes another defect, wherever it is" {
   name = "Re\u{301}g 2"
   for unseen in samples.unseen_chars() {
     for at in 0..=name.char_count() {
-      expect defect_key(with_char_at(name, at, unseen)) == "r\u{e9}g 2"
+      expect tidied(with_char_at(name, at, unseen)) == "r\u{e9}g 2"
     }
   }
 }
@@ -22,10 +22,10 @@ test "a name is the same defect however it's pasted, and another if a digit is a
   pick: Size,
 ) {
   (at, unseen) = (place % (name.char_count() + 1), samples.unseen_chars())
-  key = defect_key(name)
-  expect defect_key(with_char_at(name, at, unseen[pick % unseen.size])) == key
-  expect defect_key(with_char_at(name, at, '7')) != key
+  key = tidied(name)
+  expect tidied(with_char_at(name, at, unseen[pick % unseen.size])) == key
+  expect tidied(with_char_at(name, at, '7')) != key
 
   // A correction may send back the name that the page shows.
-  expect defect_key(key) == key
+  expect tidied(key) == key
 }

@@ -50,6 +50,11 @@ pub fn Visit.is_left_open_by(self, other: Visit) -> Bool {
     and not other.is_void
 }
 
+// Whether a vehicle can't be given both visits.
+pub fn Visit.clashes_with(self, other: Visit) -> Bool {
+  @is_same_stay(other) or @is_left_open_by(other) or other.is_left_open_by(self)
+}
+
 // Bringing back a void visit is `corrected`.
 pub type Action = logged | corrected | voided
 pub Action is Json

@@ -153,6 +153,17 @@ def test_the_largest_renames(pool):
     assert rename_in_time(vehicle, names[2], names[0]) == {"renamed": 999, "is_flagged": True}
 
 
+def test_the_most_names_to_compare(pool):
+    """Each is its own defect, and its character stands for 18 others."""
+    vehicle = add_vehicle(1006, call("POST", "/programs", terms(1000, 36_500), 201)["id"])
+    names = [f"{n:\ufdfa>100}" for n in range(999)]
+    list(pool.map(lambda n: log_visit(vehicle, n, n, names[n], turn=n), range(999)))
+    log_visit(vehicle, 999, 999, names[1].replace("1", "１"))
+
+    assert rename_in_time(vehicle, names[2].replace("2", "²"), names[1]) == {"renamed": 1, "is_flagged": False}
+    assert call("GET", vehicle[0])["attempts"][names[1]] == 3
+
+
 def test_one_defect_renamed_by_eight_callers(pool):
     vehicle = add_vehicle(1005, call("POST", "/programs", terms(100, 100), 201)["id"])
     list(pool.map(lambda day: log_visit(vehicle, day, day), range(20)))
@@ -189,6 +200,7 @@ try:
         test_the_largest_history_in_the_shop(pool)
         test_renaming_a_thousand_visits(pool)
         test_the_largest_renames(pool)
+        test_the_most_names_to_compare(pool)
         test_one_defect_renamed_by_eight_callers(pool)
         test_new_terms_race_with_visits(pool)
 finally:

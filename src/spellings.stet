@@ -1,0 +1,85 @@
+// Names that look alike are one defect. The rules and the database compare saved names exactly, so
+// a name that's sent is given the spelling that its vehicle already has. An earlier build may have
+// saved several.
+import unicode
+import ./visits { Visit }
+
+// ## Which names look alike
+
+const dot_above = '\u{307}'
+
+// Two names look alike if they have the same key. It's never saved or shown. It keeps invisible
+// characters, since a name that an earlier build saved with one counts apart.
+fn key(name: Str) -> Text {
+  // A compatibility form may stand for a capital or a space, as "㎒" and "´" do.
+  plain = unicode.nfd(unicode.fold_full(unicode.nfkd(name)))
+  var kept = "", is_on_i = false
+  for c in plain.chars {
+    // "İ" has become an i with a dot above, which may follow another accent.
+    if is_on_i and c == dot_above { continue }
+    usual = usual_form(c)
+    is_on_i = usual == 'i' or (is_on_i and unicode.category(c) == :nonspacing_mark)
+    kept.push_char(usual)
+  }
+
+  unicode.words(kept).join(" ")
+}
+
+fn usual_form(c: Char) -> Char {
+  match c {
+    '‘' | '’' => '\''
+    '“' | '”' => '"'
+    '\u{2010}'..='\u{2015}' | '\u{2212}' => '-'
+    'ı' => 'i'
+    else => c
+  }
+}
+
+// Returns the visits' names that look like this one, each once.
+fn alike(name: Str, visits: Map<Int, Visit>) -> List<Text> {
+  wanted = key(name)
+  Set.of(visits.map((_, visit) => visit.defect)).keys().filter(saved => key(saved) == wanted)
+}
+
+// ## Choosing a spelling
+// `attempts` has the vehicle's attempts under each saved name. Going by the most starts no second
+// count, and raises a flag that's due soonest.
+
+// Returns the name to save for a visit that's being logged or corrected.
+pub fn for_visit(id: Int, visit: Visit, visits: Map<Int, Visit>, attempts: Map<Text, Int>) -> Text {
+  names = alike(visit.defect, visits)
+
+  // A correction only moves a visit to another spelling if it's sent exactly that.
+  if visits.get(id) is some(saved) and not saved.is_void and names.has(saved.defect) {
+    return if names.has(visit.defect) { visit.defect } else { saved.defect }
+  }
+
+  // A spelling that would get the visit refused comes first, so that it can't slip in by another.
+  names.max_by(name => {
+    respelled = Visit { ..visit, defect: name }
+    (
+      visits.any((_, other) => respelled.clashes_with(other)),
+      attempts.get(name) else 0,
+      name == visit.defect,
+    )
+  }) else visit.defect
+}
+
+// Returns a rename's `from` and `to`. If they differ but look alike, they're given two different
+// spellings where the vehicle has those, so that the rename merges them.
+pub fn for_rename(
+  from: Text,
+  to: Text,
+  visits: Map<Int, Visit>,
+  attempts: Map<Text, Int>,
+) -> (Text, Text) {
+  old_name = alike(from, visits)
+      .max_by(name => (name == from, name != to, attempts.get(name) else 0))
+    else from
+  if from == to { return (old_name, old_name) }
+
+  new_name = alike(to, visits)
+      .max_by(name => (name != old_name, attempts.get(name) else 0, name == to))
+    else to
+  (old_name, new_name)
+}
