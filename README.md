@@ -87,7 +87,7 @@ The proofs are about one vehicle's values in memory (src/coverage.stet, src/visi
 
 - **The database, the replies and the mail.** They don't say that the right rows were loaded, that a change was saved whole while others raced with it, or what was sent.
 - **Which vehicles are recounted** when a program's terms change or a day passes. The rules below hold for a vehicle once it's been found.
-- **Reading a request.** A route may refuse one before these rules apply. And here two visits are for one defect only if their saved names are exactly alike. Ignoring case, extra spaces and invisible characters, and giving a name the spelling that its vehicle already has, are only tested.
+- **Reading a request.** A route may refuse one before these rules apply. And here two visits are for one defect only if their saved names are exactly alike. Which names look alike is only tested, and so is the spelling that a rename's names are given.
 
 Counting:
 
@@ -109,8 +109,11 @@ Changes:
 - No change gives an open visit a later one for the same defect, unless either is void.
 - A change to a claim or to visits is only refused if it would break one of those two rules, would add a 1,001st claim or visit, reuses an id, or names a visit, claim or defect that the vehicle doesn't have. Correcting the vehicle, or recounting it for new terms or a new day, is never refused. A refusal changes nothing.
 - A change does what it says to the vehicle, visits or claim that it names, and adds, alters or removes no other.
+- The spelling that's chosen for a visit looks like the name that was sent. If any of the vehicle's visits has such a name, it's one of those, so a defect gains no spelling (src/spellings.stet). That it's then the one saved is only tested.
 - A rename changes all of that defect's visits or none, and nothing about them but the defect. The days out of service stay the same, and the new name gets the attempts of both.
 - An accepted change makes one entry for each visit that it adds or alters, and no other. The entry has that visit's new details, and says whether it was logged, corrected or voided. A rename's say `corrected`.
+
+Apart from histories, it's proved that with any pool that's accepted, the limit on writes lets one run and leaves a connection over (src/write_slots.stet). That reads then get it is only tested.
 
 ### Checked at each commit
 
@@ -127,6 +130,8 @@ The first has a cost. With 100,000 vehicles in a program, it added up to 2 ms to
 The entries and their rules add under 2 ms to a visit. Giving 400,000 saved visits their first entries took about 30 s. From the start of that upgrade, a build from before the record gets 500 for any change to a visit, and won't start again, so stop it first.
 
 The upgrade for open visits took about 8 s with 100,000 vehicles. A build from before it can't read an open visit, and won't start again, so stop that first too.
+
+The upgrade that gives mails their own `Message-ID`s adds the first rule again, so its limit of 5 s applies again. A build from before it still starts, but it counts names that look alike apart and may reuse a `Message-ID`, so stop that first as well.
 
 ### Only tested
 

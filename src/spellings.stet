@@ -37,6 +37,14 @@ fn usual_form(c: Char) -> Char {
 
 // Returns the visits' names that look like this one, each once.
 fn alike(name: Str, visits: Map<Int, Visit>) -> List<Text> {
+  claim every saved in result {
+    key(saved) == key(name) and any _, visit in visits { visit.defect == saved }
+  }
+
+  claim every _, visit in visits {
+    if key(visit.defect) == key(name) { result.has(visit.defect) }
+  }
+
   wanted = key(name)
   Set.of(visits.map((_, visit) => visit.defect)).keys().filter(saved => key(saved) == wanted)
 }
@@ -47,6 +55,12 @@ fn alike(name: Str, visits: Map<Int, Visit>) -> List<Text> {
 
 // Returns the name to save for a visit that's being logged or corrected.
 pub fn for_visit(id: Int, visit: Visit, visits: Map<Int, Visit>, attempts: Map<Text, Int>) -> Text {
+  // A visit is never put under an unrelated name, and never gives a defect another spelling.
+  claim key(result) == key(visit.defect)
+  claim if any _, other in visits { key(other.defect) == key(visit.defect) } {
+    any _, other in visits { other.defect == result }
+  }
+
   names = alike(visit.defect, visits)
 
   // A correction only moves a visit to another spelling if it's sent exactly that.
