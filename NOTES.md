@@ -50,10 +50,10 @@
 - The visit that crossed the line is the first with which a total reaches its threshold, going by
   day in and then by the order logged. So it may not be the one whose logging raised the flag.
 - If one visit takes both totals to their thresholds, its flag records the one for attempts.
-- A defect is free text. Visits are for the same one if its names have the same words, even under
-  different claims. Case, extra whitespace and invisible characters make no difference. The name is
-  kept without those, in lower case. One that an earlier build saved with an invisible character
-  counts apart until its visit is corrected, and no rename's `from` matches it.
+- A defect is free text. Visits are for the same one if their names are alike as README.md says, even
+  under different claims. The name is kept in lower case, without extra whitespace or invisible
+  characters. One that an earlier build saved with an invisible character counts apart until its
+  visit is corrected, and no rename's `from` matches it.
 - If an earlier build saved several spellings of one defect for a vehicle, a new visit joins the one
   with the most attempts, and is refused if it clashes with a visit under any of them. A correction
   moves a visit that isn't void to another only if it's sent exactly that. A rename moves one

@@ -83,7 +83,7 @@ A list has up to 100 `items`, and its `next` is the `after` for the following pa
 
 ### Proved
 
-The proofs are about one vehicle's values in memory (src/coverage.stet, src/visits.stet, src/totals.stet and src/history.stet). They hold for any history and terms, but leave out three things, which the later sections cover:
+The proofs are about one vehicle's values in memory (src/coverage.stet, src/visits.stet, src/totals.stet, src/spellings.stet and src/history.stet). They hold for any history and terms, but leave out three things, which the later sections cover:
 
 - **The database, the replies and the mail.** They don't say that the right rows were loaded, that a change was saved whole while others raced with it, or what was sent.
 - **Which vehicles are recounted** when a program's terms change or a day passes. The rules below hold for a vehicle once it's been found.
@@ -109,7 +109,7 @@ Changes:
 - No change gives an open visit a later one for the same defect, unless either is void.
 - A change to a claim or to visits is only refused if it would break one of those two rules, would add a 1,001st claim or visit, reuses an id, or names a visit, claim or defect that the vehicle doesn't have. Correcting the vehicle, or recounting it for new terms or a new day, is never refused. A refusal changes nothing.
 - A change does what it says to the vehicle, visits or claim that it names, and adds, alters or removes no other.
-- The spelling that's chosen for a visit looks like the name that was sent. If any of the vehicle's visits has such a name, it's one of those, so a defect gains no spelling (src/spellings.stet). That it's then the one saved is only tested.
+- The spelling that's chosen for a visit looks like the name that was sent. If any of the vehicle's visits has such a name, it's one of those, so a defect gains no spelling. That it's then the one saved is only tested.
 - A rename changes all of that defect's visits or none, and nothing about them but the defect. The days out of service stay the same, and the new name gets the attempts of both.
 - An accepted change makes one entry for each visit that it adds or alters, and no other. The entry has that visit's new details, and says whether it was logged, corrected or voided. A rename's say `corrected`.
 
