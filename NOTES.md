@@ -1,39 +1,33 @@
 # Notes
 
-## Open questions
-- **Should a name that only a flag still shows join its visit's present defect?** After a rename or
-  a correction, a flag keeps its old name. That name is accepted, but it begins a new defect, as any
-  old name does. Following the flag to its visit could add to an unrelated defect, if the visit was
-  corrected because it had the wrong one, and so flag a sound car.
-
 ## Rules that must always hold
 1. A vehicle is flagged whenever one defect's attempts inside the coverage window reach the attempt
    threshold, or its days out of service inside the window reach the day threshold. A flag is never
-   raised at any other time. A change raises it at once, and a new day within a minute, or within a
-   minute of the service's start, even with 5,000 vehicles due. A change of terms may hold up a new
-   day's flags, and their minute then runs from its end. The minute doesn't cover their mails.
+   raised at any other time, and a vehicle gets just one, through restarts and with several copies
+   running.
+   - A change raises it at once.
+   - A vehicle that's left alone is flagged within a minute of its `flag_due_on` becoming today, or
+     of the service's start, even with 5,000 vehicles due. No request fails while it waits.
+   - A change of terms may hold up a new day's flags, and their minute then runs from its end. The
+     minute doesn't cover their mails.
 2. A day on which two visits overlap counts once.
 3. A visit that starts after the window closes never counts toward either total.
-4. A flag records the visit that crossed the line, and no later edit changes or removes it.
-5. Only an officer can reverse a flag, and only with a reason.
+4. Closing a visit on today's date changes neither total.
+5. A flag records the visit that crossed the line, and no later edit changes or removes it. Only an
+   officer can reverse it, and only with a reason.
 6. The case desk is told of every flag, even if the mail relay or this service was down for a while.
-7. No accepted request makes a visit a repeat, even when callers send it at the same time. A visit
-   is a repeat if another of its vehicle's, not void, has the same defect and the same day in.
-8. Every change to a visit has exactly one entry, so its last entry always matches the visit.
-9. An entry is never altered or removed.
-10. A vehicle that's left alone is flagged when its `flag_due_on` becomes today, and never sooner. It
-    gets one flag, through restarts and with several copies running.
-11. No accepted request leaves an open visit with a later one for the same defect, neither of them
-    void, even when callers race.
-12. Closing a visit on today's date changes neither total.
-13. No request fails because a flag is waiting to be raised.
-14. A rename changes all of that defect's visits or none, even when callers race.
-15. A rename changes nothing about a visit but its defect, so the days out of service stay the same.
-16. With any pool that the service accepts, reads go on during a change of terms.
-17. No two flags' mails share a `Message-ID`, even across a restore. Every try of one has the same.
-18. A name that the page shows, or one that differs from it only as README.md lists, never starts a
-    second count. That leaves out a name that only a flag shows (above), and one that was saved with
-    an invisible character (below).
+   Every try of a flag's mail has the same `Message-ID`, and no other flag's has it, even across a
+   restore.
+7. No accepted request makes a visit a repeat, or leaves an open visit with a later one for the same
+   defect, even when callers race. A visit is a repeat if another of its vehicle's has the same
+   defect and the same day in. Void visits are left out of both.
+8. Every change to a visit has exactly one entry, which is never altered or removed. So a visit's
+   last entry always matches it.
+9. A rename changes all of that defect's visits or none, even when callers race. It changes nothing
+   about them but the defect, so the days out of service stay the same.
+10. A name that the page shows for a visit, or one that differs from it only as README.md lists,
+    never starts a second count, unless it was saved with an invisible character (below).
+11. With any pool that the service accepts, reads go on during a change of terms.
 
 ## Other rules
 - The window opens on the day of delivery, and closes the day before the same day of the month, the
@@ -72,7 +66,8 @@
 - Any adviser may correct or void any visit. A void visit is still listed, and counts again if it's
   corrected, but not if its defect is renamed. Only an officer may correct a vehicle's program or day
   of delivery.
-- A flag keeps the name that its defect had when it was raised, even after a rename.
+- After a rename or a correction, a name that only a flag still shows is accepted, and begins a new
+  defect. Following the flag to its visit could add to an unrelated defect, and flag a sound car.
 - A request that's refused, is a retry or leaves a visit just as it was adds no entry. No number of
   entries stops a correction.
 - A visit that an earlier build saved begins with one `logged` entry, even if it's void. That has its
@@ -90,7 +85,6 @@
 - The case desk's mail is tried until the relay accepts it, even if the flag has been reversed by
   then, and may arrive again after a crash, or if the relay doesn't confirm it. A mail that the
   relay keeps refusing holds up no other, once it has had its first try. A reversal sends no mail.
-- A flag that an earlier build saved keeps the `Message-ID` that it would have had from that build.
 - A relay that stalls may delay other mails. Eight are sent at once, and it has ten minutes to
   confirm each, so if it stalls on eight, the rest wait that long.
 - If the relay refuses the login, the mail's next try is at least a minute later, even after a
