@@ -1,7 +1,6 @@
 // These tests run the real server beside an empty database, on a simulated network and clock. The
 // clock starts on 2027-03-01.
 import json
-import keys { FakeKeys }
 import sql
 import tasks
 import time { Date }
@@ -15,47 +14,13 @@ import server/scenarios {
 import server/test_db
 import ./model { Delivery, Fleet }
 import ./samples { Defect, Stay, date }
+import ./scenes/helpers { Car, add_account, admin, is_flagged, new_car, set_clock, with_server }
 import ./totals
 import ./visits
 
 with scenarios
 
-const admin_token: Str = "the admin's token for tests"
-
-// The test database accepts any client, so its password is empty.
-with Keys, KeyChecks =
-  FakeKeys.with_keys([("DATABASE_URL", "".bytes), ("ADMIN_TOKEN", admin_token.bytes)])
-
-fn mail_settings() -> List<Text> {
-  [
-    "SMTP={mail_relay_address("smtp")}",
-    "MAIL_FROM=tracker@example.com",
-    "CASE_DESK=desk@example.com",
-  ]
-}
-
-fn with_server(scene: fn()) {
-  test_db.run(
-    main,
-    database.Migrations.steps,
-    settings: mail_settings().map(line => line[..]),
-    scene,
-  )
-}
-
 // ## Accounts
-
-fn with_token(name: Str, token: Str) -> TestClient {
-  as_user(name).with_header("authorization", "Bearer {token}")
-}
-
-fn admin() -> TestClient { with_token("admin", admin_token) }
-
-fn add_account(name: Str, role: Role) -> TestClient {
-  body = json.object().text("name", name).text("role", role.name).finish()
-  id = admin().post("/accounts", body).int_at("id")
-  with_token(name, admin().post("/accounts/{id}/token", "").text_at("token"))
-}
 
 test "only an admin hands out tokens, and a new token ends the last one" {
   with_server(() => {
@@ -208,8 +173,6 @@ test "a retry doesn't count an attempt twice, even if a reply is lost" {
 }
 
 // ## Flags
-
-fn is_flagged(reply: Reply) -> Bool { reply.json_at("is_flagged") == "true" }
 
 test "the third attempt at one defect raises a flag, and a fourth raises no other" {
   with_car((ann, _) => {
@@ -471,11 +434,9 @@ fn with_saved_repeats(later: [Sql] = [], scene: fn(TestClient, TestClient)) {
     insert into flag (vin, visit_id, defect, date_in, date_out, rule, total, threshold, raised_at)
       select vin, id, defect, date_in, date_out, 'attempts', 4, 4, now() from logged where id = 4
     """
-  test_db.run(
-    main,
-    database.Migrations.steps[..steps_with_repeats],
-    settings: mail_settings().map(line => line[..]),
-    inserts: [saved] + later,
+  with_server(
+    steps_with_repeats,
+    [saved] + later,
     () => scene(add_account("ann", :adviser), add_account("olga", :officer)),
   )
 }
@@ -1050,65 +1011,8 @@ test "the export has the flagged vehicles, with their totals and the visit that 
 }
 
 // ## Open visits
-// Dates here are written as "03-10", and are in 2026.
 
-// Sets the clock to a time in UTC, such as "03-10T13:00".
-fn set_clock(to: Str) {
-  moment = time.parse("2026-{to}:00Z") else panic("not a time")
-  move_clock(moment - Moment.from_ms(checkpoint().at))
-}
-
-// A vehicle with one claim, and the client who deals with it.
-data Car { client: TestClient, vin: Text, path: Text, claim_id: Int }
-
-// Registers a vehicle in program 1, delivered on 01-15.
-fn new_car(client: TestClient, number: Int) -> Car {
-  own_vin = "1HGCM82633A{number.zero_pad(6)}"
-  path = "/vehicles/{own_vin}"
-  expect register(client, own_vin, delivered_on: "2026-01-15").status() == 201
-  Car { client, vin: own_vin, path, claim_id: log_claim(client, path).int_at("id") }
-}
-
-// Runs a scene from 03-10 13:00, with a vehicle and an officer. Program 1 has 18 months, 4 attempts
-// and 30 days.
-fn in_march(scene: fn(Car, TestClient)) {
-  with_server(() => {
-    set_clock("03-10T13:00")
-    (ann, olga) = (add_account("ann", :adviser), add_account("olga", :officer))
-    expect olga.post("/programs", terms(18, 4, 30)).status() == 201
-    scene(new_car(ann, 1), olga)
-  })
-}
-
-// With no day out, the visit is open.
-fn Car.details(self, defect: Str, day_in: Str, day_out: Str? = none) -> Text {
-  body =
-    json.object().int("claim_id", @claim_id).text("defect", defect).text("date_in", "2026-{day_in}")
-  last = day_out else return body.text("outcome", "in_shop").finish()
-  body.text("date_out", "2026-{last}").text("outcome", "repaired").finish()
-}
-
-fn Car.log(self, defect: Str, day_in: Str, day_out: Str? = none) -> Reply {
-  @client.post("{@path}/visits", @details(defect, day_in, day_out))
-}
-
-fn Car.correct(self, id: Int, defect: Str, day_in: Str, day_out: Str? = none) -> Reply {
-  @client.put("{@path}/visits/{id}", @details(defect, day_in, day_out))
-}
-
-fn Car.page(self) -> Reply { @client.get(@path) }
-fn Car.days(self) -> Int { @page().int_at("days_out_of_service") }
-
-fn Car.is_in_shop(self) -> Bool { @page().json_at("is_in_shop") == "true" }
-
-fn Car.due(self) -> Text? {
-  json.parse(@page().body).at("flag_due_on").opt_text().map(due => copy due.trim_prefix("2026-"))
-}
-
-fn Car.actions(self, visit_id: Int) -> List<Text> {
-  page = @client.get("{@path}/visits/{visit_id}/changes")
-  List.filled_by(page.int_at("items.size"), at => page.text_at("items.{at}.action"))
-}
+fn in_march(scene: fn(Car, TestClient)) { helpers.with_car(now: "03-10T13:00", scene) }
 
 test "an open visit gains a day at 12:00 UTC, with no entry, and closing it today changes no total" {
   in_march((a, olga) => {
@@ -1356,18 +1260,12 @@ test "a visit that an earlier build saved as awaiting parts stays closed, with t
     insert into visit_change (visit_id, action, changed_by, claim_id, defect, date_in, date_out, outcome, is_void)
       select id, 'logged', 1, claim_id, defect, date_in, date_out, outcome, is_void from logged
     """
-  test_db.run(
-    main,
-    database.Migrations.steps[..steps_before_open_visits],
-    settings: mail_settings().map(line => line[..]),
-    inserts: [saved],
-    () => {
-      (shown, page) = (admin().get(car), entries(admin(), 1))
-      expect shown.int_at("days_out_of_service") == 5 and actions(admin(), 1) == ["logged"]
-      expect page.int_at("items.0.changed_by") == 1
-      expect page.json_at("items.0.visit") == shown.json_at("visits.0")
-    },
-  )
+  with_server(steps_before_open_visits, [saved], () => {
+    (shown, page) = (admin().get(car), entries(admin(), 1))
+    expect shown.int_at("days_out_of_service") == 5 and actions(admin(), 1) == ["logged"]
+    expect page.int_at("items.0.changed_by") == 1
+    expect page.json_at("items.0.visit") == shown.json_at("visits.0")
+  })
 }
 
 // ## Flags as days pass
@@ -1376,10 +1274,6 @@ test "a visit that an earlier build saved as awaiting parts stays closed, with t
 fn wait_a_minute_from(from: Str) {
   set_clock(from)
   wait(1m)
-}
-
-fn Car.crossing(self, nth: Int = 0) -> totals.Crossing {
-  json.decode<totals.Crossing>(@page().json_at("flags.{nth}.crossing"))
 }
 
 test "a car that's left in the shop is flagged on the day that it's due, and the desk is mailed" {
@@ -1521,13 +1415,6 @@ test "whatever fails as a day turns, a vehicle that's due gets one flag and its 
 
 fn rename(client: TestClient, vehicle: Str, from: Str, to: Str) -> Reply {
   client.post("{vehicle}/defects/rename", json.object().text("from", from).text("to", to).finish())
-}
-
-fn Car.rename(self, from: Str, to: Str) -> Reply { rename(@client, @path, from, to) }
-
-// Logs a one-day visit on each of the days.
-fn Car.log_each(self, defect: Str, days: [Str]) {
-  for on in days { expect @log(defect, on, on).status() == 201 }
 }
 
 fn expect_renamed(visits_changed: Int, reply: Reply, flagged: Bool = false) {
@@ -1685,11 +1572,6 @@ test "a name that an earlier build saved with an invisible character stays apart
     expect_renamed(3, rename(ann, car, "stalling", "stalls"), flagged: true)
     expect ann.get(car).text_at("visits.0.defect") == "stal\u{ad}ling"
   })
-}
-
-fn Car.defects(self) -> List<Text> {
-  page = @page()
-  List.filled_by(page.int_at("visits.size"), at => page.text_at("visits.{at}.defect"))
 }
 
 test "of two callers who rename one defect at once, one renames every visit" {
