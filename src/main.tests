@@ -5,7 +5,6 @@ import sql
 import tasks
 import time { Date }
 import unicode
-import server/access_test { Customer }
 import server/db { Schema }
 import server/scenarios {
   FakeResponse, PeerRequest, Peers, Reply, TestClient, anonymous, as_user, becomes_true, checkpoint,
@@ -14,23 +13,13 @@ import server/scenarios {
 import server/test_db
 import ./model { Delivery, Fleet }
 import ./samples { Defect, Stay, date }
-import ./scenes/helpers { Car, add_account, admin, is_flagged, new_car, set_clock, with_server }
+import ./scenes/helpers {
+  Car, add_account, admin, exported, is_flagged, new_car, set_clock, with_server,
+}
 import ./totals
 import ./visits
 
 with scenarios
-
-// ## Accounts
-
-test "only an admin hands out tokens, and a new token ends the last one" {
-  with_server(() => {
-    olga = add_account("olga", :officer)
-    expect olga.post("/accounts/2/token", "").status() == 403
-    expect olga.post("/accounts", `{"name":"eve","role":"admin"}`).status() == 403
-    expect admin().post("/accounts/2/token", "").status() == 201
-    expect olga.post("/programs", terms()).status() == 401
-  })
-}
 
 // ## Programs
 
@@ -41,22 +30,6 @@ fn terms(months: Int = 12, attempts: Int = 3, days: Int = 30) -> Text {
     .int("attempt_threshold", attempts)
     .int("day_threshold", days)
     .finish()
-}
-
-test "only an officer adds a program, and its terms have to be positive" {
-  with_server(() => {
-    (ann, olga) = (add_account("ann", :adviser), add_account("olga", :officer))
-    expect anonymous().post("/programs", terms()).status() == 401
-    expect ann.post("/programs", terms()).status() == 403
-    for bad in [terms(months: 0), terms(attempts: 0), terms(days: -1)] {
-      expect olga.post("/programs", bad).status() == 400
-    }
-
-    expect olga.post("/programs", terms()).int_at("id") == 1
-    expect ann.get("/programs").int_at("items.0.coverage_months") == 12
-    expect ann.get("/programs/1").int_at("day_threshold") == 30
-    expect ann.get("/programs/2").status() == 404
-  })
 }
 
 // ## Vehicles
@@ -86,28 +59,6 @@ fn with_car(scene: fn(TestClient, TestClient)) {
     expect register(ann, vin).status() == 201
     expect log_claim(ann, car).int_at("id") == 1
     scene(ann, olga)
-  })
-}
-
-test "a vehicle gets its window from its program and its day of delivery" {
-  with_car((ann, _) => {
-    shown = ann.get(car)
-    expect shown.text_at("window.first_day") == "2026-01-01"
-    expect shown.text_at("window.last_day") == "2026-12-31"
-    expect anonymous().get(car).status() == 401
-    expect ann.get("/vehicles/1HGCM82633A000000").status() == 404
-  })
-}
-
-test "a vehicle is registered once, with a real VIN, program and day" {
-  with_car((ann, _) => {
-    other = "1HGCM82633A000001"
-    expect register(ann, vin).text_at("code") == "vin_taken"
-    expect register(ann, vin.lower_ascii()).text_at("field") == "vin"
-    expect register(ann, other, program_id: 2).text_at("field") == "program_id"
-    expect register(ann, other, delivered_on: "2027-03-02").text_at("field") == "delivered_on"
-    expect register(ann, other, delivered_on: "0026-01-01").text_at("field") == "delivered_on"
-    expect register(ann, other, delivered_on: "2027-03-01").status() == 201
   })
 }
 
@@ -260,20 +211,6 @@ test "a void visit counts again once it's corrected, but only through its own ve
     expect ann.delete("{car}/visits/1").status() == 200
     expect ann.put("{car}/visits/1", details).status() == 200
     expect ann.get(car).int_at("days_out_of_service") == 2
-  })
-}
-
-test "an officer's correction of a vehicle is counted under its new program and window" {
-  with_car((ann, olga) => {
-    expect olga.post("/programs", terms(days: 10)).int_at("id") == 2
-    expect not is_flagged(log_visit(ann, "leak", "2027-01-01", "2027-01-10"))
-    expect not is_flagged(olga.put(car, `{"program_id":1,"delivered_on":"2026-02-01"}`))
-    expect ann.get(car).int_at("days_out_of_service") == 10
-
-    moved = `{"program_id":2,"delivered_on":"2026-02-01"}`
-    expect ann.put(car, moved).status() == 403
-    expect olga.put(car, `{"program_id":3,"delivered_on":"2026-02-01"}`).status() == 400
-    expect is_flagged(olga.put(car, moved))
   })
 }
 
@@ -718,51 +655,6 @@ test "a vehicle is flagged again after a reversal, even by a visit that races wi
   })
 }
 
-// ## New terms
-
-test "new terms flag the program's vehicles that reach them, and no others" {
-  with_car((ann, olga) => {
-    other = "/vehicles/1HGCM82633A000001"
-    expect olga.post("/programs", terms()).int_at("id") == 2
-    expect register(ann, "1HGCM82633A000001", program_id: 2).status() == 201
-    claim_id = log_claim(ann, other).int_at("id")
-    for (date_in, date_out) in [("2026-02-01", "2026-02-05"), ("2026-03-01", "2026-03-05")] {
-      expect not is_flagged(log_visit(ann, "leak", date_in, date_out))
-      expect not is_flagged(ann.post("{other}/visits", visit("leak", date_in, date_out, claim_id)))
-    }
-
-    stricter = each(terms(attempts: 2), terms(days: 10))
-    expect ann.put("/programs/1", stricter).status() == 403
-    expect olga.put("/programs/3", stricter).status() == 404
-    expect olga.put("/programs/1", terms(months: 2, attempts: 2, days: 10)).int_at("newly_flagged")
-      == 0
-    expect olga.put("/programs/1", stricter).int_at("newly_flagged") == 1
-    expect olga.put("/programs/1", stricter).int_at("newly_flagged") == 0
-    expect olga.put("/programs/1", terms()).int_at("newly_flagged") == 0
-    expect is_flagged(ann.get(car)) and not is_flagged(ann.get(other))
-  })
-}
-
-test "a visit that races with new terms or a new program is counted under them" {
-  with_car((ann, olga) => {
-    expect olga.post("/programs", terms(attempts: 1)).int_at("id") == 2
-    (path, body) = each(
-      ("/programs/1", terms(attempts: 1)),
-      (car, `{"program_id":2,"delivered_on":"2026-01-01"}`),
-    )
-    statuses = simulate(only: [], () => tasks.map_index(2, i => {
-      if i == 0 {
-        olga.put(path, body).status()
-      } else {
-        log_visit(ann, "leak", "2026-02-01", "2026-02-01").status()
-      }
-    }))
-
-    expect statuses == [200, 201]
-    expect ann.get(car).int_at("flags.size") == 1
-  })
-}
-
 // ## Notices
 
 const to_desk: Str = "MAIL desk@example.com"
@@ -962,51 +854,6 @@ test "a mail that an earlier build left waiting has the id that it gave it" {
     expect becomes_true(5s, () => waiting_flags() == 0)
     expect message_ids(scenarios.Checkpoint {})
       == ["<a0ba9f5b7756af536f6a0e79252f7bff@example.com>"]
-  })
-}
-
-// ## Lists and the export
-
-test "vehicles are listed a page at a time with their totals, and can be filtered" {
-  with_car((ann, _) => {
-    expect register(ann, "1HGCM82633A000001").status() == 201
-    flag_car(ann)
-
-    first = ann.get("/vehicles?limit=1")
-    expect first.int_at("items.0.days_out_of_service") == 0
-    second = ann.get("/vehicles?limit=1&after={first.text_at("next")}")
-    expect second.text_at("items.0.vin") == vin
-      and second.int_at("items.0.days_out_of_service") == 30
-
-    flagged = ann.get("/vehicles?is_flagged=true")
-    expect flagged.int_at("items.size") == 1 and flagged.text_at("items.0.vin") == vin
-    expect ann.get("/vehicles?is_flagged=false").int_at("items.size") == 1
-    expect ann.get("/vehicles?program_id=2").int_at("items.size") == 0
-  })
-}
-
-// Returns the export's lines after its header, with no quotes around their cells.
-fn exported(client: TestClient) -> List<Text> {
-  client.get("/flagged-vehicles.csv").body.lines()[1..].map(line => line.replace("\"", ""))
-}
-
-test "the export has the flagged vehicles, with their totals and the visit that crossed" {
-  with_car((ann, olga) => {
-    expect register(ann, "1HGCM82633A000001").status() == 201
-    expect ann.get("/flagged-vehicles.csv").status() == 403
-    expect exported(olga).is_empty()
-
-    flag_car(ann)
-    for date in ["2026-06-01", "2026-06-02"] { _ = log_visit(ann, "=1+1", date, date) }
-
-    [line] = exported(olga) else panic("one vehicle is flagged")
-    expect line.starts_with("{vin},1,2026-01-01,2026-12-31,32,30,'=1+1,2,3,1,2027-03-01T")
-    expect line.ends_with(",days_out_of_service,1,leak,2026-05-01,2026-05-30")
-
-    expect ann.delete("{car}/visits/1").status() == 200
-    expect exported(olga).size == 1
-    expect reverse_flag(olga).status() == 204
-    expect exported(olga).is_empty()
   })
 }
 
@@ -2254,46 +2101,4 @@ test "a window that grows over a visit raises a flag, with the thresholds unchan
     [kept_stay(:leak, 0, 9), kept_stay(:brakes, 22, 9)],
   )
   play(logging(0, stays) + [:set_terms(1, 1, 3, 20), :set_terms(1, 2, 3, 20)])
-}
-
-// ## Roles
-
-// Passes through each state of a flag, so that every route has a request that works.
-fn set_up_dealer(name: Str) -> Customer {
-  (adviser, officer) = (add_account(name, :adviser), add_account("{name}-officer", :officer))
-  program_id = officer.post("/programs", terms()).int_at("id")
-  own_vin = "1HGCM82633A{program_id.zero_pad(6)}"
-  vehicle = "/vehicles/{own_vin}"
-  _ = register(adviser, own_vin, program_id)
-  details = visit("leak", "2026-05-01", "2026-05-30", log_claim(adviser, vehicle).int_at("id"))
-  visit_id = adviser.post("{vehicle}/visits", details).int_at("id")
-  open = details.replace(`"2026-05-30"`, "null").replace("not_repaired", "in_shop")
-  _ = rename(adviser, vehicle, "leak", "leak")
-  for sent in [details, open] { _ = adviser.put("{vehicle}/visits/{visit_id}", sent) }
-  _ = adviser.delete("{vehicle}/visits/{visit_id}")
-  open_id = adviser.post("{vehicle}/visits", open).int_at("id")
-  _ = adviser.delete("{vehicle}/visits/{open_id}")
-  flag_id = adviser.get(vehicle).int_at("flags.0.id")
-  _ = officer.post("{vehicle}/flags/{flag_id}/reversal", `{"reason":"A mistake."}`)
-
-  Customer {
-    people: [officer, adviser],
-    never_changes: [
-      ([adviser], "select * from program"),
-      ([adviser], "select id, reversal from flag where reversal is not null"),
-      ([adviser, officer], "select id, name, role, token_hash::text from account"),
-    ],
-    refused: [(adviser, "POST PUT /programs/*"), (adviser, "POST /vehicles/:vin/flags/*")],
-  }
-}
-
-// This finds each route by itself, including any that are added later.
-test "no route lets a stranger in, or an adviser do an officer's work" {
-  set_time_limit(5m)
-  access_test.run(
-    with_server,
-    set_up_dealer,
-    [:shared("/*"), :untested("/accounts/*")],
-    read_rows: test_db.rows,
-  )
 }

@@ -217,3 +217,8 @@ pub fn Car.actions(self, visit_id: Int) -> List<Text> {
 // ## Replies
 
 pub fn is_flagged(reply: Reply) -> Bool { reply.json_at("is_flagged") == "true" }
+
+// Returns the export's lines after its header, with no quotes around their cells.
+pub fn exported(client: TestClient) -> List<Text> {
+  client.get("/flagged-vehicles.csv").body.lines()[1..].map(line => line.replace("\"", ""))
+}

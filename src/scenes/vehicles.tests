@@ -1,0 +1,82 @@
+// Registering and correcting vehicles, the list, and the export.
+import server/scenarios { anonymous }
+import ./helpers { car_numbered, exported, is_flagged, register, terms, vin_of, with_car }
+
+with scenarios
+
+test "a vehicle gets its window from its program and its day of delivery" {
+  with_car(months: 12, delivered_on: "01-01", (car, _) => {
+    shown = car.page()
+    expect shown.text_at("window.first_day") == "2026-01-01"
+    expect shown.text_at("window.last_day") == "2026-12-31"
+    expect car.by(anonymous()).page().status() == 401
+    expect car_numbered(car.client, 0).page().status() == 404
+  })
+}
+
+test "a vehicle is registered once, with a real VIN, program and day" {
+  with_car((car, _) => {
+    (ann, other) = (car.client, vin_of(2))
+    expect register(ann, car.vin).text_at("code") == "vin_taken"
+    expect register(ann, car.vin.lower_ascii()).text_at("field") == "vin"
+    expect register(ann, other, program_id: 2).text_at("field") == "program_id"
+    expect register(ann, other, delivered_on: "2027-03-02").text_at("field") == "delivered_on"
+    expect register(ann, other, delivered_on: "0026-01-01").text_at("field") == "delivered_on"
+    expect register(ann, other, delivered_on: "2027-03-01").status() == 201
+  })
+}
+
+test "an officer's correction of a vehicle is counted under its new program and window" {
+  with_car(months: 12, delivered_on: "01-01", (car, olga) => {
+    expect olga.post("/programs", terms(months: 12, days: 10)).int_at("id") == 2
+    expect not is_flagged(car.log("leak", "2027-01-01", "2027-01-10"))
+    expect not is_flagged(car.by(olga).move(1, "02-01"))
+    expect car.days() == 10
+
+    expect car.move(2, "02-01").status() == 403
+    expect car.by(olga).move(3, "02-01").status() == 400
+    expect is_flagged(car.by(olga).move(2, "02-01"))
+  })
+}
+
+// ## The list
+
+test "vehicles are listed a page at a time with their totals, and can be filtered" {
+  with_car((car, _) => {
+    expect register(car.client, vin_of(0)).status() == 201
+    car.raise_flag()
+
+    first = car.client.get("/vehicles?limit=1")
+    expect first.int_at("items.0.days_out_of_service") == 0
+    second = car.client.get("/vehicles?limit=1&after={first.text_at("next")}")
+    expect second.text_at("items.0.vin") == car.vin
+      and second.int_at("items.0.days_out_of_service") == 30
+
+    flagged = car.client.get("/vehicles?is_flagged=true")
+    expect flagged.int_at("items.size") == 1 and flagged.text_at("items.0.vin") == car.vin
+    expect car.client.get("/vehicles?is_flagged=false").int_at("items.size") == 1
+    expect car.client.get("/vehicles?program_id=2").int_at("items.size") == 0
+  })
+}
+
+// ## The export
+
+test "the export has the flagged vehicles, with their totals and the visit that crossed" {
+  with_car(months: 12, attempts: 3, delivered_on: "01-01", (car, olga) => {
+    expect register(car.client, vin_of(0)).status() == 201
+    expect car.client.get("/flagged-vehicles.csv").status() == 403
+    expect exported(olga).is_empty()
+
+    car.raise_flag()
+    car.log_each("=1+1", ["06-01", "06-02"])
+
+    [line] = exported(olga) else panic("one vehicle is flagged")
+    expect line.starts_with("{car.vin},1,2026-01-01,2026-12-31,32,30,'=1+1,2,3,1,2027-03-01T")
+    expect line.ends_with(",days_out_of_service,1,leak,2026-05-01,2026-05-30")
+
+    expect car.void(1).status() == 200
+    expect exported(olga).size == 1
+    expect car.by(olga).reverse_flag(1).status() == 204
+    expect exported(olga).is_empty()
+  })
+}
