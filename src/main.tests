@@ -14,7 +14,7 @@ import server/test_db
 import ./model { Delivery, Fleet }
 import ./samples { Defect, Stay, date }
 import ./scenes/helpers {
-  Car, add_account, admin, exported, is_flagged, new_car, set_clock, with_server,
+  Car, add_account, admin, expect_repeat_of, exported, is_flagged, new_car, set_clock, with_server,
 }
 import ./totals
 import ./visits
@@ -80,47 +80,6 @@ fn visit(defect: Str, date_in: Str, date_out: Str, claim_id: Int = 1) -> Text {
 
 fn log_visit(client: TestClient, defect: Str, date_in: Str, date_out: Str) -> Reply {
   client.post("{car}/visits", visit(defect, date_in, date_out))
-}
-
-test "the totals run across claims, and a defect's case doesn't matter" {
-  with_car((ann, _) => {
-    expect log_visit(ann, "stalling", "2026-02-01", "2026-02-05").status() == 201
-    second = log_claim(ann, car).int_at("id")
-    expect ann.post("{car}/visits", visit(" Stalling", "2026-02-05", "2026-02-06", second)).status()
-      == 201
-    expect log_visit(ann, "stalling", "2027-01-01", "2027-02-28").status() == 201
-
-    shown = ann.get(car)
-    expect shown.json_at("attempts") == `{"stalling":2}`
-    expect shown.int_at("days_out_of_service") == 6
-    expect shown.int_at("claims.size") == 2 and shown.int_at("visits.size") == 3
-    expect shown.text_at("visits.1.date_in") == "2026-02-05"
-  })
-}
-
-test "a visit needs a defect, possible dates and one of the vehicle's own claims" {
-  with_car((ann, _) => {
-    expect log_visit(ann, " ", "2026-02-01", "2026-02-01").text_at("field") == "defect"
-    expect log_visit(ann, "leak", "2026-02-02", "2026-02-01").text_at("field") == "date_out"
-    expect log_visit(ann, "leak", "2027-03-01", "2027-03-02").text_at("field") == "date_out"
-
-    other = "/vehicles/1HGCM82633A000001"
-    expect log_claim(ann, other).status() == 404
-    expect register(ann, "1HGCM82633A000001").status() == 201
-    expect ann.post("{other}/visits", visit("leak", "2026-02-01", "2026-02-01")).text_at("field")
-      == "claim_id"
-    expect ann.get(car).int_at("visits.size") == 0 and ann.get(other).int_at("visits.size") == 0
-  })
-}
-
-test "a retry doesn't count an attempt twice, even if a reply is lost" {
-  with_car((ann, _) => {
-    retrying = ann.with_header("idempotency-key", "k")
-    _ = simulate(only: [:lost_reply], () => log_visit(retrying, "leak", "2026-02-01", "2026-02-01"))
-    expect log_visit(retrying, "leak", "2026-02-01", "2026-02-01").status() == 201
-    expect ann.get(car).int_at("attempts.leak") == 1
-    expect actions(ann, ann.get(car).int_at("visits.0.id")) == ["logged"]
-  })
 }
 
 // ## Flags
@@ -200,20 +159,6 @@ test "a correction can raise a flag, and later ones leave it as it was" {
   })
 }
 
-test "a void visit counts again once it's corrected, but only through its own vehicle" {
-  with_car((ann, _) => {
-    (other, details) = ("/vehicles/1HGCM82633A000001", visit("leak", "2026-05-01", "2026-05-02"))
-    expect register(ann, "1HGCM82633A000001").status() == 201
-    expect ann.post("{car}/visits", details).status() == 201
-    expect ann.delete("{other}/visits/1").status() == 404
-    expect ann.put("{other}/visits/1", details).status() == 404
-
-    expect ann.delete("{car}/visits/1").status() == 200
-    expect ann.put("{car}/visits/1", details).status() == 200
-    expect ann.get(car).int_at("days_out_of_service") == 2
-  })
-}
-
 // ## Repeats
 
 fn entries(client: TestClient, visit_id: Int) -> Reply {
@@ -237,121 +182,8 @@ fn with_two_claims(scene: fn(TestClient, TestClient)) {
   })
 }
 
-fn expect_repeat_of(id: Int, reply: Reply) {
-  expect reply.status() == 409 and reply.text_at("code") == "repeated_visit"
-  expect reply.text_at("error").starts_with("Visit {id} ")
-}
-
-test "one stay that's entered again and again is one attempt, and raises no flag" {
-  with_two_claims((ann, _) => {
-    id = log_visit(ann, "stalling", "2026-03-02", "2026-03-04").int_at("id")
-    for _ in 0..3 {
-      expect_repeat_of(id, log_visit(ann, "stalling", "2026-03-02", "2026-03-04"))
-    }
-
-    expect_repeat_of(
-      id,
-      ann.post("{car}/visits", visit(" STALLING", "2026-03-02", "2026-03-09", 2)),
-    )
-
-    shown = ann.get(car)
-    expect shown.int_at("visits.size") == 1 and shown.json_at("attempts") == `{"stalling":1}`
-    expect shown.int_at("days_out_of_service") == 3 and shown.int_at("flags.size") == 0
-    expect actions(ann, id) == ["logged"]
-  })
-}
-
 fn correct_visit(client: TestClient, id: Int, defect: Str, date_in: Str, date_out: Str) -> Reply {
   client.put("{car}/visits/{id}", visit(defect, date_in, date_out))
-}
-
-test "other overlaps are accepted, but a correction can't make a repeat" {
-  with_two_claims((ann, _) => {
-    expect log_visit(ann, "stalling", "2026-03-02", "2026-03-04").status() == 201
-    expect log_visit(ann, "brakes", "2026-03-02", "2026-03-04").status() == 201
-    expect log_visit(ann, "stalling", "2026-03-04", "2026-03-06").status() == 201
-    shown = ann.get(car)
-    expect shown.int_at("attempts.stalling") == 2 and shown.int_at("attempts.brakes") == 1
-    expect shown.int_at("days_out_of_service") == 5
-
-    expect_repeat_of(1, correct_visit(ann, 3, "stalling", "2026-03-02", "2026-03-06"))
-    expect_repeat_of(1, correct_visit(ann, 2, "stalling", "2026-03-02", "2026-03-04"))
-    expect ann.get(car).body == shown.body
-    expect actions(ann, 2) == ["logged"] and actions(ann, 3) == ["logged"]
-
-    expect correct_visit(ann, 1, "stalling", "2026-03-02", "2026-03-08").status() == 200
-    expect ann.get(car).int_at("days_out_of_service") == 7
-  })
-}
-
-test "a void visit can be logged again, and then can't be brought back until that one is void" {
-  with_two_claims((ann, _) => {
-    details = visit("stalling", "2026-03-02", "2026-03-04")
-    expect ann.post("{car}/visits", details).int_at("id") == 1
-    expect ann.delete("{car}/visits/1").status() == 200
-    expect ann.post("{car}/visits", details).int_at("id") == 2
-    expect_repeat_of(2, ann.put("{car}/visits/1", details))
-
-    expect ann.delete("{car}/visits/2").status() == 200
-    expect ann.put("{car}/visits/1", details).status() == 200
-    expect ann.get(car).int_at("attempts.stalling") == 1
-    expect actions(ann, 1) == ["logged", "voided", "corrected"]
-  })
-}
-
-test "a repeat that's wrong in another way gets that refusal, and a retry gets its first reply" {
-  with_two_claims((ann, _) => {
-    retrying = ann.with_header("idempotency-key", "k")
-    for _ in 0..2 {
-      reply = log_visit(retrying, "stalling", "2026-03-02", "2026-03-04")
-      expect reply.status() == 201 and reply.int_at("id") == 1
-    }
-
-    expect actions(ann, 1) == ["logged"]
-
-    expect log_visit(ann, "brakes", "2026-03-02", "2026-03-04").int_at("id") == 2
-    no_such_claim = visit("stalling", "2026-03-02", "2026-03-04", 3)
-    expect ann.post("{car}/visits", no_such_claim).text_at("field") == "claim_id"
-    expect ann.put("{car}/visits/2", no_such_claim).text_at("field") == "claim_id"
-    expect log_visit(ann, "stalling", "2026-03-02", "2026-03-01").text_at("field") == "date_out"
-    expect correct_visit(ann, 9, "stalling", "2026-03-02", "2026-03-04").status() == 404
-  })
-}
-
-test "of eight callers who send one visit at once, one logs it" {
-  with_two_claims((ann, olga) => {
-    clients = [ann, olga]
-    replies =
-      tasks.map_index(8, i => log_visit(clients[i % 2], "stalling", "2026-03-02", "2026-03-04"))
-    shown = ann.get(car)
-    expect shown.int_at("visits.size") == 1 and replies.count(reply => reply.status() == 201) == 1
-    for refused in replies.filter(reply => reply.status() != 201) {
-      expect_repeat_of(shown.int_at("visits.0.id"), refused)
-    }
-  })
-}
-
-test "a correction that races with another, or with a new visit, makes no repeat" {
-  with_two_claims((ann, olga) => {
-    details = visit("stalling", "2026-03-02", "2026-03-04")
-    expect ann.post("{car}/visits", details).status() == 201
-    expect ann.delete("{car}/visits/1").status() == 200
-    expect log_visit(ann, "brakes", "2026-03-02", "2026-03-04").status() == 201
-
-    is_new = each(false, true)
-    statuses = simulate(only: [], () => tasks.map_index(2, i => {
-      if i == 0 {
-        ann.put("{car}/visits/1", details).status()
-      } else if is_new {
-        olga.post("{car}/visits", details).status()
-      } else {
-        olga.put("{car}/visits/2", details).status()
-      }
-    }))
-
-    expect statuses == [200, 409] or statuses == [409, if is_new { 201 } else { 200 }]
-    expect ann.get(car).int_at("attempts.stalling") == 1
-  })
 }
 
 // How many migrations the last build that accepted repeats had.
@@ -421,95 +253,6 @@ test "new terms count saved repeats" {
 }
 
 // ## The record of changes
-
-test "a visit's entries say who changed it, when, and what its page then showed" {
-  with_two_claims((ann, _) => {
-    bob = add_account("bob", :adviser)
-    began = Clock.now()
-    expect log_visit(ann, "stalling", "2026-03-01", "2026-03-25").status() == 201
-    var shown = [ann.get(car).json_at("visits.0")].map(text => copy text)
-    wait(1m)
-    for _ in 0..2 {
-      expect correct_visit(bob, 1, "stalling", "2026-03-01", "2026-03-05").status() == 200
-    }
-
-    shown.push(ann.get(car).json_at("visits.0"))
-    wait(1m)
-    for _ in 0..2 { expect bob.delete("{car}/visits/1").status() == 200 }
-    shown.push(ann.get(car).json_at("visits.0"))
-
-    page = entries(ann, 1)
-    expect actions(ann, 1) == ["logged", "corrected", "voided"]
-    expected = [(2, "2026-03-25", false), (4, "2026-03-05", false), (4, "2026-03-05", true)]
-    for at, (account_id, date_out, is_void) in expected {
-      expect page.int_at("items.{at}.id") == at + 1
-      expect page.int_at("items.{at}.changed_by") == account_id
-      changed_at = json.decode<Moment>(page.json_at("items.{at}.changed_at"))
-      expect (changed_at - began).seconds() / 60 == at
-      expect page.json_at("items.{at}.visit") == shown[at]
-      expect page.text_at("items.{at}.visit.date_out") == date_out
-      expect page.json_at("items.{at}.visit.is_void") == "{is_void}"
-    }
-
-    expect register(ann, "1HGCM82633A000001").status() == 201
-    expect ann.get("/vehicles/1HGCM82633A000001/visits/1/changes").status() == 404
-    expect entries(ann, 2).status() == 404
-    expect entries(anonymous(), 1).status() == 401
-  })
-}
-
-test "a change of claim alone has an entry, but respelling a defect or a late retry has none" {
-  with_two_claims((ann, _) => {
-    retrying = ann.with_header("idempotency-key", "k")
-    expect log_visit(ann, "stalling", "2026-03-02", "2026-03-04").status() == 201
-    expect correct_visit(ann, 1, " STALLING", "2026-03-02", "2026-03-04").status() == 200
-    expect retrying.delete("{car}/visits/1").status() == 200
-    expect correct_visit(ann, 1, "stalling", "2026-03-02", "2026-03-04").status() == 200
-    expect retrying.delete("{car}/visits/1").status() == 200
-    expect actions(ann, 1) == ["logged", "voided", "corrected"]
-
-    expect ann.put("{car}/visits/1", visit("stalling", "2026-03-02", "2026-03-04", 2)).status()
-      == 200
-    expect entries(ann, 1).int_at("items.3.visit.claim_id") == 2
-  })
-}
-
-test "a visit's entries are listed a page at a time" {
-  set_time_limit(120s)
-  with_two_claims((ann, _) => {
-    details = visit("stalling", "2026-03-02", "2026-03-04")
-    by_turns = [details.replace("not_repaired", "repaired"), details]
-    expect ann.post("{car}/visits", details).status() == 201
-    for turn in 0..150 {
-      expect ann.put("{car}/visits/1", by_turns[turn % 2]).status() == 200
-    }
-
-    first = entries(ann, 1)
-    second = ann.get("{car}/visits/1/changes?after={first.text_at("next")}")
-    expect first.int_at("items.size") == 100 and second.int_at("items.size") == 51
-    expect first.int_at("items.99.id") == 100 and second.int_at("items.0.id") == 101
-    expect second.json_at("items.50.visit") == ann.get(car).json_at("visits.0")
-    expect json.parse(second.body).at("next").opt_text() is none
-  })
-}
-
-test "callers who change a visit at once each get an entry, unless they change nothing" {
-  with_two_claims((ann, olga) => {
-    expect log_visit(ann, "stalling", "2026-03-02", "2026-03-04").status() == 201
-    date_out = each("2026-03-05", "2026-03-06")
-    statuses = simulate(only: [], () => tasks.map_index(2, i => {
-      if i == 0 {
-        correct_visit(ann, 1, "stalling", "2026-03-02", "2026-03-05").status()
-      } else {
-        correct_visit(olga, 1, "stalling", "2026-03-02", date_out).status()
-      }
-    }))
-
-    (page, last) = (entries(ann, 1), if date_out == "2026-03-05" { 1 } else { 2 })
-    expect statuses == [200, 200] and page.int_at("items.size") == last + 1
-    expect page.json_at("items.{last}.visit") == ann.get(car).json_at("visits.0")
-  })
-}
 
 test "a visit that an earlier build saved begins with its details at the upgrade, by nobody" {
   later: List<Sql> = [

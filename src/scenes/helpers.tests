@@ -218,6 +218,11 @@ pub fn Car.actions(self, visit_id: Int) -> List<Text> {
 
 pub fn is_flagged(reply: Reply) -> Bool { reply.json_at("is_flagged") == "true" }
 
+pub fn expect_repeat_of(id: Int, reply: Reply) {
+  expect reply.status() == 409 and reply.text_at("code") == "repeated_visit"
+  expect reply.text_at("error").starts_with("Visit {id} ")
+}
+
 // Returns the export's lines after its header, with no quotes around their cells.
 pub fn exported(client: TestClient) -> List<Text> {
   client.get("/flagged-vehicles.csv").body.lines()[1..].map(line => line.replace("\"", ""))
