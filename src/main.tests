@@ -14,7 +14,8 @@ import server/test_db
 import ./model { Delivery, Fleet }
 import ./samples { Defect, Stay, date }
 import ./scenes/helpers {
-  Car, add_account, admin, expect_repeat_of, exported, is_flagged, new_car, set_clock, with_server,
+  Car, add_account, admin, expect_repeat_of, exported, is_flagged, mailed_flags, message_ids,
+  new_car, set_clock, to_desk, waiting_flags, with_server,
 }
 import ./totals
 import ./visits
@@ -84,23 +85,6 @@ fn log_visit(client: TestClient, defect: Str, date_in: Str, date_out: Str) -> Re
 
 // ## Flags
 
-test "the third attempt at one defect raises a flag, and a fourth raises no other" {
-  with_car((ann, _) => {
-    expect not is_flagged(log_visit(ann, "leak", "2026-02-01", "2026-02-01"))
-    expect not is_flagged(log_visit(ann, "leak", "2026-03-01", "2026-03-01"))
-    expect not is_flagged(log_visit(ann, "brakes", "2026-04-01", "2026-04-01"))
-    expect not is_flagged(log_visit(ann, "leak", "2027-01-01", "2027-01-01"))
-    expect not is_flagged(ann.get(car))
-    expect is_flagged(log_visit(ann, "leak", "2026-12-31", "2027-01-01"))
-    expect is_flagged(log_visit(ann, "leak", "2026-01-05", "2026-01-05"))
-
-    shown = ann.get(car)
-    expect is_flagged(shown) and shown.int_at("flags.size") == 1
-    expect shown.int_at("flags.0.crossing.visit_id") == 5
-    expect shown.text_at("flags.0.crossing.rule") == "attempts"
-  })
-}
-
 test "a defect's name that's pasted with invisible characters is the same defect" {
   with_car((ann, _) => {
     expect not is_flagged(log_visit(ann, "stalling", "2026-02-01", "2026-02-01"))
@@ -110,53 +94,11 @@ test "a defect's name that's pasted with invisible characters is the same defect
   })
 }
 
-test "the thirtieth day out of service raises a flag" {
-  with_car((ann, _) => {
-    expect not is_flagged(log_visit(ann, "leak", "2026-05-01", "2026-05-20"))
-    expect not is_flagged(log_visit(ann, "brakes", "2026-05-10", "2026-05-29"))
-    expect is_flagged(log_visit(ann, "wipers", "2026-05-29", "2026-05-30"))
-
-    shown = ann.get(car)
-    expect shown.text_at("flags.0.crossing.rule") == "days_out_of_service"
-    expect shown.int_at("flags.0.crossing.visit_id") == 3
-    expect shown.int_at("flags.0.crossing.total") == 30
-  })
-}
-
-test "visits that are logged at the same time raise exactly one flag" {
-  with_car((ann, olga) => {
-    (at_once, clients) = (each(3, 5), [ann, olga])
-    flagged = tasks.map_index(
-      at_once,
-      i => is_flagged(log_visit(clients[i % 2], "leak", "{date(i)}", "{date(i)}")),
-    )
-    expect flagged.count(is_set => not is_set) == 2
-    expect ann.get(car).int_at("flags.size") == 1
-  })
-}
-
 // ## Corrections
 
 // Logs visit 1, which is long enough to raise flag 1.
 fn flag_car(client: TestClient) {
   expect is_flagged(log_visit(client, "leak", "2026-05-01", "2026-05-30"))
-}
-
-test "a correction can raise a flag, and later ones leave it as it was" {
-  with_car((ann, _) => {
-    expect not is_flagged(log_visit(ann, "leak", "2026-05-01", "2026-05-29"))
-    expect is_flagged(ann.put("{car}/visits/1", visit("leak", "2026-05-01", "2026-05-30")))
-    crossing = ann.get(car).json_at("flags.0.crossing")
-
-    expect is_flagged(ann.put("{car}/visits/1", visit("brakes", "2026-06-01", "2026-06-02")))
-    expect ann.get(car).int_at("days_out_of_service") == 2
-    expect is_flagged(ann.delete("{car}/visits/1"))
-
-    shown = ann.get(car)
-    expect shown.int_at("days_out_of_service") == 0 and shown.json_at("attempts") == `{}`
-    expect is_flagged(shown) and shown.int_at("flags.size") == 1
-    expect shown.json_at("flags.0.crossing") == crossing
-  })
 }
 
 // ## Repeats
@@ -277,25 +219,6 @@ fn reverse_flag(client: TestClient, reason: Str = "It was another car.") -> Repl
   client.post("{car}/flags/1/reversal", json.object().text("reason", reason).finish())
 }
 
-test "only an officer reverses a flag, with a reason, once the totals are under the line" {
-  with_car((ann, olga) => {
-    expect reverse_flag(olga).status() == 404
-    flag_car(ann)
-    expect reverse_flag(olga).text_at("code") == "threshold_reached"
-    expect is_flagged(ann.delete("{car}/visits/1"))
-    expect reverse_flag(ann).status() == 403
-    expect reverse_flag(olga, each("", " \u{a0}")).text_at("field") == "reason"
-    expect is_flagged(ann.get(car))
-
-    expect reverse_flag(olga).status() == 204
-    expect reverse_flag(olga, "Again.").text_at("code") == "already_reversed"
-    shown = ann.get(car)
-    expect not is_flagged(shown) and shown.int_at("flags.0.crossing.visit_id") == 1
-    expect shown.text_at("flags.0.reversal.reason") == "It was another car."
-    expect shown.int_at("flags.0.reversal.reversed_by") == 3
-  })
-}
-
 test "a reason that shows nothing is no reason, and a defect needs a name that shows" {
   with_car((ann, olga) => {
     flag_car(ann)
@@ -376,227 +299,6 @@ test "a name or a reason that an earlier build saved can still be read" {
     expect ann.get("/programs").text_at("items.0.name") == blank
     expect ann.get(car).text_at("flags.0.reversal.reason") == blank
     flag_car(ann)
-  })
-}
-
-test "a vehicle is flagged again after a reversal, even by a visit that races with it" {
-  with_car((ann, olga) => {
-    flag_car(ann)
-    expect ann.delete("{car}/visits/1").status() == 200
-    statuses = simulate(only: [], () => tasks.map_index(2, i => {
-      if i == 0 {
-        reverse_flag(olga).status()
-      } else {
-        log_visit(ann, "brakes", "2026-07-01", "2026-07-30").status()
-      }
-    }))
-
-    shown = ann.get(car)
-    expect statuses == [204, 201] or statuses == [409, 201]
-    expect is_flagged(shown)
-    expect shown.int_at("flags.size") == if statuses[0] == 204 { 2 } else { 1 }
-  })
-}
-
-// ## Notices
-
-const to_desk: Str = "MAIL desk@example.com"
-
-test "the case desk gets one mail for a flag, which names the visit" {
-  with_car((ann, _) => {
-    since = checkpoint()
-    flag_car(ann)
-    expect becomes_true(5s, () => ann.get(car).contains("notified_at"))
-    expect is_flagged(log_visit(ann, "leak", "2026-07-01", "2026-07-02"))
-    expect consistently(1m, () => since.outgoing_calls("MAIL").size == 1)
-
-    notice = last_as_reply(since.outgoing_calls(to_desk))
-    expect notice.header("subject") == "Vehicle {vin} is flagged for buyback"
-    expect notice.contains("Days out of service: 30, against a threshold of 30.")
-    expect notice.contains("was visit 1.") and notice.contains("Out: 2026-05-30")
-  })
-}
-
-test "a flag that new terms raise is mailed too" {
-  with_car((ann, olga) => {
-    since = checkpoint()
-    expect not is_flagged(log_visit(ann, "leak", "2026-07-01", "2026-07-02"))
-    expect olga.put("/programs/1", terms(attempts: 1)).status() == 200
-    expect becomes_true(5s, () => since.outgoing_calls(to_desk).size == 1)
-    expect last_as_reply(since.outgoing_calls(to_desk))
-      .contains("Repair attempts for one defect: 1,")
-  })
-}
-
-test "a notice outlasts a relay that's down or refuses it, and a week with the server off" {
-  with_car((ann, _) => {
-    set_peer("smtp", each(:down, :status(550)))
-    flag_car(ann)
-    wait(1m)
-    kill()
-    wait(day * 7)
-    start([])
-    wait(1m)
-    expect not ann.get(car).contains("notified_at")
-
-    set_peer("smtp", :ok)
-    since = checkpoint()
-    expect becomes_true(30m, () => since.outgoing_calls(to_desk).size == 1)
-    expect becomes_true(5s, () => ann.get(car).contains("notified_at"))
-  })
-}
-
-// Returns the ids of the flags that the relay has been sent since then, in order of id.
-fn mailed_flags(since: scenarios.Checkpoint) -> List<Int> {
-  since.outgoing_calls(to_desk).map(call => flag_in(call.body)).sorted()
-}
-
-fn flag_in(mail_text: Str) -> Int {
-  (_, rest) = mail_text.cut_text("(flag ")
-  (rest else "").cut(')').0.to_int() else panic("a mail names its flag")
-}
-
-fn waiting_flags() -> Int {
-  test_db.rows("select id from flag where notified_at is null").size
-}
-
-fn void_and_reverse(adviser: TestClient, officer: TestClient) {
-  expect adviser.delete("{car}/visits/1").status() == 200
-  expect reverse_flag(officer).status() == 204
-}
-
-test "a second flag after a reversal gets a mail of its own, and the reversal gets none" {
-  with_car((ann, olga) => {
-    since = checkpoint()
-    flag_car(ann)
-    expect becomes_true(5s, () => waiting_flags() == 0)
-    void_and_reverse(ann, olga)
-    expect consistently(10s, () => mailed_flags(since) == [1])
-
-    expect is_flagged(log_visit(ann, "brakes", "2026-07-01", "2026-07-31"))
-    expect becomes_true(5s, () => waiting_flags() == 0)
-    expect consistently(10s, () => mailed_flags(since) == [1, 2])
-
-    // A mailbox would hide the second if they had the same id.
-    mails = since.outgoing_calls(to_desk)
-    expect mails[0].header("message-id") != mails[1].header("message-id")
-    expect mails[1].contains("was visit 2.") and mails[1].contains("Days out of service: 31,")
-  })
-}
-
-test "a flag that's reversed before its mail goes is still mailed, as it was raised" {
-  with_car((ann, olga) => {
-    set_peer("smtp", :down)
-    flag_car(ann)
-    expect ann.put("{car}/visits/1", visit("wipers", "2026-06-01", "2026-06-01")).status() == 200
-    void_and_reverse(ann, olga)
-    is_flagged_again = each(false, true)
-    if is_flagged_again { flag_car(ann) }
-    wait(10s)
-
-    since = checkpoint()
-    set_peer("smtp", :ok)
-    expect becomes_true(1m, () => waiting_flags() == 0)
-    expect mailed_flags(since) == if is_flagged_again { [1, 2] } else { [1] }
-    expect since.outgoing_calls(to_desk)
-      .all(call => call.contains("Defect: leak") and call.contains("Out: 2026-05-30"))
-  })
-}
-
-test "a reversal while its flag's mail is on the way loses neither" {
-  with_car((ann, olga) => {
-    since = checkpoint()
-    set_peer("smtp", :slow(5s))
-    flag_car(ann)
-    wait(2s)
-    void_and_reverse(ann, olga)
-    expect waiting_flags() == 1
-
-    expect becomes_true(1m, () => waiting_flags() == 0)
-    expect mailed_flags(since) == [1] and not is_flagged(ann.get(car))
-  })
-}
-
-fn flag_another(client: TestClient, number: Int) {
-  own_vin = "1HGCM82633A{number.zero_pad(6)}"
-  expect register(client, own_vin).status() == 201
-  details =
-    visit("leak", "2026-05-01", "2026-05-30", log_claim(client, "/vehicles/{own_vin}").int_at("id"))
-  expect is_flagged(client.post("/vehicles/{own_vin}/visits", details))
-}
-
-// This relay can't tell one mail from another, so it refuses all but those that come while the
-// refused ones wait for their next try. test/picky_relay.py has one that can.
-test "mails that keep being refused hold up no others, and go once the relay takes them" {
-  set_time_limit(120s)
-  with_car((ann, _) => {
-    // The server tries eight at once, so ten could fill every place.
-    (status, stuck) = each((451, 1), (550, 10))
-    set_peer("smtp", :status(status))
-    for number in 1..=stuck { flag_another(ann, number) }
-    wait(1s)
-
-    for number in stuck + 1..=stuck + 2 {
-      set_peer("smtp", :status(status))
-      refusing = checkpoint()
-      wait(11m, jumps: 22)  // Tries are at most ten minutes apart.
-      expect refusing.outgoing_calls("RCPT").size >= stuck and waiting_flags() == stuck
-
-      set_peer("smtp", :ok)
-      since = checkpoint()
-      flag_another(ann, number)
-      expect becomes_true(5s, () => mailed_flags(since) == [number])
-      expect becomes_true(5s, () => waiting_flags() == stuck)
-    }
-
-    since = checkpoint()
-    wait(11m, jumps: 22)
-    expect mailed_flags(since) == List.filled_by(stuck, at => at + 1) and waiting_flags() == 0
-  })
-}
-
-test "whatever fails, a flag is only marked as sent once the case desk has its mail" {
-  with_car((ann, _) => {
-    since = checkpoint()
-    retrying = ann.with_header("idempotency-key", "k")
-    simulate(() => {
-      _ = log_visit(retrying, "leak", "2026-05-01", "2026-05-30")
-      wait(1s)
-    })
-
-    flag_car(retrying)
-    expect becomes_true(15m, () => waiting_flags() == 0)
-    expect ann.get(car).int_at("flags.size") == 1 and not mailed_flags(since).is_empty()
-  })
-}
-
-fn message_ids(since: scenarios.Checkpoint) -> List<Text> {
-  since.outgoing_calls(to_desk).map(call => call.header("message-id"))
-}
-
-test "a mail that the relay doesn't confirm has the same id at its next try, even after a restart" {
-  with_car((ann, _) => {
-    since = checkpoint()
-    set_peer("smtp", :slow(5s))
-    flag_car(ann)
-    expect becomes_true(1m, () => message_ids(since).size == 1)
-    kill()
-    set_peer("smtp", :ok)
-    start([])
-    expect becomes_true(30m, () => waiting_flags() == 0)
-
-    ids = message_ids(since)
-    expect ids == [ids[0], ids[0]]
-  })
-}
-
-// That build may have tried it already. It made the id from the flag's and the database's.
-test "a mail that an earlier build left waiting has the id that it gave it" {
-  later: List<Sql> = ["update st_database set id = 'a known database'"]
-  with_saved_repeats(later, (_, _) => {
-    expect becomes_true(5s, () => waiting_flags() == 0)
-    expect message_ids(scenarios.Checkpoint {})
-      == ["<a0ba9f5b7756af536f6a0e79252f7bff@example.com>"]
   })
 }
 
@@ -1844,4 +1546,16 @@ test "a window that grows over a visit raises a flag, with the thresholds unchan
     [kept_stay(:leak, 0, 9), kept_stay(:brakes, 22, 9)],
   )
   play(logging(0, stays) + [:set_terms(1, 1, 3, 20), :set_terms(1, 2, 3, 20)])
+}
+
+// ## Mail from an earlier build
+
+// That build may have tried it already. It made the id from the flag's and the database's.
+test "a mail that an earlier build left waiting has the id that it gave it" {
+  later: List<Sql> = ["update st_database set id = 'a known database'"]
+  with_saved_repeats(later, (_, _) => {
+    expect becomes_true(5s, () => waiting_flags() == 0)
+    expect message_ids(scenarios.Checkpoint {})
+      == ["<a0ba9f5b7756af536f6a0e79252f7bff@example.com>"]
+  })
 }

@@ -227,3 +227,25 @@ pub fn expect_repeat_of(id: Int, reply: Reply) {
 pub fn exported(client: TestClient) -> List<Text> {
   client.get("/flagged-vehicles.csv").body.lines()[1..].map(line => line.replace("\"", ""))
 }
+
+// ## Mail
+
+pub const to_desk: Str = "MAIL desk@example.com"
+
+// Returns the ids of the flags that the relay has been sent since then, in order of id.
+pub fn mailed_flags(since: scenarios.Checkpoint) -> List<Int> {
+  since.outgoing_calls(to_desk).map(call => flag_in(call.body)).sorted()
+}
+
+fn flag_in(mail_text: Str) -> Int {
+  (_, rest) = mail_text.cut_text("(flag ")
+  (rest else "").cut(')').0.to_int() else panic("a mail names its flag")
+}
+
+pub fn waiting_flags() -> Int {
+  test_db.rows("select id from flag where notified_at is null").size
+}
+
+pub fn message_ids(since: scenarios.Checkpoint) -> List<Text> {
+  since.outgoing_calls(to_desk).map(call => call.header("message-id"))
+}
