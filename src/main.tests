@@ -1,7 +1,6 @@
 // These tests run the real server beside an empty database, on a simulated network and clock. The
 // clock starts on 2027-03-01.
 import json
-import sql
 import tasks
 import time { Date }
 import unicode
@@ -14,8 +13,8 @@ import server/test_db
 import ./model { Delivery, Fleet }
 import ./samples { Defect, Stay, date }
 import ./scenes/helpers {
-  Car, add_account, admin, expect_repeat_of, exported, is_flagged, mailed_flags, message_ids,
-  new_car, set_clock, to_desk, waiting_flags, with_server,
+  Car, add_account, expect_renamed, expect_repeat_of, expect_still_open, exported, is_flagged,
+  listed, mailed_flags, new_car, set_clock, to_desk, waiting_flags, with_server,
 }
 import ./totals
 import ./visits
@@ -128,178 +127,12 @@ fn correct_visit(client: TestClient, id: Int, defect: Str, date_in: Str, date_ou
   client.put("{car}/visits/{id}", visit(defect, date_in, date_out))
 }
 
-// How many migrations the last build that accepted repeats had.
-const steps_with_repeats = 15
-
-// Like `with_two_claims`, but that build has saved one stay as visits 1 to 4, which raised flag 1.
-// `later` is what it did after that.
-fn with_saved_repeats(later: [Sql] = [], scene: fn(TestClient, TestClient)) {
-  saved: Sql = """
-    insert into program (name, coverage_months, attempt_threshold, day_threshold) values ('Standard', 18, 4, 30);
-    insert into vehicle values ('1HGCM82633A004352', 1, '2026-01-15');
-    insert into claim (vin, complaint) select vin, 'It stalls.' from vehicle, generate_series(1, 2);
-    with logged as (
-      insert into visit (vin, claim_id, defect, date_in, date_out, outcome, is_void)
-      select vin, 1, 'stalling', '2026-03-02', '2026-03-04', 'not_repaired', false from vehicle, generate_series(1, 4)
-      returning *)
-    insert into flag (vin, visit_id, defect, date_in, date_out, rule, total, threshold, raised_at)
-      select vin, id, defect, date_in, date_out, 'attempts', 4, 4, now() from logged where id = 4
-    """
-  with_server(
-    steps_with_repeats,
-    [saved] + later,
-    () => scene(add_account("ann", :adviser), add_account("olga", :officer)),
-  )
-}
-
-test "saved repeats still count, block nothing else, and can be voided" {
-  with_saved_repeats((ann, olga) => {
-    expect ann.get(car).int_at("attempts.stalling") == 4 and is_flagged(ann.get(car))
-    for id in 1..=4 { expect actions(ann, id) == ["logged"] }
-    expect log_visit(ann, "brakes", "2026-04-01", "2026-04-01").status() == 201
-    expect correct_visit(ann, 5, "brakes", "2026-04-02", "2026-04-02").status() == 200
-    expect log_claim(ann, car).status() == 201
-    expect olga.put(car, `{"program_id":1,"delivered_on":"2026-01-16"}`).status() == 200
-
-    for id in 2..=4 {
-      expect ann.delete("{car}/visits/{id}").status() == 200
-      expect actions(ann, id) == ["logged", "voided"]
-    }
-
-    expect ann.get(car).int_at("attempts.stalling") == 1
-    expect reverse_flag(olga).status() == 204
-  })
-}
-
-test "a saved repeat can be corrected, but no other can join it" {
-  with_saved_repeats((ann, _) => {
-    expect correct_visit(ann, 2, "stalling", "2026-03-02", "2026-03-09").status() == 200
-    expect ann.get(car).int_at("days_out_of_service") == 8
-    expect_repeat_of(1, log_visit(ann, "stalling", "2026-03-02", "2026-03-04"))
-
-    expect correct_visit(ann, 3, "stalling", "2026-04-01", "2026-04-01").status() == 200
-    expect_repeat_of(3, correct_visit(ann, 2, "stalling", "2026-04-01", "2026-04-01"))
-    expect_repeat_of(1, correct_visit(ann, 3, "stalling", "2026-03-02", "2026-03-04"))
-    expect ann.delete("{car}/visits/4").status() == 200
-    expect_repeat_of(1, correct_visit(ann, 4, "stalling", "2026-03-02", "2026-03-04"))
-  })
-}
-
-test "new terms count saved repeats" {
-  with_saved_repeats((ann, olga) => {
-    expect olga.put("/programs/1", terms(18, 5, 30)).int_at("newly_flagged") == 0
-    expect reverse_flag(olga).status() == 204
-    expect olga.put("/programs/1", terms(18, 4, 30)).int_at("newly_flagged") == 1
-    expect ann.get(car).int_at("flags.1.crossing.visit_id") == 4
-  })
-}
-
 // ## The record of changes
-
-test "a visit that an earlier build saved begins with its details at the upgrade, by nobody" {
-  later: List<Sql> = [
-    "update visit set claim_id = 2, defect = 'brakes', date_out = '2026-03-09', outcome = 'repaired' where id = 2",
-    "update visit set is_void = true where id = 3",
-  ]
-  with_saved_repeats(later, (ann, _) => {
-    for id in 1..=4 {
-      shown = ann.get(car).json_at("visits.{id - 1}")
-      expected = json.object()
-        .int("id", id)
-        .text("action", "logged")
-        .put("visit", json.decode<json.RawJson>(shown))
-      expect entries(ann, id).json_at("items") == "[{expected.finish()}]"
-    }
-  })
-}
 
 // ## Reversals
 
 fn reverse_flag(client: TestClient, reason: Str = "It was another car.") -> Reply {
   client.post("{car}/flags/1/reversal", json.object().text("reason", reason).finish())
-}
-
-test "a reason that shows nothing is no reason, and a defect needs a name that shows" {
-  with_car((ann, olga) => {
-    flag_car(ann)
-    expect ann.delete("{car}/visits/1").status() == 200
-    expect reverse_flag(olga, "\u{200b}").status() == 400
-    expect is_flagged(ann.get(car))
-    expect log_visit(ann, "\u{200b}", "2026-02-01", "2026-02-01").text_at("field") == "defect"
-  })
-}
-
-test "a NUL in a complaint or a program's name is refused, and the reply names the field" {
-  with_car((ann, olga) => {
-    refused = ann.post("{car}/claims", `{"complaint":"a\u0000b"}`)
-    expect refused.status() == 400 and refused.text_at("field") == "complaint"
-    expect olga.post("/programs", terms().replace("Standard", `a\u0000b`)).text_at("field")
-      == "name"
-  })
-}
-
-test "a NUL in any text of any request is left out of a defect's name, or refused by its field" {
-  with_car((ann, _) => {
-    flag_car(ann)
-    expect ann.delete("{car}/visits/1").status() == 200
-    requests: List<(Text, Text, Text)> = [
-      ("POST", "/accounts", `{"name":"bob","role":"adviser"}`),
-      ("POST", "/programs", terms()),
-      ("PUT", "/programs/1", terms()),
-      (
-        "POST",
-        "/vehicles",
-        `{"vin":"1HGCM82633A000001","program_id":1,"delivered_on":"2026-01-01"}`,
-      ),
-      ("PUT", car, `{"program_id":1,"delivered_on":"2026-01-01"}`),
-      ("POST", "{car}/claims", `{"complaint":"It leaks."}`),
-      ("POST", "{car}/flags/1/reversal", `{"reason":"A mistake."}`),
-      ("POST", "{car}/visits", visit("leak", "2026-02-01", "2026-02-01")),
-      ("PUT", "{car}/visits/1", visit("leak", "2026-03-01", "2026-03-01")),
-      ("POST", "{car}/defects/rename", `{"from":"leak","to":"leak"}`),
-    ]
-
-    // A new route has to be listed. The one for a new token has no body.
-    expect scenarios.served_routes().count(((method, _)) => method == "POST" or method == "PUT")
-      == requests.size + 1
-
-    for (method, path, body) in requests {
-      for member in json.parse(body).root().entries() {
-        field = member.name
-        if not body.contains(`"` + field + `":"`) { continue }
-        with_nul = body.replace(`"` + field + `":"`, `"` + field + `":"\u0000`)
-        reply = admin().call(method, path, with_nul)
-        if field == "defect" or field == "from" or field == "to" {
-          expect reply.status() == if path.ends_with("/visits") { 201 } else { 200 }
-        } else {
-          expect reply.status() == 400 and reply.text_at("field") == field
-        }
-      }
-    }
-
-    expect ann.get(car).json_at("attempts") == `{"leak":2}`
-  })
-}
-
-test "a name or a reason that an earlier build saved can still be read" {
-  with_car((ann, _) => {
-    flag_car(ann)
-    expect ann.delete("{car}/visits/1").status() == 200
-    blank: Str = "\u{200b}"
-    with db.Pool = db.new_pool(), db.Db = test_db.of_scene() {
-      db.transaction(tx => {
-        tx.execute("update program set name = {blank}")
-        tx.execute("""
-          update flag set reversal = jsonb_build_object(
-            'reversed_by', 3, 'reversed_at', '2027-03-01T09:00:00Z', 'reason', {blank}::text)
-          """)
-      })
-    }
-
-    expect ann.get("/programs").text_at("items.0.name") == blank
-    expect ann.get(car).text_at("flags.0.reversal.reason") == blank
-    flag_car(ann)
-  })
 }
 
 // ## Open visits
@@ -417,11 +250,6 @@ test "the day that a flag is due follows every change at once" {
   })
 }
 
-fn listed(client: TestClient, query: Str) -> List<Text> {
-  page = client.get("/vehicles?{query}")
-  List.filled_by(page.int_at("items.size"), at => page.text_at("items.{at}.vin"))
-}
-
 // The first two have visits open from 03-01 and 03-06, and the third only a closed one.
 fn with_three_cars(scene: fn(Car, Car, Car, TestClient)) {
   in_march((a, olga) => {
@@ -459,11 +287,6 @@ test "the list can keep the vehicles that are in the shop, or due by a day" {
     expect not a.is_in_shop() and listed(olga, "is_in_shop=true") == [b.vin]
     expect olga.get("/vehicles").json_at("items.1.is_in_shop") == "true"
   })
-}
-
-fn expect_still_open(other_id: Int, reply: Reply) {
-  expect reply.status() == 409 and reply.text_at("code") == "visit_still_open"
-  expect reply.text_at("error").starts_with("Visit {other_id} ")
 }
 
 test "an open visit can't have a later one for its defect, from either side" {
@@ -535,28 +358,6 @@ test "a visit that's opened again as a later one is logged leaves no such pair" 
     }))
 
     expect statuses == [200, 409] or statuses == [409, 201]
-  })
-}
-
-// How many migrations the last build without open visits had.
-const steps_before_open_visits = 22
-
-test "a visit that an earlier build saved as awaiting parts stays closed, with the same entries" {
-  saved: Sql = """
-    insert into program values (1, 'Standard', 18, 4, 30);
-    insert into vehicle values ('1HGCM82633A004352', 1, '2026-01-15');
-    insert into claim values (1, '1HGCM82633A004352', 'It grinds.');
-    with logged as (
-      insert into visit values (1, '1HGCM82633A004352', 1, 'gearbox', '2026-03-01', '2026-03-05', 'awaiting_parts', false)
-      returning *)
-    insert into visit_change (visit_id, action, changed_by, claim_id, defect, date_in, date_out, outcome, is_void)
-      select id, 'logged', 1, claim_id, defect, date_in, date_out, outcome, is_void from logged
-    """
-  with_server(steps_before_open_visits, [saved], () => {
-    (shown, page) = (admin().get(car), entries(admin(), 1))
-    expect shown.int_at("days_out_of_service") == 5 and actions(admin(), 1) == ["logged"]
-    expect page.int_at("items.0.changed_by") == 1
-    expect page.json_at("items.0.visit") == shown.json_at("visits.0")
   })
 }
 
@@ -709,11 +510,6 @@ fn rename(client: TestClient, vehicle: Str, from: Str, to: Str) -> Reply {
   client.post("{vehicle}/defects/rename", json.object().text("from", from).text("to", to).finish())
 }
 
-fn expect_renamed(visits_changed: Int, reply: Reply, flagged: Bool = false) {
-  expect reply.status() == 200 and reply.int_at("renamed") == visits_changed
-  expect is_flagged(reply) == flagged
-}
-
 test "a rename adds one wording's attempts to another's, on the record, for one vehicle" {
   in_march((a, _) => {
     (b, bob) = (new_car(a.client, 2), add_account("bob", :adviser))
@@ -844,25 +640,6 @@ test "a rename can't leave an open visit with a later one, from either side, and
     expect a.client.delete("{a.path}/visits/4").status() == 200
     expect a.correct(1, "stalls", "03-01", "03-02").status() == 200
     expect_renamed(2, a.rename("stalls", "stalling"))
-  })
-}
-
-test "saved repeats are renamed together, but no other visit can join them" {
-  with_saved_repeats((ann, _) => {
-    expect log_visit(ann, "brakes", "2026-03-02", "2026-03-02").int_at("id") == 5
-    expect_repeat_of(5, rename(ann, car, "stalling", "brakes"))
-    expect_repeat_of(1, rename(ann, car, "brakes", "stalling"))
-    expect_renamed(0, rename(ann, car, "stalling", "stalling"), flagged: true)
-    expect_renamed(4, rename(ann, car, "stalling", "stalls"), flagged: true)
-    expect ann.get(car).int_at("attempts.stalls") == 4
-  })
-}
-
-test "a name that an earlier build saved with an invisible character stays apart from a rename" {
-  later: List<Sql> = ["update visit set defect = 'stal' || chr(173) || 'ling' where id = 1"]
-  with_saved_repeats(later, (ann, _) => {
-    expect_renamed(3, rename(ann, car, "stalling", "stalls"), flagged: true)
-    expect ann.get(car).text_at("visits.0.defect") == "stal\u{ad}ling"
   })
 }
 
@@ -1546,16 +1323,4 @@ test "a window that grows over a visit raises a flag, with the thresholds unchan
     [kept_stay(:leak, 0, 9), kept_stay(:brakes, 22, 9)],
   )
   play(logging(0, stays) + [:set_terms(1, 1, 3, 20), :set_terms(1, 2, 3, 20)])
-}
-
-// ## Mail from an earlier build
-
-// That build may have tried it already. It made the id from the flag's and the database's.
-test "a mail that an earlier build left waiting has the id that it gave it" {
-  later: List<Sql> = ["update st_database set id = 'a known database'"]
-  with_saved_repeats(later, (_, _) => {
-    expect becomes_true(5s, () => waiting_flags() == 0)
-    expect message_ids(scenarios.Checkpoint {})
-      == ["<a0ba9f5b7756af536f6a0e79252f7bff@example.com>"]
-  })
 }

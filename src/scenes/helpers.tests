@@ -223,6 +223,24 @@ pub fn expect_repeat_of(id: Int, reply: Reply) {
   expect reply.text_at("error").starts_with("Visit {id} ")
 }
 
+pub fn expect_still_open(other_id: Int, reply: Reply) {
+  expect reply.status() == 409 and reply.text_at("code") == "visit_still_open"
+  expect reply.text_at("error").starts_with("Visit {other_id} ")
+}
+
+pub fn expect_renamed(visits_changed: Int, reply: Reply, flagged: Bool = false) {
+  expect reply.status() == 200 and reply.int_at("renamed") == visits_changed
+  expect is_flagged(reply) == flagged
+}
+
+// ## The list and the export
+
+// Returns the VINs on the first page of the list.
+pub fn listed(client: TestClient, query: Str) -> List<Text> {
+  page = client.get("/vehicles?{query}")
+  List.filled_by(page.int_at("items.size"), at => page.text_at("items.{at}.vin"))
+}
+
 // Returns the export's lines after its header, with no quotes around their cells.
 pub fn exported(client: TestClient) -> List<Text> {
   client.get("/flagged-vehicles.csv").body.lines()[1..].map(line => line.replace("\"", ""))
