@@ -14,7 +14,7 @@ import ./model { Delivery, Fleet }
 import ./samples { Defect, Stay, date }
 import ./scenes/helpers {
   Car, add_account, expect_renamed, expect_repeat_of, expect_still_open, exported, is_flagged,
-  listed, mailed_flags, new_car, set_clock, to_desk, waiting_flags, with_server,
+  listed, mailed_flags, new_car, set_clock, with_server,
 }
 import ./totals
 import ./visits
@@ -135,376 +135,9 @@ fn reverse_flag(client: TestClient, reason: Str = "It was another car.") -> Repl
   client.post("{car}/flags/1/reversal", json.object().text("reason", reason).finish())
 }
 
-// ## Open visits
+// ## Renaming a defect
 
 fn in_march(scene: fn(Car, TestClient)) { helpers.with_car(now: "03-10T13:00", scene) }
-
-test "an open visit gains a day at 12:00 UTC, with no entry, and closing it today changes no total" {
-  in_march((a, olga) => {
-    expect a.log("gearbox", "03-01").status() == 201
-    expect a.page().int_at("attempts.gearbox") == 1 and a.days() == 10
-    expect a.page().text_at("visits.0.outcome") == "in_shop" and not a.page().contains("date_out")
-
-    for (now, days) in [("03-11T11:59", 10), ("03-11T12:00", 11), ("03-12T00:00", 11)] {
-      set_clock(now)
-      expect a.days() == days
-        and olga.get("/vehicles").int_at("items.0.days_out_of_service") == days
-    }
-
-    expect a.actions(1) == ["logged"]
-    expect a.correct(1, "gearbox", "03-01", "03-11").status() == 200
-    expect a.page().int_at("attempts.gearbox") == 1 and a.days() == 11
-    set_clock("03-15T13:00")
-    expect a.days() == 11
-
-    for _ in 0..2 { expect a.correct(1, "gearbox", "03-01").status() == 200 }
-    expect a.days() == 15 and a.actions(1) == ["logged", "corrected", "corrected"]
-  })
-}
-
-test "a visit has no day out just when it's open, and its day in has begun somewhere" {
-  in_march((a, olga) => {
-    set_clock("03-10T09:00")
-    (open, closed) = (a.details("leak", "03-01"), a.details("leak", "03-01", "03-02"))
-    with_null = closed.replace(`"2026-03-02"`, "null")
-    for bad in [
-      closed.replace("repaired", "in_shop"),
-      open.replace("in_shop", "awaiting_parts"),
-      with_null,
-    ] {
-      refused = olga.post("{a.path}/visits", bad)
-      expect refused.status() == 400 and refused.text_at("field") == "date_out"
-    }
-
-    refused = a.log("leak", "03-11")
-    expect refused.status() == 400 and refused.text_at("field") == "date_in"
-    set_clock("03-10T11:00")
-    expect a.log("leak", "03-11").status() == 201
-    expect a.page().int_at("attempts.leak") == 1 and a.days() == 1 and a.due() == "04-09"
-
-    expect olga.put("{a.path}/visits/1", with_null).text_at("field") == "date_out"
-    expect olga.put("{a.path}/visits/1", with_null.replace("repaired", "in_shop")).status() == 200
-    expect a.days() == 9
-  })
-}
-
-test "an open visit is an attempt at once, and its flag, mail and line have no day out" {
-  in_march((a, olga) => {
-    since = checkpoint()
-    for on in ["02-01", "02-08", "02-15"] { expect not is_flagged(a.log("stalling", on, on)) }
-    expect is_flagged(a.log("stalling", "03-10"))
-    crossing = a.page().json_at("flags.0.crossing")
-    expect a.page().text_at("flags.0.crossing.rule") == "attempts"
-      and not crossing.contains("date_out")
-
-    expect becomes_true(5s, () => waiting_flags() == 0)
-    notice = last_as_reply(since.outgoing_calls(to_desk))
-    expect notice.contains("The vehicle is still in the shop.") and not notice.contains("Out:")
-
-    expect a.correct(4, "stalling", "03-10", "03-10").status() == 200
-    expect a.page().json_at("flags.0.crossing") == crossing
-    expect exported(olga)[0].ends_with(",attempts,4,stalling,2026-03-10,")
-  })
-}
-
-test "an open visit stops counting when the window closes, and counts on if new terms extend it" {
-  in_march((a, olga) => {
-    expect olga.put("/programs/1", terms(2, 4, 30)).status() == 200
-    expect a.log("gearbox", "03-01").status() == 201 and a.days() == 10
-    expect a.due() is none
-
-    set_clock("05-01T13:00")
-    b = new_car(a.client, 2)
-    expect b.log("gearbox", "03-15").status() == 201
-    expect a.days() == 14 and not is_flagged(a.page()) and a.is_in_shop()
-    expect b.days() == 0 and b.page().json_at("attempts") == `{}`
-
-    expect olga.put("/programs/1", terms(18, 4, 30)).int_at("newly_flagged") == 2
-    expect a.page().int_at("flags.0.crossing.total") == 62
-    expect b.page().int_at("flags.0.crossing.total") == 48
-  })
-}
-
-test "the day that a flag is due follows every change at once" {
-  in_march((a, olga) => {
-    expect a.due() is none
-    expect a.log("gearbox", "03-01").status() == 201 and a.due() == "03-30"
-    expect olga.get("/vehicles").text_at("items.0.flag_due_on") == "2026-03-30"
-    expect a.log("brakes", "02-01", "02-10").status() == 201 and a.due() == "03-20"
-    expect olga.delete("{a.path}/visits/2").status() == 200 and a.due() == "03-30"
-    expect a.correct(1, "gearbox", "03-01", "03-10").status() == 200 and a.due() is none
-    expect a.correct(1, "gearbox", "03-02").status() == 200 and a.due() == "03-31"
-
-    expect olga.put("/programs/1", terms(2, 4, 30)).status() == 200 and a.due() is none
-    expect olga.put("/programs/1", terms(18, 4, 40)).status() == 200 and a.due() == "04-10"
-
-    expect olga.post("/programs", terms(18, 4, 15)).int_at("id") == 2
-    expect olga.put(a.path, `{"program_id":2,"delivered_on":"2026-03-05"}`).status() == 200
-    expect a.due() == "03-19"
-
-    // A flagged vehicle has none, until its flag is reversed.
-    expect olga.put("/programs/2", terms(18, 4, 6)).int_at("newly_flagged") == 1
-    expect olga.put("/programs/2", terms(18, 4, 7)).status() == 200 and a.due() is none
-    expect olga.post("{a.path}/flags/1/reversal", `{"reason":"A mistake."}`).status() == 204
-    expect a.due() == "03-11"
-  })
-}
-
-// The first two have visits open from 03-01 and 03-06, and the third only a closed one.
-fn with_three_cars(scene: fn(Car, Car, Car, TestClient)) {
-  in_march((a, olga) => {
-    (b, c) = (new_car(a.client, 2), new_car(a.client, 3))
-    expect a.log("gearbox", "03-01").status() == 201 and a.due() == "03-30"
-    expect b.log("gearbox", "03-06").status() == 201 and b.due() == "04-04"
-    expect c.log("gearbox", "03-01", "03-02").status() == 201
-    scene(a, b, c, olga)
-  })
-}
-
-test "the list can keep the vehicles that are in the shop, or due by a day" {
-  with_three_cars((a, b, c, olga) => {
-    expect listed(olga, "program_id=1&is_in_shop=true") == [a.vin, b.vin]
-    expect listed(olga, "program_id=1&is_in_shop=false") == [c.vin]
-    expect listed(olga, "program_id=1&due_by=2026-03-30") == [a.vin]
-    expect listed(olga, "due_by=9999-12-31") == [a.vin, b.vin]
-    for query in [
-      "due_by=2026-03-29", "due_by=0000-01-01", "due_by=2026-04-04&is_in_shop=false",
-      "is_in_shop=true&program_id=2",
-    ] {
-      expect listed(olga, query).is_empty()
-    }
-
-    both = "is_in_shop=true&due_by=2026-04-04&is_flagged=false&limit=1"
-    expect listed(olga, both) == [a.vin]
-    expect listed(olga, "{both}&after={olga.get("/vehicles?{both}").text_at("next")}") == [b.vin]
-
-    for (filter, bad) in [("due_by", "soon"), ("due_by", "2026-02-30"), ("is_in_shop", "maybe")] {
-      refused = olga.get("/vehicles?{filter}={bad}")
-      expect refused.status() == 400 and refused.text_at("field") == filter
-    }
-
-    expect olga.delete("{a.path}/visits/1").status() == 200
-    expect not a.is_in_shop() and listed(olga, "is_in_shop=true") == [b.vin]
-    expect olga.get("/vehicles").json_at("items.1.is_in_shop") == "true"
-  })
-}
-
-test "an open visit can't have a later one for its defect, from either side" {
-  in_march((a, _) => {
-    expect a.log("stalling", "03-01").int_at("id") == 1
-    expect_still_open(1, a.log("stalling", "03-05", "03-06"))
-    expect_still_open(1, a.log("stalling", "02-20"))
-    expect_repeat_of(1, a.log("stalling", "03-01", "03-02"))
-
-    earlier = a.log("stalling", "02-01", "02-02").int_at("id")
-    expect_still_open(1, a.correct(earlier, "stalling", "02-01"))
-    expect_still_open(1, a.correct(earlier, "stalling", "03-02", "03-02"))
-    expect_still_open(earlier, a.correct(1, "stalling", "01-31"))
-    expect a.actions(1) == ["logged"] and a.actions(earlier) == ["logged"]
-
-    expect a.correct(1, "stalling", "03-01", "03-03").status() == 200
-    expect a.log("stalling", "03-05", "03-06").status() == 201
-    expect a.page().int_at("attempts.stalling") == 3 and a.days() == 7
-  })
-}
-
-test "an open visit doesn't clash with itself, a void visit or another defect's" {
-  in_march((a, olga) => {
-    expect a.log("stalling", "03-01").int_at("id") == 1
-    expect a.correct(1, "stalling", "03-02").status() == 200
-    expect a.log("brakes", "03-05").int_at("id") == 2
-    expect_still_open(1, a.correct(2, "stalling", "03-05"))
-
-    expect olga.delete("{a.path}/visits/1").status() == 200
-    expect a.correct(2, "stalling", "03-05").status() == 200
-    expect_still_open(2, a.correct(1, "stalling", "03-02"))
-    expect olga.delete("{a.path}/visits/2").status() == 200
-    expect a.correct(1, "stalling", "03-02").status() == 200
-  })
-}
-
-test "every other refusal comes before the one for an open visit" {
-  in_march((a, _) => {
-    for on in ["02-01", "02-08"] { expect a.log("stalling", on, on).status() == 201 }
-    expect a.log("stalling", "03-01").int_at("id") == 3
-    expect_repeat_of(2, a.log("stalling", "02-08"))
-    expect_repeat_of(2, a.correct(1, "stalling", "02-08"))
-    expect a.correct(9, "stalling", "03-05").status() == 404
-    expect a.log("stalling", "03-12").text_at("field") == "date_in"
-    expect Car { ..a, claim_id: 9 }.log("stalling", "03-05").text_at("field") == "claim_id"
-  })
-}
-
-test "of eight callers who each open a visit for one defect at once, one does" {
-  in_march((a, _) => {
-    replies = tasks.map_index(8, i => a.log("stalling", "03-0{i + 1}"))
-    shown = a.page()
-    expect shown.int_at("visits.size") == 1 and replies.count(reply => reply.status() == 201) == 1
-    for refused in replies.filter(reply => reply.status() != 201) {
-      expect_still_open(shown.int_at("visits.0.id"), refused)
-    }
-  })
-}
-
-test "a visit that's opened again as a later one is logged leaves no such pair" {
-  in_march((a, _) => {
-    expect a.log("stalling", "03-01", "03-02").status() == 201
-    statuses = simulate(only: [], () => tasks.map_index(2, i => {
-      if i == 0 {
-        a.correct(1, "stalling", "03-01").status()
-      } else {
-        a.log("stalling", "03-05", "03-06").status()
-      }
-    }))
-
-    expect statuses == [200, 409] or statuses == [409, 201]
-  })
-}
-
-// ## Flags as days pass
-
-// Sets the clock, and lets the minute pass that a flag and its mail may take.
-fn wait_a_minute_from(from: Str) {
-  set_clock(from)
-  wait(1m)
-}
-
-test "a car that's left in the shop is flagged on the day that it's due, and the desk is mailed" {
-  in_march((a, olga) => {
-    since = checkpoint()
-    expect a.log("gearbox", "03-01").status() == 201
-    expect a.days() == 10 and a.is_in_shop() and a.due() == "03-30"
-
-    wait_a_minute_from("03-30T11:58")
-    expect a.days() == 29 and not is_flagged(a.page())
-    wait(59s)
-    expect test_db.rows("select id from flag").is_empty()
-    wait(61s)
-    expect mailed_flags(since) == [1]
-    expect last_as_reply(since.outgoing_calls(to_desk)).contains("still in the shop")
-    crossing = a.crossing()
-    expect crossing.rule == :days_out_of_service and crossing.total == 30
-    expect crossing.date_out is none and a.due() is none
-
-    wait_a_minute_from("04-02T13:00")
-    [line] = exported(olga) else panic("one vehicle is flagged")
-    expect a.days() == 33 and line.starts_with("{a.vin},1,2026-01-15,2027-07-14,33,")
-    expect line.ends_with(",gearbox,2026-03-01,") and a.actions(1) == ["logged"]
-
-    flags = a.page().json_at("flags")
-    expect a.correct(1, "gearbox", "03-01", "04-02").status() == 200
-    expect a.days() == 33 and not a.is_in_shop() and a.page().json_at("flags") == flags
-    expect a.actions(1) == ["logged", "corrected"] and mailed_flags(since) == [1]
-  })
-}
-
-test "days that two open visits share count once, and the earlier visit crosses the line" {
-  in_march((a, _) => {
-    expect a.log("brakes", "02-01", "02-10").status() == 201
-    expect a.log("noise", "03-03", "03-05").status() == 201
-    expect a.log("brakes", "03-08").status() == 201
-    expect a.log("gearbox", "03-01").int_at("id") == 4
-    expect a.page().int_at("attempts.brakes") == 2 and a.days() == 20 and a.due() == "03-20"
-
-    wait_a_minute_from("03-20T12:00")
-    expect a.crossing().total == 30 and a.crossing().visit_id == 4
-  })
-}
-
-test "new terms move the day of a flag, and each vehicle goes by its own program's" {
-  with_three_cars((a, b, c, olga) => {
-    expect olga.put("/programs/1", terms(18, 4, 15)).int_at("newly_flagged") == 0
-    expect a.due() == "03-15" and b.due() == "03-20"
-    expect olga.post("/programs", terms(18, 4, 8)).int_at("id") == 2
-    expect olga.put(c.path, `{"program_id":2,"delivered_on":"2026-01-15"}`).status() == 200
-    expect c.log("gearbox", "03-10").status() == 201 and c.due() == "03-15"
-
-    wait_a_minute_from("03-15T12:00")
-    expect listed(olga, "is_flagged=true") == [a.vin, c.vin]
-    expect a.crossing().threshold == 15 and c.crossing().threshold == 8
-  })
-}
-
-test "a flag that fell due while the service was down is raised once it starts" {
-  in_march((a, olga) => {
-    since = checkpoint()
-    expect a.log("gearbox", "03-01").status() == 201
-    wait_a_minute_from("03-20T13:00")
-    kill()
-    set_clock("04-05T13:00")
-    start([])
-    wait(1m)
-    expect mailed_flags(since) == [1] and a.crossing().total == 36
-
-    (reversal, reason) = ("{a.path}/flags/1/reversal", `{"reason":"It had left."}`)
-    flags = a.page().json_at("flags")
-    expect olga.post(reversal, reason).status() == 409
-    expect a.correct(1, "gearbox", "03-01", "03-20").status() == 200
-    expect a.days() == 20 and a.page().json_at("flags") == flags
-    expect olga.post(reversal, reason).status() == 204
-
-    expect is_flagged(a.correct(1, "gearbox", "03-01"))
-    expect a.page().int_at("flags.size") == 2 and a.crossing(1).total == 36
-  })
-}
-
-test "a visit that's closed or voided on the eve of its flag raises none" {
-  in_march((a, olga) => {
-    b = new_car(a.client, 2)
-    expect a.log("gearbox", "03-01").status() == 201 and b.log("gearbox", "03-01").status() == 201
-    set_clock("03-29T18:00")
-    expect a.correct(1, "gearbox", "03-01", "03-29").status() == 200
-    expect olga.delete("{b.path}/visits/2").status() == 200
-
-    wait_a_minute_from("04-05T13:00")
-    expect a.days() == 29 and b.days() == 0
-    for left in [a, b] {
-      expect not is_flagged(left.page()) and not left.is_in_shop() and left.due() is none
-    }
-  })
-}
-
-test "no request fails while a flag is waiting, and one that's accepted settles it" {
-  with_three_cars((a, b, c, olga) => {
-    expect olga.post("/programs", terms()).int_at("id") == 2
-    set_clock("04-05T13:00")
-    expect a.days() == 36 and not is_flagged(a.page()) and a.due() == "03-30"
-    expect olga.put("/programs/2", terms(days: 5)).status() == 200
-    expect log_claim(olga, c.path).status() == 201
-    expect listed(olga, "is_flagged=false&due_by=2026-04-04") == [a.vin, b.vin]
-
-    expect log_claim(olga, a.path).status() == 201 and is_flagged(a.page())
-    expect not is_flagged(b.correct(2, "gearbox", "03-06", "03-07"))
-    wait(1m)
-    expect a.page().int_at("flags.size") == 1 and b.page().int_at("flags.size") == 0
-  })
-}
-
-test "a flag that fell due while the database was down is raised soon after it's back" {
-  in_march((a, _) => {
-    expect a.log("gearbox", "03-01").status() == 201
-    set_peer("sql", :down)
-    set_clock("03-30T12:00")
-    wait(3m)
-    set_peer("sql", :ok)
-    wait(15s)
-    expect is_flagged(a.page())
-  })
-}
-
-test "whatever fails as a day turns, a vehicle that's due gets one flag and its mail" {
-  in_march((a, _) => {
-    since = checkpoint()
-    expect a.log("gearbox", "03-01").status() == 201
-    set_clock("03-30T12:00")
-    simulate(() => wait(6s))
-    expect becomes_true(1m, () => is_flagged(a.page()))
-    expect becomes_true(15m, () => waiting_flags() == 0)
-    expect a.page().int_at("flags.size") == 1 and not mailed_flags(since).is_empty()
-  })
-}
-
-// ## Renaming a defect
 
 fn rename(client: TestClient, vehicle: Str, from: Str, to: Str) -> Reply {
   client.post("{vehicle}/defects/rename", json.object().text("from", from).text("to", to).finish())

@@ -69,6 +69,18 @@ pub fn with_car(
   })
 }
 
+// Runs a scene from 03-10 13:00, with three vehicles. The first two have visits open from 03-01 and
+// 03-06, and the third only a closed one.
+pub fn with_three_cars(scene: fn(Car, Car, Car, TestClient)) {
+  with_car(now: "03-10T13:00", (a, olga) => {
+    (b, c) = (new_car(a.client, 2), new_car(a.client, 3))
+    expect a.log("gearbox", "03-01").status() == 201 and a.due() == "03-30"
+    expect b.log("gearbox", "03-06").status() == 201 and b.due() == "04-04"
+    expect c.log("gearbox", "03-01", "03-02").status() == 201
+    scene(a, b, c, olga)
+  })
+}
+
 // ## Accounts and programs
 
 pub fn with_token(name: Str, token: Str) -> TestClient {

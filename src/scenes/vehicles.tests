@@ -1,6 +1,8 @@
 // Registering and correcting vehicles, the list, and the export.
 import server/scenarios { anonymous }
-import ./helpers { car_numbered, exported, is_flagged, register, terms, vin_of, with_car }
+import ./helpers {
+  car_numbered, exported, is_flagged, listed, register, terms, vin_of, with_car, with_three_cars,
+}
 
 with scenarios
 
@@ -56,6 +58,34 @@ test "vehicles are listed a page at a time with their totals, and can be filtere
     expect flagged.int_at("items.size") == 1 and flagged.text_at("items.0.vin") == car.vin
     expect car.client.get("/vehicles?is_flagged=false").int_at("items.size") == 1
     expect car.client.get("/vehicles?program_id=2").int_at("items.size") == 0
+  })
+}
+
+test "the list can keep the vehicles that are in the shop, or due by a day" {
+  with_three_cars((a, b, c, olga) => {
+    expect listed(olga, "program_id=1&is_in_shop=true") == [a.vin, b.vin]
+    expect listed(olga, "program_id=1&is_in_shop=false") == [c.vin]
+    expect listed(olga, "program_id=1&due_by=2026-03-30") == [a.vin]
+    expect listed(olga, "due_by=9999-12-31") == [a.vin, b.vin]
+    for query in [
+      "due_by=2026-03-29", "due_by=0000-01-01", "due_by=2026-04-04&is_in_shop=false",
+      "is_in_shop=true&program_id=2",
+    ] {
+      expect listed(olga, query).is_empty()
+    }
+
+    both = "is_in_shop=true&due_by=2026-04-04&is_flagged=false&limit=1"
+    expect listed(olga, both) == [a.vin]
+    expect listed(olga, "{both}&after={olga.get("/vehicles?{both}").text_at("next")}") == [b.vin]
+
+    for (filter, bad) in [("due_by", "soon"), ("due_by", "2026-02-30"), ("is_in_shop", "maybe")] {
+      refused = olga.get("/vehicles?{filter}={bad}")
+      expect refused.status() == 400 and refused.text_at("field") == filter
+    }
+
+    expect a.by(olga).void(1).status() == 200
+    expect not a.is_in_shop() and listed(olga, "is_in_shop=true") == [b.vin]
+    expect olga.get("/vehicles").json_at("items.1.is_in_shop") == "true"
   })
 }
 
