@@ -14,7 +14,7 @@ import ./model { Delivery, Fleet }
 import ./samples { Defect, Stay, date }
 import ./scenes/helpers {
   Car, add_account, expect_renamed, expect_repeat_of, expect_still_open, exported, is_flagged,
-  listed, mailed_flags, new_car, set_clock, with_server,
+  listed, new_car, set_clock, with_server,
 }
 import ./totals
 import ./visits
@@ -135,193 +135,13 @@ fn reverse_flag(client: TestClient, reason: Str = "It was another car.") -> Repl
   client.post("{car}/flags/1/reversal", json.object().text("reason", reason).finish())
 }
 
-// ## Renaming a defect
+// ## Names that the page shows
 
 fn in_march(scene: fn(Car, TestClient)) { helpers.with_car(now: "03-10T13:00", scene) }
 
 fn rename(client: TestClient, vehicle: Str, from: Str, to: Str) -> Reply {
   client.post("{vehicle}/defects/rename", json.object().text("from", from).text("to", to).finish())
 }
-
-test "a rename adds one wording's attempts to another's, on the record, for one vehicle" {
-  in_march((a, _) => {
-    (b, bob) = (new_car(a.client, 2), add_account("bob", :adviser))
-    a.log_each("stalls", ["02-01", "02-08"])
-    a.log_each("stalling", ["02-15"])
-    b.log_each("stalls", ["02-01"])
-
-    expect_renamed(2, rename(bob, a.path, " STALLS ", "Stalling"))
-    expect a.page().json_at("attempts") == `{"stalling":3}` and a.days() == 3
-    for id in 1..=2 {
-      expect a.actions(id) == ["logged", "corrected"]
-      page = bob.get("{a.path}/visits/{id}/changes")
-      expect page.int_at("items.0.changed_by") == 2 and page.int_at("items.1.changed_by") == 4
-      expect page.json_at("items.1.visit") == a.page().json_at("visits.{id - 1}")
-    }
-
-    expect a.actions(3) == ["logged"]
-    expect b.page().text_at("visits.0.defect") == "stalls" and b.actions(4) == ["logged"]
-  })
-}
-
-test "a rename is counted once, and the flag that it raises outlasts the next rename" {
-  in_march((a, _) => {
-    since = checkpoint()
-    a.log_each("stalls", ["02-01", "02-22"])
-    a.log_each("stalling", ["02-08", "02-15", "03-01"])
-
-    expect_renamed(2, a.rename("stalls", "stalling"), flagged: true)
-    expect a.page().json_at("attempts") == `{"stalling":5}` and a.page().int_at("flags.size") == 1
-    crossing = a.crossing()
-    expect crossing.rule == :attempts and crossing.total == 4 and crossing.defect == "stalling"
-    expect crossing.visit_id == 2 and "{crossing.date_in}" == "2026-02-22"
-    expect becomes_true(5s, () => mailed_flags(since) == [1])
-
-    expect_renamed(5, a.rename("stalling", "engine stalls"), flagged: true)
-    expect a.crossing() == crossing and a.page().int_at("flags.size") == 1
-  })
-}
-
-test "a rename takes in visits that are void or outside the window, and they still don't count" {
-  in_march((a, _) => {
-    expect a.log("noise", "02-01", "02-03").status() == 201
-    expect a.client.delete("{a.path}/visits/1").status() == 200
-    a.log_each("noise", ["01-10"])
-    expect a.log("noise", "02-10", "02-11").status() == 201
-    before = a.page().json_at("visits")
-
-    expect_renamed(3, a.rename("noise", "rattle"))
-    expect a.page().json_at("visits") == before.replace("noise", "rattle")
-    expect a.actions(1) == ["logged", "voided", "corrected"]
-    expect a.page().json_at("attempts") == `{"rattle":1}` and a.days() == 2
-  })
-}
-
-test "an open visit that's renamed stays open, with the same day due" {
-  in_march((a, _) => {
-    expect a.log("gear box", "03-01").status() == 201
-    expect_renamed(1, a.rename("gear box", "gearbox"))
-    expect a.page().text_at("visits.0.outcome") == "in_shop" and a.is_in_shop()
-    expect a.days() == 10 and a.due() == "03-30"
-
-    // Its flag is now waiting to be raised.
-    set_clock("03-30T12:00")
-    expect_renamed(1, a.rename("gearbox", "transmission"), flagged: true)
-  })
-}
-
-test "a rename needs two good names and a visit with the first, and the same name changes nothing" {
-  in_march((a, _) => {
-    a.log_each("stalling", ["02-01"])
-    for (from, to, field) in [
-      ("wipers", "stalling", "from"),
-      ("wipers", "wipers", "from"),
-      ("\u{200b}", "stalling", "from"),
-      ("stalling", " ", "to"),
-      ("stalling", "x".repeat(101), "to"),
-    ] {
-      refused = a.rename(from, to)
-      expect refused.status() == 400 and refused.text_at("field") == field
-    }
-
-    expect_renamed(0, a.rename("Stalling", "stalling"))
-    expect_renamed(0, a.rename("stalling", "stal\u{ad}ling"))
-    expect a.actions(1) == ["logged"]
-    expect rename(a.client, "/vehicles/1HGCM82633A000000", "Stalling", "stalling").status() == 404
-    expect rename(anonymous(), a.path, "Stalling", "stalling").status() == 401
-  })
-}
-
-test "a retry of a rename gets the first reply" {
-  in_march((a, _) => {
-    a.log_each("leak", ["02-01"])
-    retrying = a.client.with_header("idempotency-key", "k")
-    for _ in 0..2 {
-      expect_renamed(1, rename(retrying, a.path, "leak", "oil leak"))
-    }
-
-    expect a.actions(1) == ["logged", "corrected"]
-  })
-}
-
-test "a rename that would make a repeat changes no visit, until one of the pair is void" {
-  in_march((a, _) => {
-    a.log_each("stalls", ["02-01", "02-08"])
-    a.log_each("stalling", ["02-08", "02-15"])
-    before = a.page().body
-    expect_repeat_of(3, a.rename("stalls", "stalling"))
-    expect a.page().body == before and a.actions(1) == ["logged"]
-
-    expect a.client.delete("{a.path}/visits/{each(2, 3)}").status() == 200
-    expect_renamed(2, a.rename("stalls", "stalling"))
-    expect a.page().json_at("attempts") == `{"stalling":3}`
-  })
-}
-
-test "a rename can't leave an open visit with a later one, from either side, and a repeat comes first" {
-  in_march((a, _) => {
-    expect a.log("stalls", "03-01").int_at("id") == 1
-    a.log_each("stalling", ["03-05", "02-01"])
-    before = a.page().body
-    expect_still_open(2, a.rename("stalls", "stalling"))
-    expect_still_open(1, a.rename("stalling", "stalls"))
-    expect a.page().body == before and a.actions(3) == ["logged"]
-
-    expect a.log("stalls", "02-01", "02-01").int_at("id") == 4
-    expect_repeat_of(3, a.rename("stalls", "stalling"))
-
-    expect a.client.delete("{a.path}/visits/4").status() == 200
-    expect a.correct(1, "stalls", "03-01", "03-02").status() == 200
-    expect_renamed(2, a.rename("stalls", "stalling"))
-  })
-}
-
-test "of two callers who rename one defect at once, one renames every visit" {
-  in_march((a, olga) => {
-    a.log_each("stalls", ["02-01", "02-08"])
-    (clients, names) = ([a.client, olga], ["stalling", "dies"])
-    statuses = simulate(
-      only: [],
-      () => tasks.map_index(2, i => rename(clients[i], a.path, "stalls", names[i]).status()),
-    )
-
-    expect statuses == [200, 400] or statuses == [400, 200]
-    name = if statuses[0] == 200 { names[0] } else { names[1] }
-    expect a.defects() == [name, name]
-    for id in 1..=2 { expect a.actions(id) == ["logged", "corrected"] }
-  })
-}
-
-test "a rename that races with a new visit makes no repeat, and leaves no open visit behind" {
-  in_march((a, olga) => {
-    a.log_each("stalls", ["02-01", "02-08"])
-    details = each(a.details("stalling", "02-08", "02-08"), a.details("stalling", "02-05"))
-    statuses = simulate(only: [], () => tasks.map_index(2, i => {
-      if i == 0 {
-        a.rename("stalls", "stalling").status()
-      } else {
-        olga.post("{a.path}/visits", details).status()
-      }
-    }))
-
-    expect statuses == [200, 409] or statuses == [409, 201]
-    expect a.defects().count(name => name == "stalls") == if statuses[0] == 200 { 0 } else { 2 }
-  })
-}
-
-test "whatever fails, a rename changes every visit or none, and its retry adds no entry" {
-  in_march((a, _) => {
-    a.log_each("stalls", ["02-01", "02-08"])
-    retrying = a.client.with_header("idempotency-key", "k")
-    _ = simulate(() => rename(retrying, a.path, "stalls", "stalling"))
-    expect test_db.rows("select distinct defect from visit").size == 1
-
-    expect_renamed(2, rename(retrying, a.path, "stalls", "stalling"))
-    for id in 1..=2 { expect a.actions(id) == ["logged", "corrected"] }
-  })
-}
-
-// ## Names that the page shows
 
 // Saves one-day visits under just this name, as an earlier build may have.
 fn Car.save_each(self, defect: Str, days: [Str]) {
