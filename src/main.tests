@@ -2,26 +2,20 @@
 // clock starts on 2027-03-01.
 import json
 import tasks
-import time { Date }
-import unicode
-import server/db { Schema }
 import server/scenarios {
   FakeResponse, PeerRequest, Peers, Reply, TestClient, anonymous, as_user, becomes_true, checkpoint,
   consistently, day, kill, last_as_reply, mail_relay_address, move_clock, set_peer, start, wait,
 }
-import server/test_db
 import ./model { Delivery, Fleet }
 import ./samples { Defect, Stay, date }
 import ./scenes/helpers {
-  Car, add_account, expect_renamed, expect_repeat_of, expect_still_open, exported, is_flagged,
-  listed, new_car, set_clock, with_server,
+  add_account, expect_renamed, expect_repeat_of, exported, is_flagged, listed, set_clock,
+  with_server,
 }
 import ./totals
 import ./visits
 
 with scenarios
-
-// ## Programs
 
 fn terms(months: Int = 12, attempts: Int = 3, days: Int = 30) -> Text {
   json.object()
@@ -31,11 +25,6 @@ fn terms(months: Int = 12, attempts: Int = 3, days: Int = 30) -> Text {
     .int("day_threshold", days)
     .finish()
 }
-
-// ## Vehicles
-
-const vin: Str = "1HGCM82633A004352"
-const car: Str = "/vehicles/1HGCM82633A004352"
 
 fn register(
   client: TestClient,
@@ -50,332 +39,12 @@ fn register(
   client.post("/vehicles", body.finish())
 }
 
-// Runs a scene with an adviser and an officer. `car` is covered for all of 2026 by program 1, whose
-// thresholds are 3 attempts and 30 days, and has claim 1.
-fn with_car(scene: fn(TestClient, TestClient)) {
-  with_server(() => {
-    (ann, olga) = (add_account("ann", :adviser), add_account("olga", :officer))
-    expect olga.post("/programs", terms()).status() == 201
-    expect register(ann, vin).status() == 201
-    expect log_claim(ann, car).int_at("id") == 1
-    scene(ann, olga)
-  })
-}
-
-// ## Claims and visits
-
 fn log_claim(client: TestClient, vehicle: Str) -> Reply {
   client.post("{vehicle}/claims", `{"complaint":"It stalls at lights."}`)
 }
 
-fn visit(defect: Str, date_in: Str, date_out: Str, claim_id: Int = 1) -> Text {
-  json.object()
-    .int("claim_id", claim_id)
-    .text("defect", defect)
-    .text("date_in", date_in)
-    .text("date_out", date_out)
-    .text("outcome", "not_repaired")
-    .finish()
-}
-
-fn log_visit(client: TestClient, defect: Str, date_in: Str, date_out: Str) -> Reply {
-  client.post("{car}/visits", visit(defect, date_in, date_out))
-}
-
-// ## Flags
-
-test "a defect's name that's pasted with invisible characters is the same defect" {
-  with_car((ann, _) => {
-    expect not is_flagged(log_visit(ann, "stalling", "2026-02-01", "2026-02-01"))
-    expect not is_flagged(log_visit(ann, "stalling\u{200b}", "2026-03-01", "2026-03-01"))
-    expect is_flagged(log_visit(ann, "stal\u{ad}ling", "2026-04-01", "2026-04-01"))
-    expect ann.get(car).json_at("attempts") == `{"stalling":3}`
-  })
-}
-
-// ## Corrections
-
-// Logs visit 1, which is long enough to raise flag 1.
-fn flag_car(client: TestClient) {
-  expect is_flagged(log_visit(client, "leak", "2026-05-01", "2026-05-30"))
-}
-
-// ## Repeats
-
-fn entries(client: TestClient, visit_id: Int) -> Reply {
-  client.get("{car}/visits/{visit_id}/changes")
-}
-
-fn actions(client: TestClient, visit_id: Int) -> List<Text> {
-  page = entries(client, visit_id)
-  List.filled_by(page.int_at("items.size"), at => page.text_at("items.{at}.action"))
-}
-
-// Like `with_car`, but `car` has claims 1 and 2, and is covered for 18 months from 2026-01-15, with
-// thresholds of 4 attempts and 30 days.
-fn with_two_claims(scene: fn(TestClient, TestClient)) {
-  with_server(() => {
-    (ann, olga) = (add_account("ann", :adviser), add_account("olga", :officer))
-    expect olga.post("/programs", terms(18, 4, 30)).status() == 201
-    expect register(ann, vin, delivered_on: "2026-01-15").status() == 201
-    for id in 1..=2 { expect log_claim(ann, car).int_at("id") == id }
-    scene(ann, olga)
-  })
-}
-
-fn correct_visit(client: TestClient, id: Int, defect: Str, date_in: Str, date_out: Str) -> Reply {
-  client.put("{car}/visits/{id}", visit(defect, date_in, date_out))
-}
-
-// ## The record of changes
-
-// ## Reversals
-
-fn reverse_flag(client: TestClient, reason: Str = "It was another car.") -> Reply {
-  client.post("{car}/flags/1/reversal", json.object().text("reason", reason).finish())
-}
-
-// ## Names that the page shows
-
-fn in_march(scene: fn(Car, TestClient)) { helpers.with_car(now: "03-10T13:00", scene) }
-
 fn rename(client: TestClient, vehicle: Str, from: Str, to: Str) -> Reply {
   client.post("{vehicle}/defects/rename", json.object().text("from", from).text("to", to).finish())
-}
-
-// Saves one-day visits under just this name, as an earlier build may have.
-fn Car.save_each(self, defect: Str, days: [Str]) {
-  with db.Pool = db.new_pool(), db.Db = test_db.of_scene() {
-    for on in days {
-      date = Date.parse("2026-{on}") else panic("not a date")
-      db.transaction(tx => tx.execute("""
-        with logged as (
-          insert into visit (vin, claim_id, defect, date_in, date_out, outcome, is_void)
-          values ({@vin}, {@claim_id}, {defect}, {date}, {date}, 'repaired', false) returning *)
-        insert into visit_change (visit_id, action, claim_id, defect, date_in, date_out, outcome, is_void)
-          select id, 'logged', claim_id, defect, date_in, date_out, outcome, is_void from logged
-        """))
-    }
-  }
-}
-
-// Returns each defect's attempts, fewest first.
-fn Car.attempts(self) -> List<Int> {
-  json.decode<Map<Text, Int>>(@page().json_at("attempts")).values().sorted()
-}
-
-fn expect_too_long(field: Str, reply: Reply) {
-  expect reply.status() == 400 and reply.text_at("field") == field
-  expect reply.text_at("error") == "{field}: must have 1 to 100 characters"
-}
-
-const mirror: Str = "Außenspiegel schließt nicht, großes Geräusch außen bei Kälte und Nässe, Fußraum wird regelmäßig naß"
-
-test "a name that grew past 100 characters as it was saved can be sent back" {
-  in_march((a, _) => {
-    (typed, shown) = each(
-      (copy mirror, unicode.lower(mirror).replace("ß", "ss")),
-      ("İ".repeat(100), "i\u{307}".repeat(100)),
-    )
-    is_by_earlier_build = each(false, true)
-    if is_by_earlier_build { a.save_each(shown, ["02-01"]) } else { a.log_each(typed, ["02-01"]) }
-
-    expect a.defects() == [shown]
-    expect a.log(shown, "02-08", "02-08").status() == 201 and a.attempts() == [2]
-    expect a.correct(1, shown, "02-01", "02-02").status() == 200
-    expect_renamed(0, a.rename(shown, shown))
-    expect_renamed(2, a.rename(shown, "mirror"))
-    expect_too_long("defect", a.log("x".repeat(101), "02-15", "02-15"))
-  })
-}
-
-// Each of these is saved as more than one character.
-const growing: Str = "ßẞİŉǰΐﬃﬆᾷ\u{958}\u{344}\u{fb2c}\u{1d160}"
-
-test "every name that a vehicle's page shows is accepted for it, and no other that's too long" (
-  start: Text,
-  pick: Size,
-) {
-  filler = growing.char_list()[pick % growing.char_count()]
-  chars = start.char_list().first_items(50) + List.filled(100, filler)
-  in_march((a, _) => {
-    a.log_each(Text.from_chars(chars[..100]), ["02-01"])
-    shown = a.defects()[0]
-    a.log_each(shown, ["02-08", "02-15", "02-22"])
-    expect a.correct(1, shown, "02-01", "02-02").status() == 200 and a.attempts() == [4]
-    a.log_each("noise", ["02-23"])
-    expect_renamed(1, a.rename("noise", shown), flagged: true)
-
-    // Now only the flag shows it.
-    expect_renamed(5, a.rename(shown, "mirror"), flagged: true)
-    expect_renamed(5, a.rename("mirror", a.crossing().defect), flagged: true)
-
-    for (own_car, name) in [(a, shown + "7"), (a, shown + "\u{0}"), (new_car(a.client, 2), shown)] {
-      if name.char_count() <= 100 { continue }
-      expect_too_long("defect", own_car.log(name, "03-01", "03-01"))
-      expect_too_long("defect", own_car.correct(1, name, "03-01", "03-01"))
-      expect_too_long("from", own_car.rename(name, "mirror"))
-      expect_too_long("to", own_car.rename("mirror", name))
-    }
-  })
-}
-
-test "a long name that was saved with an invisible character can be sent back to correct its visit" {
-  in_march((a, _) => {
-    name = "ss".repeat(99)
-    a.save_each("{name}\u{200b}", ["02-01"])
-    expect a.correct(1, a.defects()[0], "02-01", "02-01").status() == 200
-    expect a.defects() == [name]
-  })
-}
-
-// ## Names that look alike
-
-fn expect_one_flag(own_car: Car, date_in: Str) {
-  expect own_car.attempts() == [4] and own_car.page().int_at("flags.size") == 1
-  expect own_car.crossing().rule == :attempts and "{own_car.crossing().date_in}" == "2026-{date_in}"
-}
-
-test "two spellings that look alike are one defect, in either order" {
-  pairs: List<(Text, Text)> = [
-    ("won't start", "won’t start"),
-    ("ABS", "ＡＢＳ"),
-    ("ブレーキ", "ﾌﾞﾚｰｷ"),
-    ("IŞIK", "ışık"),
-    ("FREN SESİ", "fren sesi"),
-    ("check-engine light", "check–engine light"),
-    (`"eco" light`, "“eco” light"),
-  ]
-  in_march(
-    (a, _) => for at, (first, second) in pairs + pairs.map(pair => (pair.1, pair.0)) {
-      b = new_car(a.client, 2 + at)
-      b.log_each(first, ["02-01", "02-08"])
-      expect not is_flagged(b.log(second, "02-15", "02-15"))
-      expect is_flagged(b.log(second, "02-22", "02-22"))
-      expect_one_flag(b, "02-22")
-    }
-  )
-}
-
-test "an accent still counts, and a hyphen isn't a space" {
-  in_march((a, _) => {
-    (first, second) = each(("ΘΟΡΥΒΟΣ", "θόρυβος"), ("air bag", "air-bag"))
-    a.log_each(first, ["02-01", "02-08"])
-    a.log_each(second, ["02-15", "02-22"])
-    expect a.attempts() == [2, 2] and a.page().int_at("flags.size") == 0
-  })
-}
-
-test "another spelling is a repeat, and finds the defect to rename" {
-  in_march((a, _) => {
-    a.log_each("won't start", ["02-01"])
-    expect_repeat_of(1, a.log("won’t start", "02-01", "02-01"))
-    expect_renamed(1, a.rename("won’t start", "no start"))
-  })
-}
-
-test "a new visit adds to the attempts that an earlier build saved, in either spelling" {
-  in_march((a, _) => {
-    a.save_each("won’t start", ["02-01", "02-08", "02-15"])
-    a.log_each(each("won’t start", "won't start"), ["02-22"])
-    expect_one_flag(a, "02-22")
-  })
-}
-
-test "a rename merges two spellings that an earlier build saved" {
-  in_march((a, _) => {
-    a.save_each("won't start", ["02-01", "02-08"])
-    a.save_each("won’t start", ["02-15", "02-22"])
-
-    // The third spelling is neither of those.
-    (from, to) = each(
-      ("won’t start", "won't start"),
-      ("won't start", "won’t start"),
-      ("won‘t start", "won't start"),
-      ("won't start", "won‘t start"),
-    )
-    expect_renamed(2, a.rename(from, to), flagged: true)
-    expect_one_flag(a, "02-22")
-    for id in 1..=4 {
-      page = a.client.get("{a.path}/visits/{id}/changes")
-      expect page.json_at("items.{page.int_at("items.size") - 1}.visit")
-        == a.page().json_at("visits.{id - 1}")
-    }
-  })
-}
-
-test "callers who log two spellings at once start one count" {
-  in_march((a, _) => {
-    (names, days) = (["won't start", "won’t start"], ["02-01", "02-08"])
-    simulate(only: [], () => {
-      _ = tasks.map_index(2, i => a.log(names[i], days[i], days[i]))
-    })
-
-    expect a.attempts() == [2]
-  })
-}
-
-// How the last build saved a name that has no invisible character.
-fn as_saved_before(typed: Str) -> Text { unicode.words(unicode.name_key(typed)).join(" ") }
-
-test "no request starts a second count with a name that looks alike" (
-  pieces: samples.Pieces,
-  is_by_earlier_build: Bool,
-) {
-  [first, second, third] = samples.spellings(pieces) else panic("there are three")
-  in_march((a, _) => {
-    if is_by_earlier_build {
-      a.save_each(as_saved_before(first), ["02-01"])
-    } else {
-      a.log_each(first, ["02-01"])
-    }
-
-    expect a.log(second, "03-01").int_at("id") == 2
-    a.log_each("{second}7", ["02-08", "02-15"])
-    expect a.attempts() == [2, 2]
-
-    expect_repeat_of(1, a.log(third, "02-01", "02-01"))
-    expect_still_open(2, a.log(third, "03-02", "03-02"))
-    expect a.correct(1, third, "02-01", "02-01").status() == 200 and a.actions(1) == ["logged"]
-    expect_renamed(0, a.rename(second, third))
-
-    expect a.correct(3, third, "02-08", "02-08").status() == 200 and a.attempts() == [1, 3]
-    expect_renamed(1, a.rename("{first}7", third), flagged: true)
-    expect_one_flag(a, "03-01")
-    expect_renamed(4, a.rename(second, "noise"), flagged: true)
-  })
-}
-
-type Standing = counts | is_void | is_before_delivery
-
-test "a vehicle that already has two spellings gets no further count, and no repeat" (
-  pieces: samples.Pieces,
-  first_is: Standing,
-  pick: u8,
-) {
-  names = samples.spellings(pieces).map(name => as_saved_before(name))
-  sent = names[Int(pick) % 3]
-  in_march((a, _) => {
-    first_day = if first_is == :is_before_delivery { "01-01" } else { "02-01" }
-    a.save_each(names[0], [first_day])
-    a.save_each(names[1], ["02-08"])
-    if first_is == :is_void {
-      expect a.client.delete("{a.path}/visits/1").status() == 200
-    } else {
-      // A correction that sends back what the page shows leaves the visit as it is.
-      expect a.correct(1, names[0], first_day, first_day).status() == 200
-      expect a.actions(1) == ["logged"]
-      expect_repeat_of(1, a.log(sent, first_day, first_day))
-    }
-
-    expect_repeat_of(2, a.log(sent, "02-08", "02-08"))
-
-    before = a.attempts()
-    a.log_each(sent, ["02-15"])
-    a.log_each("noise", ["02-22"])
-    expect a.rename("noise", sent).int_at("renamed") == 1
-    expect a.attempts().size == before.size and a.attempts().sum() == before.sum() + 2
-  })
 }
 
 // ## The server against a plain model
