@@ -2,7 +2,7 @@
 import server/access_test { Customer }
 import server/scenarios
 import server/test_db
-import ./helpers { add_account, admin, new_car, terms, with_server }
+import ./helpers { add_account, admin, new_car, terms, with_server, with_token }
 
 with scenarios
 
@@ -13,6 +13,18 @@ test "only an admin hands out tokens, and a new token ends the last one" {
     expect olga.post("/accounts", `{"name":"eve","role":"admin"}`).status() == 403
     expect admin().post("/accounts/2/token", "").status() == 201
     expect olga.post("/programs", terms()).status() == 401
+  })
+}
+
+test "the first admin's new token ends their last, but not ADMIN_TOKEN" {
+  with_server(() => {
+    first = with_token("first", admin().post("/accounts/1/token", "").text_at("token"))
+    second = with_token("second", admin().post("/accounts/1/token", "").text_at("token"))
+    body = `{"name":"ann","role":"adviser"}`
+    expect first.post("/accounts", body).status() == 401
+    expect second.post("/accounts", body).status() == 201
+    expect admin().post("/accounts", body).status() == 201
+    expect admin().post("/accounts/99/token", "").status() == 404
   })
 }
 

@@ -36,7 +36,7 @@ fn Car.attempts(self) -> List<Int> {
   json.decode<Map<Text, Int>>(@page().json_at("attempts")).values().sorted()
 }
 
-// ## Tidying
+// ## Which defect a name is for
 
 test "a defect's name that's pasted with invisible characters is the same defect" {
   with_car(attempts: 3, (car, _) => {
@@ -44,6 +44,17 @@ test "a defect's name that's pasted with invisible characters is the same defect
     expect not is_flagged(car.log("stalling\u{200b}", "03-01", "03-01"))
     expect is_flagged(car.log("stal\u{ad}ling", "04-01", "04-01"))
     expect car.page().json_at("attempts") == `{"stalling":3}`
+  })
+}
+
+test "a name that only a flag still shows begins a new defect" {
+  with_car((car, _) => {
+    car.log_each("stalls", ["02-01", "02-08", "02-15", "02-22"])
+    expect_renamed(4, car.rename("stalls", "stalling"), flagged: true)
+    expect car.log("stalls", "03-01", "03-01").status() == 201
+
+    expect car.page().json_at("attempts") == `{"stalling":4,"stalls":1}`
+    expect car.page().int_at("flags.size") == 1 and car.crossing().defect == "stalls"
   })
 }
 
@@ -164,6 +175,15 @@ test "another spelling is a repeat, and finds the defect to rename" {
     car.log_each("won't start", ["02-01"])
     expect_repeat_of(1, car.log("won’t start", "02-01", "02-01"))
     expect_renamed(1, car.rename("won’t start", "no start"))
+  })
+}
+
+test "a defect keeps the spelling that its vehicle had first, even if that visit is void" {
+  with_car((car, _) => {
+    car.log_each("won’t start", ["02-01"])
+    expect car.void(1).status() == 200
+    car.log_each("won't start", ["02-08"])
+    expect car.page().json_at("attempts") == `{"won’t start":1}`
   })
 }
 

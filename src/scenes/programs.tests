@@ -1,7 +1,7 @@
 // Programs, and the recount when their terms change.
 import tasks
 import server/scenarios { anonymous }
-import ./helpers { add_account, is_flagged, new_car, terms, with_car, with_server }
+import ./helpers { add_account, admin, is_flagged, new_car, terms, with_car, with_server }
 
 with scenarios
 
@@ -18,6 +18,36 @@ test "only an officer adds a program, and its terms have to be positive" {
     expect ann.get("/programs").int_at("items.0.coverage_months") == 12
     expect ann.get("/programs/1").int_at("day_threshold") == 30
     expect ann.get("/programs/2").status() == 404
+  })
+}
+
+test "a program can be given a new name, with the same terms" {
+  with_car((_, olga) => {
+    changed = olga.put("/programs/1", terms().replace("Standard", "Extended"))
+    expect changed.status() == 200 and changed.int_at("newly_flagged") == 0
+
+    expected =
+      `{"id":1,"name":"Extended","coverage_months":18,"attempt_threshold":4,"day_threshold":30}`
+    expect olga.get("/programs/1").body == expected
+    expect olga.get("/programs").json_at("items") == "[{expected}]"
+  })
+}
+
+test "a program's name and terms can be at their limits, and no larger" {
+  with_server(() => {
+    longest = "é".repeat(100)
+    for (field, name, body) in [
+      ("name", longest + "é", terms(1200, 100_000, 100_000)),
+      ("coverage_months", longest, terms(1201, 100_000, 100_000)),
+      ("attempt_threshold", longest, terms(1200, 100_001, 100_000)),
+      ("day_threshold", longest, terms(1200, 100_000, 100_001)),
+    ] {
+      refused = admin().post("/programs", body.replace("Standard", name))
+      expect refused.status() == 400 and refused.text_at("field") == field
+    }
+
+    largest = terms(1200, 100_000, 100_000).replace("Standard", longest)
+    expect admin().post("/programs", largest).status() == 201
   })
 }
 

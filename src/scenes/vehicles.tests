@@ -1,4 +1,5 @@
 // Registering and correcting vehicles, the list, and the export.
+import csv
 import server/scenarios { anonymous }
 import ./helpers {
   car_numbered, exported, is_flagged, listed, register, terms, vin_of, with_car, with_three_cars,
@@ -108,5 +109,22 @@ test "the export has the flagged vehicles, with their totals and the visit that 
     expect exported(olga).size == 1
     expect car.by(olga).reverse_flag(1).status() == 204
     expect exported(olga).is_empty()
+  })
+}
+
+const header: Str = "vin,program_id,window_first_day,window_last_day,days_out_of_service,day_threshold,most_attempted_defect,most_attempts,attempt_threshold,flag_id,flagged_at,rule,visit_id,visit_defect,visit_date_in,visit_date_out"
+
+test "the export begins with a byte order mark and its header, and keeps a name in one cell" {
+  with_car((car, olga) => {
+    expect olga.get("/flagged-vehicles.csv").body == "\u{feff}{header}\r\n"
+
+    name = `rattle, "loud"`
+    expect is_flagged(car.log(name, "05-01", "05-30"))
+    [columns, cells] =
+      csv.rows(olga.get("/flagged-vehicles.csv").body, ',') else panic("one vehicle is flagged")
+    expect cells.size == 16
+    for at, column in columns {
+      expect (cells[at] == name) == (column == "most_attempted_defect" or column == "visit_defect")
+    }
   })
 }

@@ -1,9 +1,36 @@
 // Logging claims and visits, correcting them, and refusing a repeat.
 import tasks
+import server/db
 import server/scenarios
+import server/test_db
 import ./helpers { Car, car_numbered, expect_repeat_of, register, with_car }
 
 with scenarios
+
+test "a complaint can have 2,000 characters, and no more" {
+  with_car((car, _) => {
+    expect car.log_claim("é".repeat(2000)).status() == 201
+    refused = car.log_claim("é".repeat(2001))
+    expect refused.status() == 400 and refused.text_at("field") == "complaint"
+  })
+}
+
+// test/two_servers.py logs them all by requests.
+test "a vehicle with 1,000 claims takes no more, but still takes a visit" {
+  with_car((car, _) => {
+    with db.Pool = db.new_pool(), db.Db = test_db.of_scene() {
+      db.transaction(tx => tx.execute("""
+        insert into claim (vin, complaint) select vin, 'It leaks.' from vehicle, generate_series(2, 999)
+        """))
+    }
+
+    expect car.log_claim().int_at("id") == 1000
+    refused = car.log_claim()
+    expect refused.status() == 409 and refused.text_at("code") == "too_many"
+    expect refused.text_at("error") == "A vehicle can have at most 1000 claims and 1000 visits."
+    expect car.log("leak", "02-01", "02-01").status() == 201
+  })
+}
 
 test "the totals run across claims, and a defect's case doesn't matter" {
   with_car(months: 12, delivered_on: "01-01", (car, _) => {
