@@ -1,121 +1,94 @@
 #!/usr/bin/env python3
 # Runs two copies of the built server on one database, with callers that race and with the largest
-# history. It's given the program in PROGRAM, free ports from PORT, and a database in DATABASE_URL.
+# history.
 import csv
 import datetime
-import http.client
 import io
 import json
-import os
-import socket
-import subprocess
 import time
 from concurrent.futures import ThreadPoolExecutor
 
-PORTS = [int(os.environ["PORT"]), int(os.environ["PORT"]) + 1]
-TOKEN = "the-admins-token-for-tests"
-SETTINGS = {"ADMIN_TOKEN": TOKEN, "SMTP": "log", "MAIL_FROM": "tracker@example.com", "CASE_DESK": "desk@example.com"}
+from harness import PORT, add_program, add_vehicle, call, send, serving, terms, visit
+
+PORTS = [PORT, PORT + 1]
 DELIVERED_ON = datetime.date(2010, 1, 1)
-servers = []
 
 
-def start(port):
-    with open(f"{port}.log", "w") as log:
-        server = subprocess.Popen([os.environ["PROGRAM"]], env={**os.environ, **SETTINGS, "PORT": str(port)}, stderr=log)
-    servers.append(server)
-    while server.poll() is None:
-        try:
-            return socket.create_connection(("127.0.0.1", port)).close()
-        except ConnectionRefusedError:
-            time.sleep(0.05)
-    raise AssertionError(open(f"{port}.log").read())
+def port_for(turn):
+    return PORTS[turn % 2]
 
 
-def send(method, path, body, turn):
-    """Returns the reply's status and text. Odd turns go to the second server."""
-    connection = http.client.HTTPConnection("127.0.0.1", PORTS[turn % 2], timeout=60)
-    headers = {"Content-Type": "application/json", "Authorization": f"Bearer {TOKEN}"}
-    connection.request(method, path, None if body is None else json.dumps(body), headers)
-    response = connection.getresponse()
-    text = response.read().decode("utf-8-sig")
-    connection.close()
-    return response.status, text
+def longest_program(attempts, days):
+    return add_program(months=1200, attempts=attempts, days=days)
 
 
-def call(method, path, body=None, status=200, turn=0):
-    """Returns the reply's body."""
-    replied, text = send(method, path, body, turn)
-    assert replied == status, (method, path, replied, text)
-    return text if path.endswith(".csv") else json.loads(text)
+def new_car(number, program_id):
+    """Its claim has the longest complaint."""
+    return add_vehicle(number, program_id, DELIVERED_ON, "é" * 2000)
 
 
-def terms(attempts, days):
-    return {"name": "Standard", "coverage_months": 1200, "attempt_threshold": attempts, "day_threshold": days}
-
-
-def add_vehicle(number, program_id):
-    """Returns the vehicle's path and its claim's id."""
-    vin = f"{number:017}".replace("0", "A", 1)
-    call("POST", "/vehicles", {"vin": vin, "program_id": program_id, "delivered_on": str(DELIVERED_ON)}, 201)
-    return f"/vehicles/{vin}", call("POST", f"/vehicles/{vin}/claims", {"complaint": "é" * 2000}, 201)["id"]
-
-
-def visit(vehicle, day_in, day_out, defect="leak"):
-    date_in, date_out = (str(DELIVERED_ON + datetime.timedelta(day)) for day in (day_in, day_out))
-    return {"claim_id": vehicle[1], "defect": defect, "date_in": date_in, "date_out": date_out, "outcome": "repaired"}
+def stay(vehicle, day_in, day_out, defect="leak"):
+    """Returns a visit's body. A day is a number here, and day 0 is the day of delivery."""
+    date_in, date_out = (None if day is None else DELIVERED_ON + datetime.timedelta(day) for day in (day_in, day_out))
+    return visit(vehicle, defect, date_in, date_out)
 
 
 def log_visit(vehicle, day_in, day_out, defect="leak", status=201, turn=0):
-    return call("POST", f"{vehicle[0]}/visits", visit(vehicle, day_in, day_out, defect), status, turn)
+    return call("POST", f"{vehicle.path}/visits", stay(vehicle, day_in, day_out, defect), status, port_for(turn))
 
 
 def test_the_largest_history(pool):
-    vehicle = add_vehicle(0, call("POST", "/programs", terms(1000, 100_000), 201)["id"])
+    vehicle = new_car(0, longest_program(1000, 100_000))
     replies = list(pool.map(lambda n: log_visit(vehicle, n, n + 4000, "é" * 100, turn=n), range(1000)))
     assert sum(reply["is_flagged"] for reply in replies) == 1
     assert log_visit(vehicle, 0, 0, status=409)["code"] == "too_many"
 
-    shown = call("GET", vehicle[0])
+    shown = call("GET", vehicle.path)
     assert shown["attempts"] == {"é" * 100: 1000} and shown["days_out_of_service"] == 5000
     assert [flag["crossing"]["visit_id"] for flag in shown["flags"]] == [replies[-1]["id"]]
 
-    first = f"{vehicle[0]}/visits/{replies[0]['id']}"
-    assert call("PUT", first, visit(vehicle, 999, 999, "é" * 100), 409)["code"] == "repeated_visit"
-    call("PUT", first, visit(vehicle, 1000, 1000, "é" * 100))
+    first = f"{vehicle.path}/visits/{replies[0]['id']}"
+    assert call("PUT", first, stay(vehicle, 999, 999, "é" * 100), 409)["code"] == "repeated_visit"
+    call("PUT", first, stay(vehicle, 1000, 1000, "é" * 100))
     assert [entry["action"] for entry in call("GET", f"{first}/changes")["items"]] == ["logged", "corrected"]
 
 
+def test_the_most_claims(pool):
+    vehicle = new_car(1007, add_program())
+    claims = f"{vehicle.path}/claims"
+    list(pool.map(lambda n: call("POST", claims, {"complaint": "It leaks."}, 201, port_for(n)), range(999)))
+    assert call("POST", claims, {"complaint": "It leaks."}, 409)["code"] == "too_many"
+    log_visit(vehicle, 31, 31)
+
+
 def test_one_visit_from_eight_callers(pool):
-    vehicle = add_vehicle(1000, call("POST", "/programs", terms(100, 100), 201)["id"])
+    vehicle = new_car(1000, longest_program(100, 100))
     for day in range(20):
-        replies = list(pool.map(lambda n: send("POST", f"{vehicle[0]}/visits", visit(vehicle, day, day), n), range(8)))
+        body = stay(vehicle, day, day)
+        replies = list(pool.map(lambda n: send("POST", f"{vehicle.path}/visits", body, port_for(n)), range(8)))
         assert sorted(status for status, _ in replies) == [201] + [409] * 7, replies
-    assert call("GET", vehicle[0])["attempts"] == {"leak": 20}
-
-
-def open_visit(vehicle, day_in, defect="leak"):
-    return {**visit(vehicle, day_in, day_in, defect), "date_out": None, "outcome": "in_shop"}
+    assert call("GET", vehicle.path)["attempts"] == {"leak": 20}
 
 
 def test_open_visits_from_eight_callers(pool):
-    vehicle = add_vehicle(1001, call("POST", "/programs", terms(100, 100_000), 201)["id"])
+    vehicle = new_car(1001, longest_program(100, 100_000))
     for turn in range(20):
-        bodies = [open_visit(vehicle, n, f"leak {turn}") for n in range(8)]
-        replies = list(pool.map(lambda n: send("POST", f"{vehicle[0]}/visits", bodies[n], n), range(8)))
+        bodies = [stay(vehicle, n, None, f"leak {turn}") for n in range(8)]
+        replies = list(pool.map(lambda n: send("POST", f"{vehicle.path}/visits", bodies[n], port_for(n)), range(8)))
         assert sorted(status for status, _ in replies) == [201] + [409] * 7, replies
-    assert len(call("GET", vehicle[0])["visits"]) == 20
+    assert len(call("GET", vehicle.path)["visits"]) == 20
 
 
 def test_the_largest_history_in_the_shop(pool):
     """The last visit is open, so the longest window is searched for the day that a flag is due."""
-    vehicle = add_vehicle(1002, call("POST", "/programs", terms(1000, 36_500), 201)["id"])
+    vehicle = new_car(1002, longest_program(1000, 36_500))
     list(pool.map(lambda n: log_visit(vehicle, n, n, f"{n:é>100}", turn=n), range(999)))
-    call("POST", f"{vehicle[0]}/visits", open_visit(vehicle, 999), 201)
-    assert call("GET", vehicle[0])["flag_due_on"] == str(DELIVERED_ON + datetime.timedelta(36_499))
+    log_visit(vehicle, 999, None)
+    assert call("GET", vehicle.path)["flag_due_on"] == str(DELIVERED_ON + datetime.timedelta(36_499))
 
 
 def rename(vehicle, old, new, turn=0):
-    return send("POST", f"{vehicle[0]}/defects/rename", {"from": old, "to": new}, turn)
+    return send("POST", f"{vehicle.path}/defects/rename", {"from": old, "to": new}, port_for(turn))
 
 
 def rename_in_time(vehicle, old, new):
@@ -128,24 +101,24 @@ def rename_in_time(vehicle, old, new):
 
 def test_renaming_a_thousand_visits(pool):
     """The visits are all before a window of 18 months from 2026-01-15."""
-    program_id = call("POST", "/programs", {**terms(4, 30), "coverage_months": 18}, 201)["id"]
-    vehicle = add_vehicle(1003, program_id)
-    call("PUT", vehicle[0], {"program_id": program_id, "delivered_on": "2026-01-15"})
+    program_id = add_program()
+    vehicle = new_car(1003, program_id)
+    call("PUT", vehicle.path, {"program_id": program_id, "delivered_on": "2026-01-15"})
     first = (datetime.date(2023, 1, 1) - DELIVERED_ON).days
     logged = list(pool.map(lambda day: log_visit(vehicle, day, day, turn=day), range(first, first + 1000)))
 
     assert rename_in_time(vehicle, "leak", "oil leak") == {"renamed": 1000, "is_flagged": False}
-    for page in pool.map(lambda reply: call("GET", f"{vehicle[0]}/visits/{reply['id']}/changes"), logged):
+    for page in pool.map(lambda reply: call("GET", f"{vehicle.path}/visits/{reply['id']}/changes"), logged):
         entries = [(entry["action"], entry["visit"]["defect"]) for entry in page["items"]]
         assert entries == [("logged", "leak"), ("corrected", "oil leak")]
 
 
 def test_the_largest_renames(pool):
     """Every visit is inside the window, the names are the longest, and the last visit is open."""
-    vehicle = add_vehicle(1004, call("POST", "/programs", terms(1000, 36_500), 201)["id"])
+    vehicle = new_car(1004, longest_program(1000, 36_500))
     names = [f"{n:é>100}" for n in range(3)]
     list(pool.map(lambda n: log_visit(vehicle, n, n, names[n % 2], turn=n), range(998)))
-    call("POST", f"{vehicle[0]}/visits", open_visit(vehicle, 999, names[0]), 201)
+    log_visit(vehicle, 999, None, names[0])
 
     assert rename_in_time(vehicle, names[0], names[1]) == {"renamed": 500, "is_flagged": False}
     assert rename_in_time(vehicle, names[1], names[2]) == {"renamed": 999, "is_flagged": False}
@@ -155,17 +128,17 @@ def test_the_largest_renames(pool):
 
 def test_the_most_names_to_compare(pool):
     """Each is its own defect, and its character stands for 18 others."""
-    vehicle = add_vehicle(1006, call("POST", "/programs", terms(1000, 36_500), 201)["id"])
+    vehicle = new_car(1006, longest_program(1000, 36_500))
     names = [f"{n:\ufdfa>100}" for n in range(999)]
     list(pool.map(lambda n: log_visit(vehicle, n, n, names[n], turn=n), range(999)))
     log_visit(vehicle, 999, 999, names[1].replace("1", "１"))
 
     assert rename_in_time(vehicle, names[2].replace("2", "²"), names[1]) == {"renamed": 1, "is_flagged": False}
-    assert call("GET", vehicle[0])["attempts"][names[1]] == 3
+    assert call("GET", vehicle.path)["attempts"][names[1]] == 3
 
 
 def test_one_defect_renamed_by_eight_callers(pool):
-    vehicle = add_vehicle(1005, call("POST", "/programs", terms(100, 100), 201)["id"])
+    vehicle = new_car(1005, longest_program(100, 100))
     list(pool.map(lambda day: log_visit(vehicle, day, day), range(20)))
     name = "leak"
     for turn in range(20):
@@ -173,37 +146,33 @@ def test_one_defect_renamed_by_eight_callers(pool):
         statuses = [status for status, _ in replies]
         assert sorted(statuses) == [200] + [400] * 7, replies
         name = f"leak {turn} {statuses.index(200)}"
-        assert call("GET", vehicle[0])["attempts"] == {name: 20}
+        assert call("GET", vehicle.path)["attempts"] == {name: 20}
 
 
 def test_new_terms_race_with_visits(pool):
     """There are enough vehicles for the recount and the export to take several batches."""
-    program_id = call("POST", "/programs", terms(3, 30), 201)["id"]
-    vehicles = list(pool.map(lambda n: add_vehicle(n, program_id), range(1, 601)))
+    program_id = longest_program(3, 30)
+    vehicles = list(pool.map(lambda n: new_car(n, program_id), range(1, 601)))
     logging = [pool.submit(log_visit, vehicle, 0, 9, turn=n) for n, vehicle in enumerate(vehicles)]
     logging[450].result()
-    by_recount = call("PUT", f"/programs/{program_id}", terms(3, 10))["newly_flagged"]
+    by_recount = call("PUT", f"/programs/{program_id}", terms(months=1200, attempts=3, days=10))["newly_flagged"]
     assert by_recount + sum(reply.result()["is_flagged"] for reply in logging) == len(vehicles)
 
-    lines = csv.DictReader(io.StringIO(call("GET", "/flagged-vehicles.csv")))
+    export = send("GET", "/flagged-vehicles.csv")
+    assert export.status == 200, export
+    lines = csv.DictReader(io.StringIO(export.text))
     exported = [(line["vin"], line["days_out_of_service"]) for line in lines if line["program_id"] == str(program_id)]
-    assert exported == [(path.removeprefix("/vehicles/"), "10") for path, _ in vehicles]
+    assert exported == [(vehicle.vin, "10") for vehicle in vehicles]
 
 
-try:
-    for port in PORTS:
-        start(port)
-    with ThreadPoolExecutor(8) as pool:
-        test_the_largest_history(pool)
-        test_one_visit_from_eight_callers(pool)
-        test_open_visits_from_eight_callers(pool)
-        test_the_largest_history_in_the_shop(pool)
-        test_renaming_a_thousand_visits(pool)
-        test_the_largest_renames(pool)
-        test_the_most_names_to_compare(pool)
-        test_one_defect_renamed_by_eight_callers(pool)
-        test_new_terms_race_with_visits(pool)
-finally:
-    for server in servers:
-        server.kill()
-        server.wait()
+with serving(PORTS[0]), serving(PORTS[1]), ThreadPoolExecutor(8) as pool:
+    test_the_largest_history(pool)
+    test_the_most_claims(pool)
+    test_one_visit_from_eight_callers(pool)
+    test_open_visits_from_eight_callers(pool)
+    test_the_largest_history_in_the_shop(pool)
+    test_renaming_a_thousand_visits(pool)
+    test_the_largest_renames(pool)
+    test_the_most_names_to_compare(pool)
+    test_one_defect_renamed_by_eight_callers(pool)
+    test_new_terms_race_with_visits(pool)
