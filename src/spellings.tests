@@ -55,3 +55,42 @@ test "the ways to write a name look alike, and no others do" (
     expect key(name) == key(names[0]) and key(name + "7") != key(names[0])
   }
 }
+
+// ## Choosing a spelling
+
+// A vehicle may have several spellings from an earlier build. These four all look alike.
+const straight: Str = "won't"
+const curly: Str = "won’t"
+const backward: Str = "won‘t"
+const wide: Str = "won＇t"
+
+// Returns what a rename is taken to mean, for a vehicle with these spellings and their attempts.
+fn rename_among(saved: [(Str, Int)], from: Str, to: Str) -> (Text, Text) {
+  logged = samples.numbered(saved.map(((name, _)) => samples.visit(name, 0, 0)))
+  for_rename(from, to, logged, Map.of(saved, ((name, attempts)) => (copy name, attempts)))
+}
+
+test "a rename moves the spelling that's sent, or else the most attempted that isn't its target" {
+  saved = [(straight, 1), (curly, 2), (backward, 3)]
+  expect rename_among(saved, straight, "noise").0 == straight
+  expect rename_among(saved, wide, "noise").0 == backward
+  expect rename_among(saved, wide, backward).0 == curly
+  expect rename_among([(curly, 1)], wide, curly).0 == curly
+  expect rename_among([(curly, 1), (straight, 1)], wide, "noise").0 == curly
+  expect rename_among(saved, "noise", wide).0 == "noise"
+}
+
+test "a rename joins the most attempted other spelling, and of those that tie, the one that's sent" {
+  saved = [(straight, 1), (curly, 2), (backward, 2), ("noise", 9)]
+  expect rename_among(saved, "noise", straight).1 == curly
+  expect rename_among(saved, "noise", backward).1 == backward
+  expect rename_among(saved, curly, straight).1 == backward
+  expect rename_among([(curly, 1)], curly, straight).1 == curly
+  expect rename_among(saved, curly, "rattle").1 == "rattle"
+}
+
+test "a rename to the very same name merges no spellings" {
+  saved = [(straight, 1), (curly, 2)]
+  expect rename_among(saved, straight, straight) == (copy straight, copy straight)
+  expect rename_among(saved, wide, wide) == (copy curly, copy curly)
+}
