@@ -69,14 +69,12 @@ pub fn for_visit(id: Int, visit: Visit, visits: Map<Int, Visit>, attempts: Map<T
   }
 
   // A spelling that would get the visit refused comes first, so that it can't slip in by another.
-  names.max_by(name => {
+  clashing = names.filter(name => {
     respelled = Visit { ..visit, defect: name }
-    (
-      visits.any((_, other) => respelled.clashes_with(other)),
-      attempts.get(name) else 0,
-      name == visit.defect,
-    )
-  }) else visit.defect
+    visits.any((_, other) => respelled.clashes_with(other))
+  })
+
+  most_attempted(if clashing.is_empty() { names } else { clashing }, visit.defect, attempts)
 }
 
 // Returns a rename's `from` and `to`. If they differ but look alike, they're given two different
@@ -87,13 +85,25 @@ pub fn for_rename(
   visits: Map<Int, Visit>,
   attempts: Map<Text, Int>,
 ) -> (Text, Text) {
-  old_name = alike(from, visits)
-      .max_by(name => (name == from, name != to, attempts.get(name) else 0))
-    else from
-  if from == to { return (old_name, old_name) }
+  like_from = alike(from, visits)
+  old_name = if like_from.has(from) {
+    from
+  } else {
+    most_attempted(others_if_any(like_from, to), from, attempts)
+  }
 
-  new_name = alike(to, visits)
-      .max_by(name => (name != old_name, attempts.get(name) else 0, name == to))
-    else to
-  (old_name, new_name)
+  if from == to { return (old_name, old_name) }
+  (old_name, most_attempted(others_if_any(alike(to, visits), old_name), to, attempts))
+}
+
+// Leaves out one name, unless it's the only one.
+fn others_if_any(names: List<Text>, unwanted: Text) -> List<Text> {
+  others = names.filter(name => name != unwanted)
+  if others.is_empty() { names } else { others }
+}
+
+// Of names that tie, this takes the one that was sent, or else the first. With no names to choose
+// from, the one that was sent begins a new defect.
+fn most_attempted(names: List<Text>, sent: Text, attempts: Map<Text, Int>) -> Text {
+  names.max_by(name => (attempts.get(name) else 0, name == sent)) else sent
 }
