@@ -83,7 +83,7 @@ A list has up to 100 `items`, and its `next` is the `after` for the following pa
 
 ### Proved
 
-The proofs are about one vehicle's values in memory (src/coverage.stet, src/visits.stet, src/totals.stet, src/spellings.stet and src/history.stet). They hold for any history and terms, but leave out three things, which the later sections cover:
+The proofs are about one vehicle's values in memory (src/coverage.stet, src/visits.stet, src/totals.stet, src/defect_names.stet and src/history.stet). They hold for any history and terms, but leave out three things, which the later sections cover:
 
 - **The database, the replies and the mail.** They don't say that the right rows were loaded, that a change was saved whole while others raced with it, or what was sent.
 - **Which vehicles are recounted** when a program's terms change or a day passes. The rules below hold for a vehicle once it's been found.

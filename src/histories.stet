@@ -12,6 +12,7 @@ import server/db_group
 import server/row
 import ./access { Adviser, Officer }
 import ./coverage { Terms }
+import ./defect_names
 import ./history { Change, History, Vin }
 import ./visits { VisitChange }
 
@@ -56,7 +57,7 @@ pub fn update(edit tx: Tx, caller: Adviser, vin: Vin, change: Change) -> ignorab
     history.blank,
     tables,
     any_history,
-    found => found.apply(found.respell(change, terms, now), terms, now),
+    found => found.apply(defect_names.respell(change, found, terms, now), terms, now),
   )
   for changed in to_record { record(edit tx, changed, caller, now) }
   Updated { is_flagged: saved.is_flagged(), visits_changed: to_record.size }

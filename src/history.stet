@@ -6,7 +6,6 @@ import sql { Row }
 import time { Date }
 import ./coverage { Day, Terms, Window }
 import ./inputs
-import ./spellings
 import ./totals { Crossing }
 import ./visits { Action, Visit, VisitChange, today }
 
@@ -71,6 +70,11 @@ fn History.window(self, terms: Terms) -> Window {
 
 fn History.crossing(self, terms: Terms, now: Moment) -> Crossing? {
   totals.count(@visits, @window(terms), terms, today(now)).crossing
+}
+
+// Returns each defect's attempts, by its saved name.
+pub fn History.attempts(self, terms: Terms, now: Moment) -> Map<Text, Int> {
+  totals.count(@visits, @window(terms), terms, today(now)).attempts
 }
 
 spec fn History.reaches_threshold(self, terms: Terms, day: Date) -> Bool {
@@ -151,32 +155,10 @@ spec fn History.allows(self, change: Change, terms: Terms, now: Moment) -> Bool 
   }
 }
 
-// Returns the change with its defects' names spelled as this vehicle's are. `apply` needs that.
-pub fn History.respell(self, change: Change, terms: Terms, now: Moment) -> Change {
-  attempts = totals.count(@visits, @window(terms), terms, today(now)).attempts
-  match change {
-    :log_visit(id, visit) =>
-      :log_visit(id, Visit { ..visit, defect: spellings.for_visit(id, visit, @visits, attempts) })
-    :correct_visit(id, visit) => :correct_visit(id, Visit {
-      ..visit,
-      defect: spellings.for_visit(id, visit, @visits, attempts),
-    })
-    :rename_defect(from, to) => {
-      (old_name, new_name) = spellings.for_rename(from, to, @visits, attempts)
-      :rename_defect(old_name, new_name)
-    }
-    :log_claim(_, _)
-      | :void_visit(_)
-      | :correct_vehicle(_)
-      | :reverse_flag(_, _)
-      | :new_terms
-      | :new_day => change
-  }
-}
-
 // Makes the change, recounts, and raises a flag or works out when one will be due. `terms` are
 // those of the program that the vehicle is in after the change. Returns an entry for the
-// record for each visit that has changed.
+// record for each visit that has changed. Defects' names are compared exactly, so a request's go
+// through defect_names.stet first.
 pub fn History.apply(edit self, change: Change, terms: Terms, now: Moment) -> List<VisitChange> {
   claim if succeeds and change is not :reverse_flag(_, _) {
     @is_flagged() == (@reaches_threshold(terms, today(now)) or (old self).is_flagged())

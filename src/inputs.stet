@@ -8,16 +8,12 @@ import ./coverage { Day }
 pub type Name = Storable where is_words(it, 100), "must have 1 to 100 characters"
 pub type Prose = Storable where is_words(it, 2000), "must have 1 to 2000 characters"
 
-// This may have a NUL, since it's saved without the characters that don't show. How long it may be
-// depends on the vehicle, so `repairs.read_defect` checks that.
-pub type DefectName = Text where shows_something(it), "must have 1 to 100 characters"
-
 // Postgres would refuse a NUL too, but without naming the field.
 type Storable = Text where not it.has(0), "can't have a NUL"
 
 fn is_words(text: Str, most: Int) -> Bool { shows_something(text) and text.char_count() <= most }
 
-fn shows_something(text: Str) -> Bool { not unicode.trim(without_unseen(text)).is_empty() }
+pub fn shows_something(text: Str) -> Bool { not unicode.trim(without_unseen(text)).is_empty() }
 
 // Drops the characters that take up no room or show nothing, apart from whitespace. Text that's
 // pasted from a mail or a web page often has some.

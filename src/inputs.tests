@@ -1,3 +1,4 @@
+import ./defect_names { TypedName }
 import ./samples
 
 const spaces: List<Text> = ["", " ", "\n", "\u{a0}", "\u{3000}"]
@@ -6,7 +7,7 @@ test "no name, complaint or reason can be made of nothing that shows" {
   for unseen in samples.unseen_chars() {
     for space in spaces {
       blank = "{unseen}{space}{unseen}"
-      expect DefectName.of(copy blank) is none
+      expect TypedName.of(copy blank) is none
       expect Name.of(copy blank) is none and Prose.of(blank) is none
     }
   }
@@ -17,7 +18,7 @@ test "one character that shows is enough, in any script" {
   for unseen in samples.unseen_chars() {
     text = "{unseen} {shown}{unseen}"
     is_nul = unseen == '\u{0}'
-    expect DefectName.of(copy text) is not none
+    expect TypedName.of(copy text) is not none
     expect (Name.of(copy text) is none) == is_nul and (Prose.of(text) is none) == is_nul
   }
 }

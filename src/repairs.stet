@@ -1,16 +1,16 @@
 // The routes by which advisers log warranty claims and repair visits, correct them, and see a
 // visit's changes.
 import json { Json }
-import unicode
 import server/db { Page, Tx }
 import server/http { Created }
 import server/owned
 import server/verbs { Verbs }
 import ./access { Adviser }
 import ./coverage { Day }
+import ./defect_names { TypedName }
 import ./histories
 import ./history { Claim, Vin }
-import ./inputs { DefectName, Prose }
+import ./inputs { Prose }
 import ./reports { EntryView }
 import ./visits { Outcome, Visit }
 
@@ -34,7 +34,7 @@ fn log_claim(caller: Adviser, edit tx: Tx, vin: Vin, new: NewClaim) -> Created<L
 
 data VisitDetails is Json {
   claim_id: Int,
-  defect: DefectName,
+  defect: TypedName,
   date_in: Day,
   date_out: Day?,
   outcome: Outcome,
@@ -42,7 +42,7 @@ data VisitDetails is Json {
 
 // Fails with 400 if the defect's name is too long, or the dates can't be right.
 fn VisitDetails.to_visit(self, edit tx: Tx, vin: Vin) -> Visit {
-  defect = read_defect(edit tx, vin, "defect", @defect)
+  defect = defect_names.accept(edit tx, vin, "defect", @defect)
   if (@date_out is none) != (@outcome == :in_shop) {
     fail inputs.invalid("date_out", "must be left out if the outcome is in_shop, and only then")
   }
@@ -58,23 +58,6 @@ fn VisitDetails.to_visit(self, edit tx: Tx, vin: Vin) -> Visit {
 
   Visit { claim_id: @claim_id, defect, date_in: @date_in, date_out: @date_out, outcome: @outcome }
 }
-
-// A name can grow as it's saved, as "ß" does to "ss", so one that the page shows has no limit.
-fn read_defect(edit tx: Tx, vin: Vin, field: Str, typed: DefectName) -> Text {
-  if typed.char_count() > 100 and not reports.defects_shown(edit tx, vin).has(typed) {
-    fail inputs.invalid(field, "must have 1 to 100 characters")
-  }
-
-  tidied(typed)
-}
-
-// Advisers type or paste a defect's name. A stray capital, an extra space between its words or a
-// character that they can't see mustn't split its attempts.
-fn tidied(typed: Str) -> Text {
-  unicode.words(unicode.name_key(inputs.without_unseen(typed))).join(" ")
-}
-
-expect tidied(" Engine \u{a0}STALLS\n") == "engine stalls"
 
 data Recounted is Json { id: Int, is_flagged: Bool }
 
@@ -101,12 +84,12 @@ fn void_visit(caller: Adviser, edit tx: Tx, vin: Vin, id: Int) -> Recounted {
   Recounted { id, is_flagged: saved.is_flagged }
 }
 
-data Rename is Json { from: DefectName, to: DefectName }
+data Rename is Json { from: TypedName, to: TypedName }
 data Renamed is Json { renamed: Int, is_flagged: Bool }
 
 fn rename_defect(caller: Adviser, edit tx: Tx, vin: Vin, names: Rename) -> Renamed {
-  from = read_defect(edit tx, vin, "from", names.from)
-  to = read_defect(edit tx, vin, "to", names.to)
+  from = defect_names.accept(edit tx, vin, "from", names.from)
+  to = defect_names.accept(edit tx, vin, "to", names.to)
   saved = histories.update(edit tx, caller, vin, :rename_defect(from, to))
   Renamed { renamed: saved.visits_changed, is_flagged: saved.is_flagged }
 }

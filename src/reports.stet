@@ -119,14 +119,6 @@ pub fn report(edit tx: Tx, vin: Vin) -> Report {
   }
 }
 
-// Returns the defects' names that are anywhere in the vehicle's report.
-pub fn defects_shown(edit tx: Tx, vin: Vin) -> List<Text> {
-  tx.all<Text>("""
-    select defect from {access.visits()} where vin = {vin}
-    union select defect from {access.flags()} where vin = {vin}
-    """)
-}
-
 // The entry that a visit was given at the upgrade has no `changed_by` or `changed_at`.
 data EntryRow is Row { id: Int, change: VisitChange, changed_by: Int?, changed_at: Moment? }
 

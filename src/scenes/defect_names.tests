@@ -58,11 +58,18 @@ test "a name that only a flag still shows begins a new defect" {
   })
 }
 
-// ## Long names
+// ## A name's length
 
-fn expect_too_long(field: Str, reply: Reply) {
+fn expect_wrong_length(field: Str, reply: Reply) {
   expect reply.status() == 400 and reply.text_at("field") == field
   expect reply.text_at("error") == "{field}: must have 1 to 100 characters"
+}
+
+test "a name that's blank gets the same message as one that's too long" {
+  with_car((car, _) => {
+    expect_wrong_length("defect", car.log(each(" ", "x".repeat(101)), "02-01", "02-01"))
+    expect car.log("x".repeat(100), "02-01", "02-01").status() == 201
+  })
 }
 
 const mirror: Str = "Außenspiegel schließt nicht, großes Geräusch außen bei Kälte und Nässe, Fußraum wird regelmäßig naß"
@@ -85,7 +92,7 @@ test "a name that grew past 100 characters as it was saved can be sent back" {
     expect car.correct(1, shown, "02-01", "02-02").status() == 200
     expect_renamed(0, car.rename(shown, shown))
     expect_renamed(2, car.rename(shown, "mirror"))
-    expect_too_long("defect", car.log("x".repeat(101), "02-15", "02-15"))
+    expect_wrong_length("defect", car.log("x".repeat(101), "02-15", "02-15"))
   })
 }
 
@@ -116,10 +123,10 @@ test "every name that a vehicle's page shows is accepted for it, and no other th
       (new_car(car.client, 2), shown),
     ] {
       if name.char_count() <= 100 { continue }
-      expect_too_long("defect", own_car.log(name, "03-01", "03-01"))
-      expect_too_long("defect", own_car.correct(1, name, "03-01", "03-01"))
-      expect_too_long("from", own_car.rename(name, "mirror"))
-      expect_too_long("to", own_car.rename("mirror", name))
+      expect_wrong_length("defect", own_car.log(name, "03-01", "03-01"))
+      expect_wrong_length("defect", own_car.correct(1, name, "03-01", "03-01"))
+      expect_wrong_length("from", own_car.rename(name, "mirror"))
+      expect_wrong_length("to", own_car.rename("mirror", name))
     }
   })
 }

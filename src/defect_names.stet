@@ -1,8 +1,50 @@
-// Names that look alike are one defect. The rules and the database compare saved names exactly, so
-// a name that's sent is given the spelling that its vehicle already has. An earlier build may have
-// saved several.
+// How a defect's name, as it's typed, becomes the one that's saved. The rules and the database
+// compare saved names exactly, so each name in a request takes these steps, in order:
+//
+// 1. `TypedName` refuses a name that shows nothing, as the request is read.
+// 2. `accept` refuses a name that's too long, and tidies any other.
+// 3. `respell` swaps it for a name that looks alike, if the vehicle already has one. That needs the
+//    vehicle's lock, so `histories.update` calls it.
 import unicode
+import server/db { Tx }
+import ./access
+import ./coverage { Terms }
+import ./history { Change, History, Vin }
+import ./inputs
 import ./visits { Visit }
+
+// ## Accepting a name
+
+const max_chars = 100
+
+// This checks only the lower limit, since the upper one depends on the vehicle. `accept` checks
+// that, with the same message. A NUL is allowed, since it's tidied away.
+pub type TypedName = Text where inputs.shows_something(it), "must have 1 to 100 characters"
+
+// Returns the name tidied, or fails with a 400 for `field` if it's too long. A name can grow as
+// it's tidied, as "ß" does to "ss", so one that the vehicle's page shows has no limit.
+pub fn accept(edit tx: Tx, vin: Vin, field: Str, typed: TypedName) -> Text {
+  if typed.char_count() > max_chars and not names_on_page(edit tx, vin).has(typed) {
+    fail inputs.invalid(field, "must have 1 to {max_chars} characters")
+  }
+
+  tidied(typed)
+}
+
+fn names_on_page(edit tx: Tx, vin: Vin) -> List<Text> {
+  tx.all<Text>("""
+    select defect from {access.visits()} where vin = {vin}
+    union select defect from {access.flags()} where vin = {vin}
+    """)
+}
+
+// Advisers type or paste a defect's name. A stray capital, an extra space between its words or a
+// character that they can't see mustn't split its attempts.
+fn tidied(typed: Str) -> Text {
+  unicode.words(unicode.name_key(inputs.without_unseen(typed))).join(" ")
+}
+
+expect tidied(" Engine \u{a0}STALLS\n") == "engine stalls"
 
 // ## Which names look alike
 
@@ -50,11 +92,33 @@ fn alike(name: Str, visits: Map<Int, Visit>) -> List<Text> {
 }
 
 // ## Choosing a spelling
-// `attempts` has the vehicle's attempts under each saved name. Going by the most starts no second
-// count, and raises a flag that's due soonest.
+// A vehicle only has several spellings of one defect if an earlier build saved them. `attempts` has
+// the vehicle's attempts under each saved name. Going by the most starts no second count, and
+// raises a flag that's due soonest.
+
+// Returns the change with its defects' names spelled as this vehicle's are.
+pub fn respell(change: Change, found: History, terms: Terms, now: Moment) -> Change {
+  attempts = found.attempts(terms, now)
+  match change {
+    :log_visit(id, visit) =>
+      :log_visit(id, Visit { ..visit, defect: for_visit(id, visit, found.visits, attempts) })
+    :correct_visit(id, visit) =>
+      :correct_visit(id, Visit { ..visit, defect: for_visit(id, visit, found.visits, attempts) })
+    :rename_defect(from, to) => {
+      (old_name, new_name) = for_rename(from, to, found.visits, attempts)
+      :rename_defect(old_name, new_name)
+    }
+    :log_claim(_, _)
+      | :void_visit(_)
+      | :correct_vehicle(_)
+      | :reverse_flag(_, _)
+      | :new_terms
+      | :new_day => change
+  }
+}
 
 // Returns the name to save for a visit that's being logged or corrected.
-pub fn for_visit(id: Int, visit: Visit, visits: Map<Int, Visit>, attempts: Map<Text, Int>) -> Text {
+fn for_visit(id: Int, visit: Visit, visits: Map<Int, Visit>, attempts: Map<Text, Int>) -> Text {
   // A visit is never put under an unrelated name, and never gives a defect another spelling.
   claim key(result) == key(visit.defect)
   claim if any _, other in visits { key(other.defect) == key(visit.defect) } {
@@ -79,7 +143,7 @@ pub fn for_visit(id: Int, visit: Visit, visits: Map<Int, Visit>, attempts: Map<T
 
 // Returns a rename's `from` and `to`. If they differ but look alike, they're given two different
 // spellings where the vehicle has those, so that the rename merges them.
-pub fn for_rename(
+fn for_rename(
   from: Text,
   to: Text,
   visits: Map<Int, Visit>,
