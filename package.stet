@@ -8,9 +8,9 @@ limits src/main.stet
 
   // One file says which rows a statement can reach. Plain SQL can reach any.
   only src/access may use server/tables
-  only src/histories may use db.unchecked, server/db_group
+  only src/storage may use db.unchecked, server/db_group
 
-  // Besides histories.stet, all that writes to a history is a new vehicle and a flag's notified_at.
-  only src/histories, src/vehicles may use src/access.vehicles_to_edit
-  only src/histories may use src/access.visit_changes_to_add
+  // Besides storage.stet, all that writes to a history is a new vehicle and a flag's notified_at.
+  only src/storage, src/vehicles may use src/access.vehicles_to_edit
+  only src/storage may use src/access.visit_changes_to_add
   only src/notices may use src/access.flags_to_notify

@@ -9,10 +9,10 @@ import server/http
 import server/sheets
 import server/verbs { Verbs }
 import ./access { Officer }
-import ./histories
 import ./history { Flag, Reversal, Vin }
 import ./inputs { Prose }
 import ./reports { Enrolled, Summary }
+import ./storage
 import ./totals { Rule }
 import ./visits
 
@@ -33,7 +33,7 @@ fn reverse_flag(officer: Officer, edit tx: Tx, vin: Vin, id: Int, new: NewRevers
     reason: new.reason,
   }
 
-  histories.update(edit tx, officer.caller, vin, :reverse_flag(id, reversal))
+  storage.update(edit tx, officer.caller, vin, :reverse_flag(id, reversal))
 }
 
 // ## The export

@@ -4,7 +4,7 @@
 // 1. `TypedName` refuses a name that shows nothing, as the request is read.
 // 2. `accept` refuses a name that's too long, and tidies any other.
 // 3. `respell` swaps it for a name that looks alike, if the vehicle already has one. That needs the
-//    vehicle's lock, so `histories.update` calls it.
+//    vehicle's lock, so `storage.update` calls it.
 import unicode
 import server/db { Tx }
 import ./access

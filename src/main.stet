@@ -47,7 +47,7 @@ fn main() {
   // Check the settings first, since a migration can't be undone.
   http_config.validate(host)
 
-  // histories.stet has the locks that this level needs.
+  // storage.stet has the locks that this level needs.
   var opened = db.open_from_settings(db.all_read_committed())
   opened.set_max_connections(connections)
   opened.migrate<database.Migrations>()

@@ -10,8 +10,8 @@ import server/row
 import server/verbs { Verbs }
 import ./access { Adviser, Officer }
 import ./coverage { Months, Terms, Threshold }
-import ./histories
 import ./inputs { Name }
+import ./storage
 
 pub fn add_routes(edit router: http.Router<Text>) {
   router.change("POST /programs", add_program)
@@ -47,7 +47,7 @@ data Changed is Json { newly_flagged: Int }
 
 fn change_program(officer: Officer, edit tx: Tx, id: Int, new: Settings) -> Changed {
   Settings { name, coverage_months, attempt_threshold, day_threshold } = new
-  newly_flagged = histories.set_terms(edit tx, officer, id, Terms {
+  newly_flagged = storage.set_terms(edit tx, officer, id, Terms {
     coverage_months,
     attempt_threshold,
     day_threshold,

@@ -8,10 +8,10 @@ import server/verbs { Verbs }
 import ./access { Adviser }
 import ./coverage { Day }
 import ./defect_names { TypedName }
-import ./histories
 import ./history { Claim, Vin }
 import ./inputs { Prose }
 import ./reports { EntryView }
+import ./storage
 import ./visits { Outcome, Visit }
 
 pub fn add_routes(edit router: http.Router<Text>) {
@@ -27,8 +27,8 @@ data NewClaim is Json { complaint: Prose }
 data Logged is Json { id: Int }
 
 fn log_claim(caller: Adviser, edit tx: Tx, vin: Vin, new: NewClaim) -> Created<Logged> {
-  id = histories.new_claim_id(edit tx)
-  histories.update(edit tx, caller, vin, :log_claim(id, Claim { complaint: new.complaint }))
+  id = storage.new_claim_id(edit tx)
+  storage.update(edit tx, caller, vin, :log_claim(id, Claim { complaint: new.complaint }))
   Created(Logged { id })
 }
 
@@ -63,8 +63,8 @@ data Recounted is Json { id: Int, is_flagged: Bool }
 
 fn log_visit(caller: Adviser, edit tx: Tx, vin: Vin, details: VisitDetails) -> Created<Recounted> {
   visit = details.to_visit(edit tx, vin)
-  id = histories.new_visit_id(edit tx)
-  saved = histories.update(edit tx, caller, vin, :log_visit(id, visit))
+  id = storage.new_visit_id(edit tx)
+  saved = storage.update(edit tx, caller, vin, :log_visit(id, visit))
   Created(Recounted { id, is_flagged: saved.is_flagged })
 }
 
@@ -75,12 +75,12 @@ fn correct_visit(
   id: Int,
   details: VisitDetails,
 ) -> Recounted {
-  saved = histories.update(edit tx, caller, vin, :correct_visit(id, details.to_visit(edit tx, vin)))
+  saved = storage.update(edit tx, caller, vin, :correct_visit(id, details.to_visit(edit tx, vin)))
   Recounted { id, is_flagged: saved.is_flagged }
 }
 
 fn void_visit(caller: Adviser, edit tx: Tx, vin: Vin, id: Int) -> Recounted {
-  saved = histories.update(edit tx, caller, vin, :void_visit(id))
+  saved = storage.update(edit tx, caller, vin, :void_visit(id))
   Recounted { id, is_flagged: saved.is_flagged }
 }
 
@@ -90,7 +90,7 @@ data Renamed is Json { renamed: Int, is_flagged: Bool }
 fn rename_defect(caller: Adviser, edit tx: Tx, vin: Vin, names: Rename) -> Renamed {
   from = defect_names.accept(edit tx, vin, "from", names.from)
   to = defect_names.accept(edit tx, vin, "to", names.to)
-  saved = histories.update(edit tx, caller, vin, :rename_defect(from, to))
+  saved = storage.update(edit tx, caller, vin, :rename_defect(from, to))
   Renamed { renamed: saved.visits_changed, is_flagged: saved.is_flagged }
 }
 

@@ -9,11 +9,11 @@ import server/row_ids
 import server/verbs { Verbs }
 import ./access { Adviser, Officer }
 import ./coverage { Day }
-import ./histories
 import ./history { Vehicle, Vin }
 import ./inputs
 import ./programs
 import ./reports { Enrolled, Summary }
+import ./storage
 import ./visits
 
 pub fn add_routes(edit router: http.Router<Text>) {
@@ -47,7 +47,7 @@ data Corrected is Json { is_flagged: Bool }
 fn correct(officer: Officer, edit tx: Tx, vin: Vin, vehicle: Vehicle) -> Corrected {
   inputs.require_not_future("delivered_on", vehicle.delivered_on)
   programs.require_exists(edit tx, vehicle.program_id)
-  saved = histories.update(edit tx, officer.caller, vin, :correct_vehicle(vehicle))
+  saved = storage.update(edit tx, officer.caller, vin, :correct_vehicle(vehicle))
   Corrected { is_flagged: saved.is_flagged }
 }
 
