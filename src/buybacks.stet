@@ -98,7 +98,7 @@ fn line_for(flagged: Flagged, summary: Summary) -> Line {
   }
 
   attempts = summary.attempts.entry_list()
-  most_attempted = attempts.max_by(entry => entry.value)
+  most_attempted = attempts.max_by(by_defect => by_defect.value)
   crossing = flagged.flag.crossing
   Line {
     vin: summary.vin,

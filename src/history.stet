@@ -43,7 +43,8 @@ pub const blank = History {
 }
 
 // A whole history is loaded for each change, so it has a limit on its claims and on its visits.
-const max_entries = 1000
+const max_claims = 1000
+const max_visits = 1000
 
 pub type Change =
   | log_claim(Int, Claim)
@@ -133,7 +134,7 @@ spec fn History.allows_rename(self, from: Text, to: Text) -> Bool {
     })
 }
 
-// The limits are written out, so that lowering `max_entries` makes a proof fail.
+// The limits are written out, so that lowering `max_claims` or `max_visits` makes a proof fail.
 spec fn History.allows(self, change: Change, terms: Terms, now: Moment) -> Bool {
   match change {
     :log_claim(id, _) => not @claims.has(id) and @claims.size < 1000
@@ -316,22 +317,22 @@ fn History.renamed(self, from: Text, to: Text) -> List<VisitChange> {
   }
 
   @visits.entry_list()
-    .filter(entry => entry.value.defect == from and from != to)
-    .map(entry => VisitChange {
-      visit_id: entry.key,
+    .filter(logged => logged.value.defect == from and from != to)
+    .map(logged => VisitChange {
+      visit_id: logged.key,
       action: :corrected,
-      visit: Visit { ..entry.value, defect: to },
+      visit: Visit { ..logged.value, defect: to },
     })
 }
 
 fn History.make(edit self, change: Change, terms: Terms, now: Moment) {
   match change {
     :log_claim(id, new) => {
-      if @claims.size >= max_entries { fail too_many() }
+      if @claims.size >= max_claims { fail too_many() }
       maps.insert(edit @claims, id, new)
     }
     :log_visit(id, visit) => {
-      if @visits.size >= max_entries { fail too_many() }
+      if @visits.size >= max_visits { fail too_many() }
       @require_claim(visit.claim_id)
       @require_no_repeat(id, visit)
       @require_none_left_open(id, visit)
@@ -468,7 +469,7 @@ fn History.require_none_left_open(self, id: Int, visit: Visit) {
 
 fn too_many() -> error.Error {
   error.conflict(
-    "A vehicle can have at most {max_entries} claims and {max_entries} visits.",
+    "A vehicle can have at most {max_claims} claims and {max_visits} visits.",
     code: "too_many",
   )
 }

@@ -33,8 +33,12 @@ pub fn relay_from_settings() -> mail.Relay {
 
 data Notice is Row { id: Int, vin: Text, crossing: Crossing, raised_at: Moment, mail_key: Text? }
 
-// A mail's Message-ID is made from this. The job's own key comes from the flag's id, which is given
-// out again after a restore. It's only for a flag that an earlier build may have tried with it.
+// Returns the key from which a mail's Message-ID is made. That's the flag's random `mail_key`. The
+// job's key wouldn't do, because it comes from the flag's id, and ids are given out again after a
+// restore.
+//
+// A flag that was saved before that column existed has no `mail_key`. Its mail may already have
+// been tried with the job's key, so it keeps that one.
 fn mail_key(job: jobs.Job<Notice>) -> Text { job.value.mail_key else job.idempotency_key }
 
 // Runs until the server stops. A mail is tried until the relay accepts it.

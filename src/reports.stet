@@ -47,12 +47,12 @@ pub data Summary is Json {
 // The page, the list and the export all get their totals here. The claims use the same definitions
 // as those on raising a flag.
 fn summarize(found: Enrolled, logged: [VisitRow], today: Date) -> Summary {
-  spec entries = logged.map(row => totals.Entry { key: row.id, value: row.details })
+  spec with_ids = logged.map(row => totals.LoggedVisit { key: row.id, value: row.details })
   claim result.window.covers(found.vehicle.delivered_on, found.terms.coverage_months)
   claim if logged.all_distinct(row => row.id) {
-    result.days_out_of_service == totals.days_out_of_service(entries, result.window, today)
+    result.days_out_of_service == totals.days_out_of_service(with_ids, result.window, today)
       and every defect: Text {
-        (result.attempts.get(defect) else 0) == totals.attempts_at(defect, entries, result.window)
+        (result.attempts.get(defect) else 0) == totals.attempts_at(defect, with_ids, result.window)
       }
   }
 

@@ -10,15 +10,15 @@ import ./visits { Visit }
 // The claims use these, and the code doesn't, so that a slip in either makes a proof fail.
 
 // A visit, with its id as the key.
-pub type Entry = MapEntry<Int, Visit>
+pub type LoggedVisit = MapEntry<Int, Visit>
 
 // Whether a visit is an attempt inside the window, which it is if it starts there.
 pub spec fn is_attempt(visit: Visit, window: Window) -> Bool {
   not visit.is_void and window.has(visit.date_in)
 }
 
-pub spec fn attempts_at(defect: Text, visits: [Entry], window: Window) -> Int {
-  visits.count(entry => entry.value.defect == defect and is_attempt(entry.value, window))
+pub spec fn attempts_at(defect: Text, visits: [LoggedVisit], window: Window) -> Int {
+  visits.count(logged => logged.value.defect == defect and is_attempt(logged.value, window))
 }
 
 // An open visit counts as if its day out were today, or its day in if that's later.
@@ -31,21 +31,27 @@ spec fn last_day_out(visit: Visit, today: Date) -> Int {
   }
 }
 
-spec fn is_in_shop(visit: Visit, day: Int, today: Date) -> Bool {
+// Whether the visit has the vehicle out of service on this day.
+spec fn covers_day(visit: Visit, day: Int, today: Date) -> Bool {
   not visit.is_void and visit.date_in.day_number() <= day <= last_day_out(visit, today)
 }
 
-spec fn covers(visits: [Entry], day: Int, today: Date) -> Bool {
-  any entry in visits { is_in_shop(entry.value, day, today) }
+spec fn covers(visits: [LoggedVisit], day: Int, today: Date) -> Bool {
+  any logged in visits { covers_day(logged.value, day, today) }
 }
 
 // This counts days and not visits, so a day is counted once however many visits cover it.
-pub spec fn days_out_of_service(visits: [Entry], window: Window, today: Date) -> Int {
+pub spec fn days_out_of_service(visits: [LoggedVisit], window: Window, today: Date) -> Int {
   range_list(window.first_day.day_number(), window.last_day.day_number() + 1)
     .count(day => covers(visits, day, today))
 }
 
-pub spec fn reaches_threshold(visits: [Entry], window: Window, terms: Terms, today: Date) -> Bool {
+pub spec fn reaches_threshold(
+  visits: [LoggedVisit],
+  window: Window,
+  terms: Terms,
+  today: Date,
+) -> Bool {
   days_out_of_service(visits, window, today) >= terms.day_threshold or any defect: Text {
     attempts_at(defect, visits, window) >= terms.attempt_threshold
   }
@@ -81,22 +87,22 @@ pub spec fn Crossing.is_among(self, visits: Map<Int, Visit>, window: Window, tod
 }
 
 // Visits are taken by their day in, and then in the order logged.
-spec fn is_earlier(entry: Entry, day: Int, id: Int) -> Bool {
-  entry.value.date_in.day_number() < day
-    or (entry.value.date_in.day_number() == day and entry.key < id)
+spec fn is_earlier(logged: LoggedVisit, day: Int, id: Int) -> Bool {
+  logged.value.date_in.day_number() < day
+    or (logged.value.date_in.day_number() == day and logged.key < id)
 }
 
 // Whether the visits before this one reach no threshold, and with it they reach the one that's
 // recorded, at the total that's recorded. If they reach both, that's the one for attempts.
 pub spec fn Crossing.is_first_among(
   self,
-  visits: [Entry],
+  visits: [LoggedVisit],
   window: Window,
   terms: Terms,
   today: Date,
 ) -> Bool {
-  earlier = visits.filter(entry => is_earlier(entry, @date_in.day_number(), @visit_id))
-  so_far = visits.filter(entry => is_earlier(entry, @date_in.day_number(), @visit_id + 1))
+  earlier = visits.filter(logged => is_earlier(logged, @date_in.day_number(), @visit_id))
+  so_far = visits.filter(logged => is_earlier(logged, @date_in.day_number(), @visit_id + 1))
   attempts = attempts_at(@defect, so_far, window)
   not reaches_threshold(earlier, window, terms, today) and @total >= @threshold and match @rule {
     :attempts => @total == attempts and @threshold == terms.attempt_threshold
@@ -125,11 +131,11 @@ pub fn count(visits: Map<Int, Visit>, window: Window, terms: Terms, today: Date)
     crossing.is_first_among(visits.entry_list(), window, terms, today)
   }
 
-  in_order = visits.entry_list().sorted_by(entry => (day_in(entry), entry.key))
+  in_order = visits.entry_list().sorted_by(logged => (day_in(logged), logged.key))
   first_day: Int = window.first_day.day_number()
   last_day: Int = window.last_day.day_number()
   var totals = Totals {}
-  proof permutation_distinct(in_order, visits.entry_list(), entry => entry.key)
+  proof permutation_distinct(in_order, visits.entry_list(), logged => logged.key)
   prove every j in 0..in_order.size {
     every i in 0..j {
       is_earlier(in_order[i], day_in(in_order[j]), in_order[j].key)
@@ -139,7 +145,7 @@ pub fn count(visits: Map<Int, Visit>, window: Window, terms: Terms, today: Date)
   // The visits are taken by their day in, so no day before this one can be new.
   var next_day = first_day
   spec var latest_in = Int.min_value()
-  for at, entry in in_order {
+  for at, logged in in_order {
     invariant every defect: Text {
       (totals.attempts.get(defect) else 0) == attempts_at(defect, in_order[..at], window)
     }
@@ -161,14 +167,14 @@ pub fn count(visits: Map<Int, Visit>, window: Window, terms: Terms, today: Date)
       crossing.is_first_among(visits.entry_list(), window, terms, today)
     }
 
-    visit = entry.value
-    from = max(day_in(entry), next_day)
-    through = min(day_out(entry, today), last_day)
-    spec latest_in = day_in(entry)
+    visit = logged.value
+    from = max(day_in(logged), next_day)
+    through = min(day_out(logged, today), last_day)
+    spec latest_in = day_in(logged)
     spec earlier = in_order[..at]
     spec so_far = in_order[..at + 1]
     prove every day: Int {
-      covers(so_far, day, today) == (covers(earlier, day, today) or is_in_shop(visit, day, today))
+      covers(so_far, day, today) == (covers(earlier, day, today) or covers_day(visit, day, today))
     }
 
     proof count_gains_run(
@@ -181,7 +187,7 @@ pub fn count(visits: Map<Int, Visit>, window: Window, terms: Terms, today: Date)
     )
 
     if visit.is_void { continue }
-    if first_day <= day_in(entry) <= last_day { totals.attempts.increment(visit.defect) }
+    if first_day <= day_in(logged) <= last_day { totals.attempts.increment(visit.defect) }
     if from <= through {
       totals.days_out += through - from + 1
       next_day = through + 1
@@ -191,8 +197,8 @@ pub fn count(visits: Map<Int, Visit>, window: Window, terms: Terms, today: Date)
       visits.entry_list(),
       in_order,
       at,
-      day_in(entry),
-      entry.key,
+      day_in(logged),
+      logged.key,
       window,
       today,
     )
@@ -200,12 +206,12 @@ pub fn count(visits: Map<Int, Visit>, window: Window, terms: Terms, today: Date)
       visits.entry_list(),
       in_order,
       at + 1,
-      day_in(entry),
-      entry.key + 1,
+      day_in(logged),
+      logged.key + 1,
       window,
       today,
     )
-    if totals.crossing is none { totals.crossing = totals.crossed_by(entry, terms) }
+    if totals.crossing is none { totals.crossing = totals.crossed_by(logged, terms) }
   }
 
   proof same_totals(visits.entry_list(), in_order, window, today)
@@ -214,8 +220,8 @@ pub fn count(visits: Map<Int, Visit>, window: Window, terms: Terms, today: Date)
 
 // Call this once the visit has been counted. If it takes both totals to their thresholds, the rule
 // that's recorded is the one for attempts.
-fn Totals.crossed_by(self, entry: Entry, terms: Terms) -> Crossing? {
-  Visit { defect, date_in, date_out, .. } = entry.value
+fn Totals.crossed_by(self, logged: LoggedVisit, terms: Terms) -> Crossing? {
+  Visit { defect, date_in, date_out, .. } = logged.value
   attempts = @attempts.get(defect) else 0
   (rule, total, threshold) = if attempts >= terms.attempt_threshold {
     (Rule.attempts, attempts, terms.attempt_threshold)
@@ -225,13 +231,13 @@ fn Totals.crossed_by(self, entry: Entry, terms: Terms) -> Crossing? {
     return none
   }
 
-  Crossing { visit_id: entry.key, defect, date_in, date_out, rule, total, threshold }
+  Crossing { visit_id: logged.key, defect, date_in, date_out, rule, total, threshold }
 }
 
-fn day_in(entry: Entry) -> Int { entry.value.date_in.day_number() }
+fn day_in(logged: LoggedVisit) -> Int { logged.value.date_in.day_number() }
 
-fn day_out(entry: Entry, today: Date) -> Int {
-  max(day_in(entry), (entry.value.date_out else today).day_number())
+fn day_out(logged: LoggedVisit, today: Date) -> Int {
+  max(day_in(logged), (logged.value.date_out else today).day_number())
 }
 
 // Returns the first day on which the days out of service would reach their threshold, if nothing
@@ -277,7 +283,12 @@ pub fn due_on(visits: Map<Int, Visit>, window: Window, terms: Terms, today: Date
 // ## For the proofs
 
 // Adding a visit that starts after the window closes changes neither total.
-pub proof fn late_visit_never_counts(visits: [Entry], late: Entry, window: Window, today: Date) {
+pub proof fn late_visit_never_counts(
+  visits: [LoggedVisit],
+  late: LoggedVisit,
+  window: Window,
+  today: Date,
+) {
   require late.value.date_in.day_number() > window.last_day.day_number()
   claim every defect: Text {
     attempts_at(defect, visits + [late], window) == attempts_at(defect, visits, window)
@@ -289,9 +300,9 @@ pub proof fn late_visit_never_counts(visits: [Entry], late: Entry, window: Windo
 
 // Closing a visit on today's date changes neither total.
 pub proof fn closing_today_changes_no_total(
-  visits: [Entry],
+  visits: [LoggedVisit],
   at: Int,
-  closed: Entry,
+  closed: LoggedVisit,
   window: Window,
   today: Date,
 ) {
@@ -316,14 +327,19 @@ pub proof fn closing_today_changes_no_total(
 }
 
 // Renaming a defect changes no day, and gives all of its attempts to the new name.
-pub proof fn renaming_moves_only_attempts(before: [Entry], after: [Entry], from: Text, to: Text) {
+pub proof fn renaming_moves_only_attempts(
+  before: [LoggedVisit],
+  after: [LoggedVisit],
+  from: Text,
+  to: Text,
+) {
   require after.size == before.size,
-    every at, entry in before {
+    every at, logged in before {
       after[at].value
-        == if entry.value.defect == from {
-          Visit { ..entry.value, defect: to }
+        == if logged.value.defect == from {
+          Visit { ..logged.value, defect: to }
         } else {
-          entry.value
+          logged.value
         }
     }
 
@@ -346,12 +362,12 @@ pub proof fn renaming_moves_only_attempts(before: [Entry], after: [Entry], from:
   }
 }
 
-spec fn has_open(visits: [Entry]) -> Bool {
-  any entry in visits { not entry.value.is_void and entry.value.date_out is none }
+spec fn has_open(visits: [LoggedVisit]) -> Bool {
+  any logged in visits { not logged.value.is_void and logged.value.date_out is none }
 }
 
 // Time only adds days, and adds none once the window has closed, or if no visit is open.
-proof fn days_never_fall(visits: [Entry], window: Window, a: Date, b: Date) {
+proof fn days_never_fall(visits: [LoggedVisit], window: Window, a: Date, b: Date) {
   claim if a.day_number() <= b.day_number() or b == window.last_day or not has_open(visits) {
     days_out_of_service(visits, window, a) <= days_out_of_service(visits, window, b)
   }
@@ -366,7 +382,7 @@ proof fn days_never_fall(visits: [Entry], window: Window, a: Date, b: Date) {
 }
 
 // The totals don't depend on the order of the visits.
-proof fn same_totals(a: [Entry], b: [Entry], window: Window, today: Date) {
+proof fn same_totals(a: [LoggedVisit], b: [LoggedVisit], window: Window, today: Date) {
   require is_permutation(a, b)
   claim every defect: Text {
     attempts_at(defect, a, window) == attempts_at(defect, b, window)
@@ -383,8 +399,8 @@ proof fn same_totals(a: [Entry], b: [Entry], window: Window, today: Date) {
 
 // If the visits before `day` and `id` are the first `size` in order, those have the same totals.
 proof fn same_totals_as_prefix(
-  visits: [Entry],
-  in_order: [Entry],
+  visits: [LoggedVisit],
+  in_order: [LoggedVisit],
   size: Int,
   day: Int,
   id: Int,
@@ -392,9 +408,9 @@ proof fn same_totals_as_prefix(
   today: Date,
 ) {
   require is_permutation(visits, in_order), 0 <= size <= in_order.size
-  require every at, entry in in_order { is_earlier(entry, day, id) == (at < size) }
+  require every at, logged in in_order { is_earlier(logged, day, id) == (at < size) }
 
-  spec earlier = visits.filter(entry => is_earlier(entry, day, id))
+  spec earlier = visits.filter(logged => is_earlier(logged, day, id))
   claim every defect: Text {
     attempts_at(defect, earlier, window) == attempts_at(defect, in_order[..size], window)
   }
@@ -402,7 +418,7 @@ proof fn same_totals_as_prefix(
   claim days_out_of_service(earlier, window, today)
     == days_out_of_service(in_order[..size], window, today)
 
-  filter_is_prefix(in_order, size, entry => is_earlier(entry, day, id))
+  filter_is_prefix(in_order, size, logged => is_earlier(logged, day, id))
   same_totals(earlier, in_order[..size], window, today)
 }
 
