@@ -1,9 +1,49 @@
-// The tables.
+// The tables, and the rules that Postgres checks at each commit.
 import server/db
 import server/db_group
 import server/db_rules
 import server/idempotency_sql
 import server/jobs_sql
+
+// ## The rules in force
+
+// These stand once every step has run, which a test checks. Each other rule in the steps has been
+// dropped, and says what replaced it.
+const rules_in_force: List<Text> = [
+  // A vehicle with no standing flag is under both of its thresholds. This counts for itself, so it
+  // also catches a vehicle that the server never recounted. It can't read the clock, so it counts
+  // an open visit through the eve of `flag_due_on`, or for good if there's none.
+  "vehicle_has_flag_when_due",
+
+  // A flag is never deleted.
+  "flag_is_never_removed",
+
+  // What a flag records never changes, and nor does its reversal, once it has one.
+  "flag_is_kept_but_for_one_reversal",
+
+  // An update that reverses a flag names an officer or an admin, and has a reason that isn't just
+  // spaces.
+  "reversal_has_officer_and_reason",
+
+  // A visit that's added or changed matches its last entry.
+  "new_visit_is_recorded",
+  "changed_visit_is_recorded",
+
+  // A new entry matches its visit, and differs from the entry before it.
+  "entry_records_a_change",
+
+  // An entry is never updated or deleted.
+  "entry_is_never_altered",
+  "entry_is_never_removed",
+]
+
+// No step has dropped a constraint or a unique index, so those all stand too. Besides the keys:
+// - A vehicle has at most one standing flag, and a flag's total is at least its threshold.
+// - A visit has no day out exactly when its outcome is `in_shop`. Any other's isn't before its day
+//   in.
+// - A program's months and thresholds are positive.
+
+// ## The steps
 
 pub type Migrations {}
 
@@ -22,7 +62,8 @@ const same_as_last_entry: Literal = """
   """
 
 // At startup the server runs any of these that it hasn't run before. To change a table, add a step
-// at the end, and never edit one that has run.
+// at the end, and never edit one that has run. A step that adds or drops a rule changes
+// `rules_in_force` too.
 pub Migrations is db.Schema {
   steps = [
     db.app_id("6cbf09cd4620ef32"),
@@ -115,7 +156,7 @@ pub Migrations is db.Schema {
         """,
     ),
 
-    // This counts for itself, so it also catches a vehicle that the server never recounted.
+    // Dropped. It knew nothing of open visits, and `vehicle_has_flag_when_due` stands in its place.
     db_rules.always(
       "due_vehicle_is_flagged",
       "vehicle",
@@ -143,6 +184,8 @@ pub Migrations is db.Schema {
         """,
     ),
     db_rules.on_delete("flag_is_never_removed", "flag", "false"),
+
+    // Dropped. `flag_is_kept_but_for_one_reversal` stands in its place.
     db_rules.on_update(
       "flag_is_only_reversed_once",
       "flag",
@@ -152,6 +195,7 @@ pub Migrations is db.Schema {
         and (old.reversal is null or new.reversal = old.reversal)
         """,
     ),
+
     db_rules.on_update(
       "reversal_has_officer_and_reason",
       "flag",
@@ -183,10 +227,12 @@ pub Migrations is db.Schema {
         """,
     ).block_rollback(),
 
-    // These come before the saved visits' entries, so that an older build that's still serving
-    // can't add or change a visit after those are made.
+    // Both are dropped. `new_visit_is_recorded` and `changed_visit_is_recorded` stand in their
+    // place. They come before the saved visits' entries, so that an older build that's still
+    // serving can't add or change a visit after those are made.
     db_rules.on_insert("new_visit_has_entry", "visit", matches_last_entry),
     db_rules.on_update("changed_visit_has_entry", "visit", matches_last_entry),
+
     db.step(
       "record_saved_visits",
       """
@@ -194,6 +240,8 @@ pub Migrations is db.Schema {
         select id, 'logged', claim_id, defect, date_in, date_out, outcome, is_void from visit order by id
         """,
     ),
+
+    // Dropped. `entry_records_a_change` stands in its place.
     db_rules.on_insert(
       "entry_is_for_a_change",
       "visit_change",
@@ -205,6 +253,7 @@ pub Migrations is db.Schema {
           where earlier.visit_id = new.visit_id and earlier.id < new.id order by earlier.id desc limit 1)
         """,
     ),
+
     db_rules.on_update("entry_is_never_altered", "visit_change", "false"),
     db_rules.on_delete("entry_is_never_removed", "visit_change", "false"),
 
@@ -239,8 +288,7 @@ pub Migrations is db.Schema {
 
     db.step("add_vehicle_flag_due_on", "alter table vehicle add column flag_due_on date"),
 
-    // A rule can't read the clock. So this counts an open visit through the eve of `flag_due_on`,
-    // or for good if there's none, and a vehicle with no flag has to stay under its thresholds.
+    // Dropped. It could be very slow, and `vehicle_has_flag_when_due` stands in its place.
     db_rules.always(
       "vehicle_is_flagged_when_due",
       "vehicle",
@@ -289,8 +337,9 @@ pub Migrations is db.Schema {
       "create index concurrently if not exists vehicle_by_due on vehicle (flag_due_on) where flag_due_on is not null",
     ),
 
-    // This is the same rule, but it has to look up the vehicle's own flag. Given `exists` beside
-    // `or`, Postgres may read every flag for each vehicle, if it believes that there are few.
+    // `rules_in_force` says what this means. Its first line makes Postgres look up the vehicle's
+    // own flag. Given `exists` beside `or`, it may read every flag for each vehicle, if it believes
+    // that there are few.
     db_rules.always(
       "vehicle_has_flag_when_due",
       "vehicle",

@@ -64,6 +64,21 @@ fn reverse_flag(account_id: Int = 1, reason: Str = "A mistake.") -> Statement {
   "update flag set reversal = jsonb_build_object('reversed_by', {account_id}::bigint, 'reason', {reason}::text)"
 }
 
+// db_rules gives each rule a function of its own.
+test "the rules that are listed as in force are just those that Postgres has" {
+  found = test_db.connect(
+    db.all_read_committed(),
+    opened => with db.Pool = db.new_pool(), db.Db = opened {
+      db.transaction(
+        tx => tx.all<Text>(
+          "select proname::text from pg_proc where starts_with(proname, 'st_rule_')"
+        )
+      )
+    },
+  )
+  expect found.sorted() == rules_in_force.map(name => "st_rule_{name}").sorted()
+}
+
 // ## A vehicle that's due is flagged
 
 const unflagged: Str = "vehicle_has_flag_when_due"
