@@ -1,51 +1,70 @@
 # Warranty Repair Attempt Tracker
 
-An HTTP service on Postgres. Service advisers log warranty claims and repair visits against a vehicle. The service counts the attempts at each defect and the days out of service inside the coverage window, flags the vehicle for buyback when either reaches its program's threshold, mails the maker's case desk, and exports the flagged vehicles as CSV. NOTES.md has the rules, and the choices made where SPEC.md is silent.
+When a new car keeps going back to the shop, its buyer may be owed a buyback, and the buyer, the dealer and the maker all need the same count. This HTTP service keeps that count, in Postgres.
 
-## Running it
+Service advisers log each vehicle's warranty claims and repair visits. A claims officer gives each warranty program a coverage window and two thresholds: one for the attempts to repair a single defect, and one for the days out of service. When a vehicle reaches either, the service flags it for buyback, mails the maker's case desk, and adds it to a CSV export for review.
 
-It needs Postgres 14 or later to be installed. This builds it, and serves it at http://127.0.0.1:8080 on a development database:
+## Trying it
 
-    export ADMIN_TOKEN=$(openssl rand -hex 16)
+You need Stet, Postgres 14 or later, and curl 7.82 or later. These commands build the service, and serve it at http://127.0.0.1:8080 on a development database. Mail is printed and not sent.
+
+    export ADMIN_TOKEN=[REDACTED]
     SMTP=log MAIL_FROM=tracker@example.com CASE_DESK=desk@example.com stet run
 
-`stet release` builds out/main for production. Any number of copies can share a database.
+Once it's ready, run these in another shell. They add a program and a car, and log two visits that come to 30 days. Each reply is shown after a `#`. The ids are those of a new database, and your `flagged_at` will differ.
 
-| Setting | |
-|-|-|
-| `DATABASE_URL` | The Postgres database, which a release needs |
-| `SQL_POOL` | How many connections to the database a copy may have, 16 by default. Writes use under half of them. With fewer than 4, which would leave none for reads, it refuses to start |
-| `ADMIN_TOKEN` | The first admin's token, of at least 16 bytes |
-| `SMTP` | The mail relay's HOST:PORT, which has to offer TLS. In development, `log` prints each mail |
-| `SMTP_LOGIN` | user:password@HOST, if the relay needs a login |
-| `MAIL_FROM`, `CASE_DESK` | The addresses that a flag's mail is from and to |
-| `HOST`, `PORT`, `HOSTS` | Where it listens, and the names that it answers to |
-
-In another shell with the same ADMIN_TOKEN, this flags a car that spent 30 days in the shop:
-
-    api() { path=$1; shift; curl -s "127.0.0.1:8080$path" -H "Authorization: Bearer $ADMIN_TOKEN" "$@"; echo; }
+    api() { route=$1; shift; curl -s "127.0.0.1:8080$route" -H "Authorization: Bearer [REDACTED]" "$@"; echo; }
     car=/vehicles/1HGCM82633A004352
+
     api /programs --json '{"name": "Standard", "coverage_months": 18, "attempt_threshold": 4, "day_threshold": 30}'
+    # {"id":1}
+
     api /vehicles --json '{"vin": "1HGCM82633A004352", "program_id": 1, "delivered_on": "2026-01-15"}'
+    # {"vin":"1HGCM82633A004352"}
+
     api $car/claims --json '{"complaint": "It stalls at lights."}'
-    api $car/visits --json '{"claim_id": 1, "defect": "stalling", "date_in": "2026-05-01", "date_out": "2026-05-30", "outcome": "not_repaired"}'
-    api $car
+    # {"id":1}
+
+    api $car/visits --json '{"claim_id": 1, "defect": "stalling", "date_in": "2026-05-01", "date_out": "2026-05-20", "outcome": "not_repaired"}'
+    # {"id":1,"is_flagged":false}
+
+    api $car/visits --json '{"claim_id": 1, "defect": "stalling", "date_in": "2026-06-01", "date_out": "2026-06-10", "outcome": "repaired"}'
+    # {"id":2,"is_flagged":true}
+
+    api /vehicles
+    # {"items":[{"vin":"1HGCM82633A004352","program_id":1,"window":{"first_day":"2026-01-15","last_day":"2027-07-14"},"attempts":{"stalling":2},"attempt_threshold":4,"days_out_of_service":30,"day_threshold":30,"is_flagged":true,"is_in_shop":false}]}
+
     api /flagged-vehicles.csv
+    # vin,program_id,window_first_day,window_last_day,days_out_of_service,day_threshold,most_attempted_defect,most_attempts,attempt_threshold,flag_id,flagged_at,rule,visit_id,visit_defect,visit_date_in,visit_date_out
+    # 1HGCM82633A004352,1,2026-01-15,2027-07-14,30,30,stalling,2,4,1,2027-01-07T23:34:19.080644Z,days_out_of_service,2,stalling,2026-06-01,2026-06-10
+
+The first shell now shows the mail to the case desk, and `api $car` shows the car with its claims, visits and flag.
+
+## Limits to know before you rely on it
+
+- **The case desk isn't told of a reversal.** It may go on with a buyback that an officer has withdrawn, so tell it yourself.
+- **A vehicle that's been bought back stays in the export,** because its totals still reach a threshold. **A flag may also name a visit that's now void,** and the export gives no sign of that.
+- **A correction that's sent from an old page undoes a rename or a void.** It replaces the whole visit, so load the vehicle's page again first.
+- **A mistyped year gets no warning, and can hide a flag or raise one.** A delivery that's ten years early puts every visit outside the window, and a day in that's a year early can add months out of service.
+- **A mistaken merge or threshold is undone one visit or flag at a time.** Renaming a merged defect back moves all of its visits, so correct each one. Putting a threshold back leaves its flags standing, so reverse each one.
+- **Overlapping visits for one defect are each an attempt,** even if the vehicle never left the shop. If a stay goes on, correct its day out, and don't log another visit.
+- **A mail that the relay defers can wait five minutes** for its next try, even if the relay is back sooner.
+- **No route lists accounts, so keep their ids.** You need one to end a leaver's token, or to tell who changed a visit or reversed a flag.
 
 ## Routes
 
-Each takes a bearer token. The roles are `adviser`, `officer` and `admin`, and each may do all that the ones before it may. Every account can see every vehicle.
+Each route takes a bearer token, except `GET /healthz`. The roles are `adviser`, `officer` and `admin`, and each may do all that the ones before it may. Every account can see every vehicle.
 
-| Route | Least role | Body, or what it does |
+| Route | Least role | Its body's fields, or what it does |
 |-|-|-|
 | `POST /accounts` | admin | `name`, `role` |
 | `POST /accounts/:id/token` | admin | Shows a new token once, and ends the last that it gave this account. ADMIN_TOKEN is account 1's, and is only ended by changing that setting |
 | `POST /programs`, `PUT /programs/:id` | officer | `name`, `coverage_months`, `attempt_threshold`, `day_threshold`. A PUT recounts the program's vehicles |
-| `GET /programs`, `GET /programs/:id` | adviser | |
+| `GET /programs`, `GET /programs/:id` | adviser | Each program's name and terms |
 | `POST /vehicles` | adviser | `vin`, `program_id`, `delivered_on` |
 | `PUT /vehicles/:vin` | officer | `program_id`, `delivered_on` |
 | `GET /vehicles` | adviser | Each vehicle's totals, `is_in_shop` and `flag_due_on`. Filter by any of `program_id`, `is_flagged`, `is_in_shop` and `due_by`, a date that `flag_due_on` is on or before |
-| `GET /vehicles/:vin` | adviser | The same, with its claims, visits and flags |
+| `GET /vehicles/:vin` | adviser | The vehicle's *page*, which has the same, with its claims, visits and flags |
 | `POST /vehicles/:vin/claims` | adviser | `complaint` |
 | `POST /vehicles/:vin/visits`, `PUT /vehicles/:vin/visits/:id` | adviser | `claim_id`, `defect`, `date_in`, `date_out`, and an `outcome` of `repaired`, `not_repaired`, `no_fault_found`, `awaiting_parts` or `in_shop`. The last has no `date_out`, and the others need one |
 | `DELETE /vehicles/:vin/visits/:id` | adviser | Voids a visit that was logged by mistake |
@@ -54,9 +73,44 @@ Each takes a bearer token. The roles are `adviser`, `officer` and `admin`, and e
 | `POST /vehicles/:vin/flags/:id/reversal` | officer | `reason` |
 | `GET /flagged-vehicles.csv` | officer | Each flagged vehicle's current totals, and the visit that crossed the line |
 
-A defect is free text, so two wordings count apart, as "air bag" and "airbag" or "stalls" and "stalling" do. That can hide a due flag, so use the name that the vehicle's page shows, and merge two wordings with `POST /vehicles/:vin/defects/rename`.
+A list has up to 100 `items`, and its `next` is the `after` for the following page. Send an `Idempotency-Key` header with a write, so that a retry gets the first reply.
 
-Names are one defect if they differ only in case, extra spaces, invisible characters, or these ways of writing a character. The page shows the spelling that the vehicle had first.
+## The rules
+
+These are the rules that most users meet. NOTES.md has the finer ones, and those that must always hold.
+
+### Counting
+
+- The coverage window opens on the day of delivery. It closes the day before the same day of the month, the program's months later. If that month has no such day, the window runs to that month's end.
+- A visit is an attempt at its defect if it starts inside the window, whatever its outcome or its claim.
+- The days out of service are the window's days that any visit covers. The day in and the day out both count, and a day on which visits overlap counts once.
+- A void visit is still listed, but adds to neither total. It counts again if it's corrected.
+
+### Flags
+
+- A vehicle gets a flag as soon as either total reaches its threshold. A flag *stands* until it's reversed, and a vehicle is *flagged* while one stands. A program's new terms apply at once to the vehicles that are already in it.
+- A flag records the visit that crossed the line, and later changes leave it as it was.
+- An officer can reverse a flag, with a reason, once both totals are under their thresholds. So correct or void the wrong visits first.
+- A reversed flag stays on the page, with who reversed it and why. If the vehicle reaches a threshold again, it gets a new flag.
+
+### Repeats
+
+Two trips for one defect that begin on the same day are one visit, whatever their claims, days out or outcomes. Logging a second one, making one by a correction, or bringing a void one back gets 409, with the code `repeated_visit` and the other visit's id in the message. Any other overlap of closed visits is accepted.
+
+### Vehicles that are still in the shop
+
+- A visit whose outcome is `in_shop` is *open*, until a correction gives it a day out. A vehicle's `is_in_shop` says whether it has an open visit that isn't void.
+- An open visit counts as if its day out were today, or its day in if that's later. So that no flag comes early, **today is the latest day that has begun in every time zone, and it turns at 12:00 UTC.**
+- `flag_due_on` is the day on which a vehicle's days will reach the threshold if it's left alone. It's left out if the vehicle is flagged, or if that day never comes.
+- The vehicle is flagged within a minute of that day's turn, or of the service's start. A change of any program's terms may hold that up, and the minute then runs from the change's end. The minute doesn't cover the mails, which each copy of the service sends eight at a time.
+- If the visit that crossed the line is open, the flag and the export have no day out, and the mail says that the vehicle is still in the shop.
+- A forgotten open visit would flag a sound car, so it can't have a later visit for the same defect, unless either is void. Logging or correcting a visit into such a pair gets 409, with the code `visit_still_open` and the other visit's id in the message.
+
+### Defects' names
+
+A defect is free text, so two wordings count apart, as "air bag" and "airbag" or "stalls" and "stalling" do. That can hide a flag that's due. So use the name that the vehicle's page shows, and merge two wordings by renaming one.
+
+Names are one defect if they differ only in case, extra spaces, invisible characters, or these ways of writing a character. The page shows the spelling that the vehicle had first, in lower case.
 
 - ‘ or ’ for ', and “ or ” for ".
 - A dash (U+2010 to U+2015, or U+2212) for a hyphen.
@@ -67,19 +121,36 @@ Names are one defect if they differ only in case, extra spaces, invisible charac
 
 A defect's name has up to 100 characters. It can grow as it's saved, as "ß" does to "ss", so a longer one is accepted too if it's exactly as that vehicle's page shows it, for a visit or a flag.
 
-A rename gives the name `to` to all of that vehicle's visits for `from`, even those that are void or outside the window, and each gets a `corrected` entry. Both names are read as a visit's defect is. If the vehicle already has `to`, their attempts add up, which may raise a flag. If no visit has `from`, it gets 400, and otherwise, if the names are one defect that has one spelling, or are the same, `renamed` is 0. One that would make a repeat, or give an open visit a later one, gets the 409 described below, and renames nothing. That names the visit for `to` that's in the way. Void or correct one of the pair, and send it again.
+### Renaming a defect
 
-Two trips for one defect that begin on the same day are one visit. Logging a second, making one by a correction or bringing a void one back gets 409, with the code `repeated_visit` and the other visit's id in the message. If the stay went on, correct that visit's day out. Any other overlap of closed visits is accepted.
+- A rename gives the name `to` to all of that vehicle's visits for `from`, even those that are void or outside the window, which still don't count as attempts. Each gets a `corrected` entry. Both names are read as a visit's defect is.
+- If the vehicle already has `to`, the two defects' attempts add up, which may raise a flag.
+- If no visit has `from`, the rename gets 400. If the two names are the same, or are one defect that has one spelling, `renamed` is 0.
+- A rename that would make a repeat, or give an open visit a later one, gets the 409 for that, and renames nothing. The message names the visit for `to` that's in the way. Void or correct one of the pair, and send the rename again.
 
-A visit whose outcome is `in_shop` is open, until a correction gives it a day out. It counts as if its day out were today, or its day in if that's later. So that no flag comes early, **today is the latest day that has begun in every time zone, and it turns at 12:00 UTC.**
+## Running it in production
 
-`is_in_shop` says whether a vehicle has an open visit that isn't void. `flag_due_on` is the day that its days will reach the threshold if it's left alone, and is left out if it's flagged or that day never comes. Within a minute of that day's turn, or of the service's start, it's flagged and its mail is queued. That has two limits. A change of any program's terms may hold up a new day's flags, and their minute then runs from its end. And the minute only covers raising the flags: their mails go as fast as the relay allows, eight at a time from each copy. If the visit that crossed the line is open, the flag and the export have no day out, and the mail says that the vehicle is still in the shop.
+`stet release` builds out/main. Any number of copies can share a database. Each reads these settings.
 
-A forgotten open visit would flag a sound car, so it can't have a later one for the same defect, unless either is void. Logging or correcting either one into such a pair gets 409, with the code `visit_still_open` and the other visit's id in the message.
+| Setting | What it is |
+|-|-|
+| `DATABASE_URL` | The Postgres database, which a release needs |
+| `SQL_POOL` | How many connections to the database a copy may have, 16 by default. Writes use under half of them. With fewer than 4, which would leave none for reads, it refuses to start |
+| `ADMIN_TOKEN` | The first admin's token, of at least 16 bytes |
+| `SMTP` | The mail relay's HOST:PORT, which has to offer TLS. In development, `log` prints each mail |
+| `SMTP_LOGIN` | user:password@HOST, if the relay needs a login |
+| `MAIL_FROM`, `CASE_DESK` | The addresses that a flag's mail is from and to |
+| `HOST`, `PORT`, `HOSTS` | Where it listens, and the names that it answers to |
 
-A list has up to 100 `items`, and its `next` is the `after` for the following page. Send an `Idempotency-Key` header with a write, so that a retry gets the first reply. `GET /healthz` needs no token.
+### Upgrading
+
+Back up the database, stop every copy of the old build, and then start the new one. It migrates the database as it starts, which can't be undone, and can take about a minute for 100,000 vehicles.
+
+Don't leave the old build running, or go back to it. A migration that adds a rule is rolled back if it keeps others waiting for 5 s. And on an upgraded database, an old build may refuse to start, fail requests, count look-alike names apart or reuse a mail's `Message-ID`.
 
 ## What's proved, checked and tested
+
+The counting, the decision to raise a flag, and what each change does to a vehicle are proved. Postgres checks some of the same rules again at each commit. Loading, saving, the replies, the roles, the mail and which names look alike are only tested. To run the proofs and the tests, use `stet prove --thorough` and `stet test --thorough --scripts`.
 
 ### Proved
 
@@ -89,21 +160,21 @@ The proofs are about one vehicle's values in memory (src/coverage.stet, src/visi
 - **Which vehicles are recounted** when a program's terms change or a day passes. The rules below hold for a vehicle once it's been found.
 - **Reading a request.** A route may refuse one before these rules apply. And here two visits are for one defect only if their saved names are exactly alike. Which names look alike is only tested, and so is the spelling that a rename's names are given.
 
-Counting:
+These are proved of the counting:
 
 - The window has exactly the days from delivery on which the vehicle is less than the program's months old.
 - A defect's attempts are exactly its visits that start inside the window. The days out of service are exactly the window's days that some visit covers, so an overlap counts once. A void visit, or one that starts after the window closes, adds nothing.
 - An open visit covers the days through today, or its day in if that's later, and today turns at 12:00 UTC. Closing one on today's date changes neither total.
 - The page and the list work out their window and totals by these rules, and have the program's thresholds (src/reports.stet). A line of the export has those days out of service, and a defect with the most attempts (src/buybacks.stet). The export's other columns are only tested.
 
-Flags, where a vehicle is *flagged* if it has one that hasn't been reversed:
+These are proved of flags:
 
 - After an accepted change, a vehicle that reaches a threshold is flagged. No flag is raised on one that doesn't, or that's already flagged.
 - After an accepted change, `flag_due_on` is the first day on which the vehicle would reach a threshold if it were left alone. It has none if it's flagged, or if that day never comes.
 - A new flag has the defect and dates of the visit that crossed the line. That's the first with which a total reaches its threshold, going by day in and then by the order logged. The flag also has the rule, the threshold, and the total as of that visit.
 - No change removes or alters a flag, except to reverse it, once. It can be reversed exactly when both totals are under their thresholds. Who may do that, and the need for a reason, aren't proved.
 
-Changes:
+These are proved of changes:
 
 - No change makes a repeat: two visits, neither of them void, with the same defect and day in. A pair that an earlier build saved may stay.
 - No change gives an open visit a later one for the same defect, unless either is void.
@@ -113,7 +184,7 @@ Changes:
 - A rename changes all of that defect's visits or none, and nothing about them but the defect. The days out of service stay the same, and the new name gets the attempts of both.
 - An accepted change makes one entry for each visit that it adds or alters, and no other. The entry has that visit's new details, and says whether it was logged, corrected or voided. A rename's say `corrected`.
 
-Apart from histories, it's proved that with any pool that's accepted, the limit on writes lets one run and leaves a connection over (src/write_slots.stet). That reads then get it is only tested.
+It's also proved that with any pool that's accepted, the limit on writes lets one run and leaves a connection over (src/write_slots.stet). That reads then get it is only tested.
 
 ### Checked at each commit
 
@@ -125,23 +196,20 @@ Postgres refuses a commit that would break one of these, whichever code made it 
 - A visit that's added or changed matches its last entry. A new entry matches its visit, and differs from the entry before it. An entry is never altered or removed.
 - A visit has no day out exactly when its outcome is `in_shop`.
 
-The first has a cost. With 100,000 vehicles in a program, it added up to 2 ms to a visit and about 2 s to a change of terms, and it has writes take turns to commit. The migration that adds it took about 4 s there. That's rolled back if it keeps others waiting for 5 s, so on a larger database, stop the old build first.
-
-The entries and their rules add under 2 ms to a visit. Giving 400,000 saved visits their first entries took about 30 s. From the start of that upgrade, a build from before the record gets 500 for any change to a visit, and won't start again, so stop it first.
-
-The upgrade for open visits took about 8 s with 100,000 vehicles. A build from before it can't read an open visit, and won't start again, so stop that first too.
-
-The upgrade that gives mails their own `Message-ID`s adds the first rule again, so its limit of 5 s applies again. A build from before it still starts, but it counts names that look alike apart and may reuse a `Message-ID`, so stop that first as well.
+The first of these makes writes take turns to commit. With 100,000 vehicles in a program, it adds up to 2 ms to a visit, and about 2 s to a change of terms.
 
 ### Only tested
 
-- Loading and saving, finding the vehicles that new terms affect, that no saved flag was raised too soon, and the replies. Generated changes are made on both the server and a plain model (src/model.tests), and the page, the list and the export are compared with it after each.
-- That a new day raises its flags on time, and once: after a restart or an outage of the database, and with no request failing meanwhile. test/many_due.py starts two built servers with 5,000 vehicles due. They were flagged in about 4 s, and a relay on the same machine had every mail in about 30 s. The script holds the flags to a minute, but only checks that the mails all arrive.
-- `is_in_shop`, the list's filters, and that `flag_due_on` is saved and shown as it was worked out.
-- That the case desk is told of every flag: through crashes and outages, after a reversal, while other mails keep failing, and through a relay that needs a login. test/picky_relay.py and test/relay_login.py do those last two with real TLS. A wrong password leaves the mail waiting, and slow/login_restart.py, which is run by hand, sees it go after a restart with the right one.
-- That each flag's mail has a `Message-ID` of its own, and the same one at every try, through a restart, an upgrade or the restore of a backup (test/restore.py).
-- The locks between callers, which keep two who send the same visit from both logging it, or from leaving an open visit with a later one, in simulated races and with two built servers (test/two_servers.py).
-- That a rename is saved whole or not at all, through races and faults, and how long one takes. test/two_servers.py holds a rename of 1,000 visits to 10 s, and it took about half a second.
-- That reads go on during a recount (test/long_recount.py), and how long one takes (slow/large_recount.py, which is run by hand). slow/resent_terms.py times one that's sent again after a restart, during a vacuum, and 100,000 flags took about 20 s. test/stale_statistics.py limits the rows that Postgres reads to flag a fleet when it believes that there are next to no flags.
-- Who and when an entry names, the list of a visit's entries, and the first entries of visits that an earlier build saved. Which visit a refusal names, and the order of refusals.
-- Roles, the checks on input, which names are the same defect, and that a name which the page shows is accepted.
+Most of these tests are in src/scenes/, and run the real server on a simulated network and clock. The scripts in test/ run the built program, and so do those in slow/, which are run by hand.
+
+- **Loading, saving and the replies** are compared with a plain model (src/model.tests). Generated changes are made on both, and the page, the list and the export have to agree with it after each. That also tests that new terms find the vehicles that they affect, and that no saved flag was raised too soon.
+- **A new day** raises its flags on time, and once, even after a restart or an outage of the database, and no request fails meanwhile. test/many_due.py starts two copies with 5,000 vehicles due. It holds the flags to a minute, but only checks that the mails all arrive.
+- **The list's filters** and `is_in_shop` are right, and `flag_due_on` is saved and shown as it was worked out.
+- **The case desk** is told of every flag, through crashes and outages, after a reversal, while other mails keep failing (test/picky_relay.py), and through a relay that needs a login (test/relay_login.py). A wrong password leaves the mail waiting, and it goes after a restart with the right one (slow/login_restart.py).
+- **Each flag's mail** has a `Message-ID` of its own, and the same one at every try, through a restart, an upgrade or the restore of a backup (test/restore.py).
+- **Callers who race** can't both log one visit, or leave an open visit with a later one. That's tested in simulated races, and with two copies (test/two_servers.py).
+- **A rename** is saved whole or not at all, through races and faults. One of 1,000 visits takes under 10 s (test/two_servers.py).
+- **Reads go on during a recount** (test/long_recount.py). A recount is timed by slow/large_recount.py, and by slow/resent_terms.py when it's sent again after a restart. test/stale_statistics.py limits the rows that Postgres reads to flag a fleet when its statistics are out of date.
+- **A visit's entries** are listed in order, and name the right account and time. A visit that an earlier build saved gets its first entry at the upgrade.
+- **Requests** are refused for the right roles and inputs, in the right order, and a refusal names the right visit. Names that look alike are one defect, and a name that the page shows is accepted.
+- **A missing or bad token, mail address or pool size** stops the service before it changes the database (test/bad_settings.py).
