@@ -30,62 +30,57 @@
 11. With any pool that the service accepts, reads go on during a change of terms.
 
 ## Other rules
-- The window opens on the day of delivery, and closes the day before the same day of the month, the
-  program's months later. If that month has no such day, the window runs to that month's end.
-- The day in and the day out are both days out of service, so a same-day visit is one day.
-- A visit is an attempt if it starts inside the window, whatever its outcome. Of a visit that
-  straddles either end of the window, only the days inside count.
+These are the ones that neither SPEC.md nor README.md gives.
+
+### Requests
 - No date may be in the future, but one that has begun in any time zone is accepted.
-- An open visit counts as if its day out were today, or its day in if that's later. Today is the
-  latest day that has begun in every time zone. Days passing add no entry.
+- A program can have up to 1,200 months, and thresholds of up to 100,000. A vehicle can have up to
+  1,000 claims and 1,000 visits.
+- A program's or an account's name can have up to 100 characters, and a complaint or a reason 2,000.
+  Those and a defect's name have to have a character that shows.
+- A NUL is left out of a defect's name, like any invisible character. In any other field it gets 400,
+  which names the field. The 400 for a bad `after` has no `field`, and names it in its message.
+- Any other refusal comes before `repeated_visit`, except `visit_still_open`, which comes last.
+
+### Flags
+- The visit that crossed the line is the first with which a total reaches its threshold, going by
+  day in and then by the order logged. So it may not be the one whose logging raised the flag. If it
+  takes both totals to their thresholds, its flag records the one for attempts.
 - While a flag is waiting to be raised, the vehicle shows its full totals, and a `flag_due_on` of
   today or earlier. A change that's accepted then raises the flag, unless it takes the totals back
   under the thresholds, and then none is raised.
-- The visit that crossed the line is the first with which a total reaches its threshold, going by
-  day in and then by the order logged. So it may not be the one whose logging raised the flag.
-- If one visit takes both totals to their thresholds, its flag records the one for attempts.
-- A defect is free text. Visits are for the same one if their names are alike as README.md says, even
-  under different claims. The name is kept in lower case, without extra whitespace or invisible
-  characters. One that an earlier build saved with an invisible character counts apart until its
-  visit is corrected, and no rename's `from` matches it.
-- If an earlier build saved several spellings of one defect for a vehicle, a new visit joins the one
-  with the most attempts, and is refused if it clashes with a visit under any of them. A correction
-  moves a visit that isn't void to another only if it's sent exactly that. A rename moves one
-  spelling's visits, so merging three takes two renames.
-- A repeat's claim, day out and outcome make no difference. Any other refusal comes first, except
-  `visit_still_open`, which comes last.
-- A flag's mail says that the vehicle is still in the shop if its crossing visit was open when it was
-  raised, even if that has been closed since.
-- Repeats that an earlier build saved still count, and block no other change. One can be voided, or
-  corrected without leaving its defect and day in. Once it's void or has left them, it can't return
-  while another visit has them. A rename takes them along together, unless a visit for the new name
-  has their day in.
-- A name, a complaint or a reason has to have a character that shows. A NUL is left out of a
-  defect's name, like any invisible character. In any other field it gets 400, which names the field.
-- A vehicle can have up to 1,000 claims and 1,000 visits.
-- Any adviser may correct or void any visit. A void visit is still listed, and counts again if it's
-  corrected, but not if its defect is renamed. Only an officer may correct a vehicle's program or day
-  of delivery.
-- After a rename or a correction, a name that only a flag still shows is accepted, and begins a new
-  defect. Following the flag to its visit could add to an unrelated defect, and flag a sound car.
-- A request that's refused, is a retry or leaves a visit just as it was adds no entry. No number of
-  entries stops a correction.
-- A visit that an earlier build saved begins with one `logged` entry, even if it's void. That has its
-  details as they stood at the upgrade, and no `changed_by` or `changed_at`.
-- A flag can't be reversed while the totals reach a threshold. The wrong visits have to be corrected
-  or voided first.
-- A reversed flag stays on the record, with who reversed it and why. If the vehicle reaches a
-  threshold again, it gets a new flag.
-- A program's new terms apply at once to the vehicles that are already in it.
 - While a program is being changed, changes to vehicles wait for its recount. That takes about two
   seconds for each 100,000 vehicles in the program, and up to one more for each 1,000 that it flags,
   or would flag if overlaps and visits outside the window counted. Each 1,000 that are in the shop
   with no flag add up to two. A change that has waited 30 seconds gets 503. Once several are waiting,
-  other writes queue behind them, but reads go on.
-- The case desk's mail is tried until the relay accepts it, even if the flag has been reversed by
-  then, and may arrive again after a crash, or if the relay doesn't confirm it. A mail that the
-  relay keeps refusing holds up no other, once it has had its first try. A reversal sends no mail.
-- A relay that stalls may delay other mails. Eight are sent at once, and it has ten minutes to
-  confirm each, so if it stalls on eight, the rest wait that long.
+  other writes queue behind them.
+
+### Visits and their names
+- Any adviser may correct or void any visit, however many entries it has. A request that's refused,
+  is a retry or leaves a visit just as it was adds no entry, and nor do days passing.
+- A defect's name is saved without extra whitespace or invisible characters.
+- After a rename or a correction, a name that only a flag still shows is accepted, and begins a new
+  defect. Following the flag to its visit could add to an unrelated defect, and flag a sound car.
+
+### Mail
+- A flag's mail describes the crossing visit as it was when the flag was raised, even if it was open
+  and has been closed since.
+- It's tried until the relay accepts it, even if the flag has been reversed by then. It may arrive
+  again after a crash, or if the relay doesn't confirm it.
+- A mail that the relay keeps refusing holds up no other, once it has had its first try. But the
+  relay has ten minutes to confirm each, so if it stalls on eight, the rest wait that long.
 - If the relay refuses the login, the mail's next try is at least a minute later, even after a
   restart with the right password.
+
+### What an earlier build saved
+- A visit from before the record of changes begins with one `logged` entry, even if it's void. That
+  has its details as they stood at the upgrade, and no `changed_by` or `changed_at`.
+- Saved repeats still count, and block no other change. One can be voided, or corrected without
+  leaving its defect and day in. Once it's void or has left them, it can't return while another visit
+  has them. A rename takes them along together, unless a visit for the new name has their day in.
+- A name that was saved with an invisible character counts apart until its visit is corrected, and no
+  rename's `from` matches it.
+- If a vehicle has several spellings of one defect, a new visit joins the one with the most attempts,
+  and is refused if it clashes with a visit under any of them. A correction moves a visit that isn't
+  void to another only if it's sent exactly that. A rename moves one spelling's visits, so merging
+  three takes two renames.
