@@ -208,7 +208,7 @@ Most of these tests are in src/scenes/, and run the real server on a simulated n
 - **The case desk** is told of every flag, through crashes and outages, after a reversal, while other mails keep failing (test/picky_relay.py), and through a relay that needs a login (test/relay_login.py). A wrong password leaves the mail waiting, and it goes after a restart with the right one (slow/login_restart.py).
 - **Each flag's mail** has a `Message-ID` of its own, and the same one at every try, through a restart, an upgrade or the restore of a backup (test/restore.py).
 - **Callers who race** can't both log one visit, or leave an open visit with a later one. That's tested in simulated races, and with two copies (test/two_servers.py).
-- **A rename** is saved whole or not at all, through races and faults. One of 1,000 visits takes under 10 s (test/two_servers.py).
+- **A rename** is saved whole or not at all, through races and faults. One of 1,000 visits takes under 10 s (test/largest_renames.py).
 - **Reads go on during a recount** (test/long_recount.py). A recount is timed by slow/large_recount.py, and by slow/resent_terms.py when it's sent again after a restart. test/stale_statistics.py limits the rows that Postgres reads to flag a fleet when its statistics are out of date.
 - **A visit's entries** are listed in order, and name the right account and time. A visit that an earlier build saved gets its first entry at the upgrade.
 - **Requests** are refused for the right roles and inputs, in the right order, and a refusal names the right visit. Names that look alike are one defect, and a name that the page shows is accepted.
